@@ -1,0 +1,18 @@
+# Notes
+
+## Open questions about the spec
+- **Who may connect?** The spec doesn't say. A forged reading could hide a real fall, so probes and workers sign in with tokens.
+- **Can a pond have several probes?** We assume one. Mixed readings would bend the trend, and a live probe would hide a dead one. Give a second probe a pond name of its own.
+- **How long is "silent"?** Five minutes without a valid reading, unless the farm sets another time.
+- **Which readings does the trend cover?** Those of the last 30 minutes. They have to span three minutes first, or sensor noise would send workers out. So for three minutes after an aerator switches or the broker starts, only a reading below the level brings a warning.
+- **When do the readings stop again?** The spec only says when they start. We stop with an all-clear, once there's a trend and ten minutes have passed without a warning.
+- **Should anything outlast a connection or a restart?** We assume not. A worker who subscribes again is told at once how the pond stands.
+
+## Rules that must always hold
+1. If a reading is below my level, I get it at once, whatever the trend says.
+2. I'm warned as soon as the projected crossing is within my lead time, and not before.
+3. At the same level, someone with a longer drive never gets their first warning after I do.
+4. If a probe is silent, I'm told that the pond is unknown, and never that it's fine.
+5. The trend is the median of the pairwise slopes, and no reading from before an aerator switched counts toward it.
+6. I'm never given the all-clear while the pond is low, or due to be within my lead time.
+7. Nobody else's slow phone or bad input delays my warnings, and only a pond's own probe can publish its readings.
