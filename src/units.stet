@@ -1,0 +1,11 @@
+// The quantities that the other modules share.
+
+// Dissolved oxygen, in mg/L.
+pub type Concentration = Decimal(2)
+
+// What a probe may report. One that has drifted can read a little under zero in water with no
+// oxygen, and that reading matters most of all. Anything outside this range is a fault code.
+pub type Oxygen = Concentration where -5 <= it <= 100
+
+// A reading is timed by the broker as it arrives, so a probe needs no clock.
+pub data Reading { oxygen: Oxygen, at: MonotonicTime }
