@@ -1,20 +1,94 @@
-// The state that all connections share. A change runs on a draft, so if it fails or panics, the
-// state stays as it was and the other connections carry on.
-import shared_state { SharedState, Table, Visitor }
-import ./units { Reading }
+// The state that all connections share: the ponds, and the mail that waits for each worker. A
+// change runs on a draft, so if it fails or panics, the state stays as it was and the other
+// connections carry on.
+import shared_state { Queue, SharedState, Table, Tx, Visitor }
+import tasks
+import ./pond { Notices, Pond, SessionId }
+import ./subscription { Notice, Subscription }
+import ./units { Oxygen }
+
+const mail_arrived = tasks.Notify.new()
 
 pub shared port Shared = SharedState<Broker>
 
-pub type Broker { ponds: Table<Text, Reading?> = Table() }
+pub data NoSuchPond {}
+pub data Mail { pond_name: Text, notice: Notice }
 
-fn Broker.visit_tables(edit self, edit visitor: Visitor) { @ponds.visit(edit visitor) }
+type Session { outbox: Queue<Mail> = Queue() }
+
+pub type Broker {
+  ponds: Table<Text, Pond> = Table(),
+  sessions: Table<SessionId, Session> = Table(),
+  next_session: SessionId = 0,
+}
+
+fn Session.visit_tables(edit self, edit visitor: Visitor) { @outbox.visit(edit visitor) }
+
+fn Broker.visit_tables(edit self, edit visitor: Visitor) {
+  @ponds.visit(edit visitor)
+  @sessions.visit_with_rows(edit visitor, Session.visit_tables)
+}
 
 pub fn new(pond_names: [Text]) -> SharedState<Broker> {
   var broker = Broker {}
-  for name in pond_names { broker.ponds.put(name, none) }
+  for name in pond_names { broker.ponds.put(name, Pond()) }
   shared_state.new(broker, Broker.visit_tables)
 }
 
-pub fn Broker.publish(edit self, pond_name: Str, reading: Reading) {
-  @ponds.put(pond_name, reading)
+// The name comes from a probe's token, so the pond exists.
+pub fn Broker.publish(edit self, edit tx: Tx, pond_name: Str, oxygen: Oxygen, now: MonotonicTime) {
+  notices = @ponds.at_to_edit(pond_name).publish(oxygen, now)
+  @post(edit tx, pond_name, notices)
+}
+
+pub fn Broker.subscribe(
+  edit self,
+  edit tx: Tx,
+  pond_name: Str,
+  session: SessionId,
+  take subscription: Subscription,
+  now: MonotonicTime,
+) {
+  edit pond = @ponds.get_to_edit(pond_name) else fail NoSuchPond {}
+  notices = pond.subscribe(session, subscription, now)
+  @post(edit tx, pond_name, notices)
+}
+
+pub fn Broker.unsubscribe(edit self, pond_name: Str, session: SessionId) {
+  edit pond = @ponds.get_to_edit(pond_name) else fail NoSuchPond {}
+  pond.unsubscribe(session)
+}
+
+pub fn Broker.open_session(edit self) -> SessionId {
+  id = @next_session
+  @next_session += 1
+  @sessions.put(id, Session {})
+  id
+}
+
+pub fn Broker.close_session(edit self, id: SessionId) {
+  for name in @ponds.keys_where((_, pond) => pond.subscriptions.has(id)) {
+    @ponds.at_to_edit(name).unsubscribe(id)
+  }
+
+  @sessions.remove(id)
+}
+
+// What a session's task waits on for `has_mail` to become true.
+pub fn mail_signal(id: SessionId) -> tasks.Notify { mail_arrived.derive(Int(id)) }
+
+pub fn Broker.has_mail(self, id: SessionId) -> Bool { not @sessions.at(id).outbox.is_empty() }
+
+pub fn Broker.take_mail(edit self, id: SessionId) -> List<Mail> {
+  edit session = @sessions.at_to_edit(id)
+  var taken = List<Mail>()
+  while session.outbox.pop_front() is some(mail) { taken.push(mail) }
+  taken
+}
+
+fn Broker.post(edit self, edit tx: Tx, pond_name: Str, notices: Notices) {
+  for id, notice in notices {
+    @sessions.at_to_edit(id).outbox.push_back(Mail { pond_name, notice })
+    tx.wake_all(mail_signal(id))
+  }
 }

@@ -17,7 +17,11 @@ data Options is cli.Cli {
 // The exit code is 2 for a bad setting, and 1 for any other failure.
 fn main() {
   Options { listen: address } = cli.read<Options>("broker")
-  credentials = talk.Credentials { probes: config.tokens_from_env("PROBE_TOKENS") }
+  credentials = talk.Credentials {
+    probes: config.tokens_from_env("PROBE_TOKENS"),
+    workers: config.tokens_from_env("WORKER_TOKENS"),
+  }
+
   pond_names = credentials.probes.names()
   if not pond_names.all(name => protocol.is_pond_name(name)) {
     fail config.exit_error(

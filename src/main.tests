@@ -1,6 +1,7 @@
 // These tests run the real main on a simulated network and clock, so a wait takes no time and a
 // race can be repeated.
-import server/scenarios { checkpoint, send_sigterm, wait, write_bytes }
+import tasks
+import server/scenarios { checkpoint, close, send_sigterm, wait, write_bytes }
 
 with scenarios
 
@@ -10,7 +11,8 @@ fn token_list(names: [Str]) -> Text { names.map(name => "{name}:{token_of(name)}
 
 fn with_server(scenario: fn()) {
   probes = "PROBE_TOKENS={token_list(["north", "south"])}"
-  scenarios.run(main, settings: ["--listen", "127.0.0.1:8090", probes], scenario)
+  workers = "WORKER_TOKENS={token_list(["ann", "bob", "cy"])}"
+  scenarios.run(main, settings: ["--listen", "127.0.0.1:8090", probes, workers], scenario)
 }
 
 // Sends text on the named connection, which stays open, and returns what arrives at once.
@@ -25,6 +27,15 @@ fn connect_probe(pond: Str) { expect send(pond, "probe {token_of(pond)}\n") == "
 
 fn publish(pond: Str, oxygen: Str) { expect send(pond, "oxygen {oxygen}\n") == "ok\n" }
 
+// Opens a connection that's named after the worker.
+fn connect_worker(name: Str) { expect send(name, "worker {token_of(name)}\n") == "ok\n" }
+
+// Connects a worker and subscribes, and returns the notice that follows.
+fn subscribe(name: Str, terms: Str) -> Text {
+  connect_worker(name)
+  send(name, "subscribe {terms}\n").strip_prefix("ok\n") else panic("it was refused")
+}
+
 test "a probe publishes readings, and carries on after a bad one" {
   with_server(() => {
     connect_probe("north")
@@ -35,11 +46,75 @@ test "a probe publishes readings, and carries on after a bad one" {
   })
 }
 
+test "every reading below a worker's level is forwarded, and no other pond's" {
+  with_server(() => {
+    connect_probe("north")
+    connect_probe("south")
+    publish("north", "5")
+    expect subscribe("ann", "north 3 20") == "clear north oxygen=5.00 age=0\n"
+    _ = subscribe("bob", "north 2 20")
+
+    publish("north", "3")
+    publish("south", "1")
+    expect receive("ann") == ""
+
+    for _ in 0..2 {
+      publish("north", "2.999")
+      expect receive("ann") == "low north oxygen=2.99 age=0\n"
+    }
+
+    expect receive("bob") == ""
+  })
+}
+
+test "a worker who subscribes, or comes back, is told how the pond stands" {
+  with_server(() => {
+    expect subscribe("ann", "north 3 20") == "unknown north\n"
+    close("ann")
+    connect_probe("north")
+    publish("north", "2")
+    wait(10s)
+    expect subscribe("ann", "north 3 20") == "low north oxygen=2.00 age=10\n"
+    expect send("ann", "subscribe north 1 20\n") == "ok\nclear north oxygen=2.00 age=10\n"
+  })
+}
+
+test "a worker's mistakes leave their subscription alone, until they end it" {
+  with_server(() => {
+    connect_probe("north")
+    _ = subscribe("ann", "north 3 20")
+    expect send("ann", "subscribe nroth 3 20\nsubscribe north 0 20\noxygen 9\nping\n")
+      == "error no_such_pond\nerror bad_level\nerror bad_command\nok\n"
+    publish("north", "2")
+    expect receive("ann") == "low north oxygen=2.00 age=0\n"
+
+    expect send("ann", "unsubscribe north\n") == "ok\n"
+    publish("north", "2")
+    expect receive("ann") == ""
+  })
+}
+
+// With `only: []` there are no faults, and just the order of the server's tasks changes.
+test "workers who subscribe as a low reading arrives each get it once" {
+  with_server(() => {
+    connect_probe("north")
+    workers = ["ann", "bob", "cy"]
+    for name in workers { connect_worker(name) }
+    replies = simulate(only: [], () => tasks.map_index(4, i => {
+      if i == 3 { send("north", "oxygen 2\n") } else { send(workers[i], "subscribe north 3 20\n") }
+    }))
+
+    for i, name in workers { expect (replies[i] + receive(name)).count("low north") == 1 }
+  })
+}
+
 test "a client that doesn't sign in is disconnected" {
   with_server(() => {
     (line, goodbye) = each(
       ("oxygen 5", "bye sign_in_first\n"),
       ("probe north", "bye bad_token\n"),
+      ("probe ann-0123456789abcdef", "bye bad_token\n"),
+      ("worker north-0123456789abcdef", "bye bad_token\n"),
       ("x".repeat(600)[..], "bye line_too_long\n"),
     )
     reply = write_bytes("stranger", "{line}\noxygen 5\n", 1s)
@@ -60,7 +135,12 @@ test "a shutdown tells its clients, and doesn't wait for them" {
 }
 
 test "a pond's name that couldn't be subscribed to stops the broker from starting" {
-  settings: List<Str> = ["--listen", "127.0.0.1:8090", "PROBE_TOKENS=big pond:0123456789abcdef"]
+  settings: List<Str> = [
+    "--listen",
+    "127.0.0.1:8090",
+    "PROBE_TOKENS=big pond:0123456789abcdef",
+    "WORKER_TOKENS=ann:fedcba9876543210",
+  ]
   scenarios.run(main, autostart: false, settings, () => {
     since = checkpoint()
     _ = scenarios.start([])

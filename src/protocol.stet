@@ -1,14 +1,20 @@
 // The text of the protocol. README.md describes it for those who write clients.
-import ./units { Concentration, Oxygen }
+import ./subscription { Notice }
+import ./units { Concentration, LeadTime, Level, Oxygen }
 
 pub const max_line_size = 512
 pub const max_name_size = 64
 
-pub type SignIn = probe(token: Text)
+pub type SignIn = probe(token: Text) | worker(token: Text)
 pub type ProbeCommand = oxygen(Oxygen)
 
+pub type WorkerCommand =
+  | subscribe(pond: Text, level: Level, lead_time: LeadTime)
+  | unsubscribe(pond: Text)
+  | ping
+
 // Why a line was refused. The client is told the case's name.
-pub type Refusal = bad_command | bad_oxygen
+pub type Refusal = bad_command | bad_oxygen | bad_level | bad_lead_time | no_such_pond
 
 // A pond's name has to be one word, since it appears in commands and notices.
 pub fn is_pond_name(name: Str) -> Bool {
@@ -18,6 +24,7 @@ pub fn is_pond_name(name: Str) -> Bool {
 pub fn parse_sign_in(line: [u8]) -> SignIn? {
   match (try line.utf8()).words().list() {
     ["probe", token] => :probe(token)
+    ["worker", token] => :worker(token)
     else => none
   }
 }
@@ -25,6 +32,19 @@ pub fn parse_sign_in(line: [u8]) -> SignIn? {
 pub fn parse_probe_command(line: [u8]) -> ProbeCommand {
   match words_of(line) {
     ["oxygen", value] => :oxygen(parse_oxygen(value) else fail Refusal.bad_oxygen)
+    else => fail Refusal.bad_command
+  }
+}
+
+pub fn parse_worker_command(line: [u8]) -> WorkerCommand {
+  match words_of(line) {
+    ["subscribe", pond, level, minutes] => :subscribe(
+      pond,
+      parse_level(level) else fail Refusal.bad_level,
+      parse_lead_time(minutes) else fail Refusal.bad_lead_time,
+    )
+    ["unsubscribe", pond] => :unsubscribe(pond)
+    ["ping"] => :ping
     else => fail Refusal.bad_command
   }
 }
@@ -37,4 +57,14 @@ fn parse_oxygen(text: Str) -> Oxygen? {
   fraction = rest else ""
   if text.ends_with(".") or not fraction.bytes.all(byte => byte.is_digit()) { return none }
   Oxygen.of(try Concentration.read("{whole}.{fraction.first_bytes(2)}"))
+}
+
+fn parse_level(text: Str) -> Level? { Level.of(try Concentration.read(text)) }
+
+fn parse_lead_time(minutes: Str) -> LeadTime? { LeadTime.of(1m * (try minutes.to_int())) }
+
+pub fn notice_line(pond: Str, notice: Notice) -> Text {
+  heading = "{notice.status.name} {pond}"
+  figures = notice.figures else return "{heading}\n"
+  "{heading} oxygen={figures.oxygen} age={figures.age.seconds()}\n"
 }

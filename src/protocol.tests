@@ -18,6 +18,18 @@ test "a reading is parsed as it was written" (oxygen: Oxygen) {
   expect parse_probe_command("oxygen {oxygen}") == :oxygen(oxygen)
 }
 
+expect parse_worker_command("subscribe north 3.5 25") == :subscribe("north", 3.5, 25m)
+expect parse_worker_command("subscribe north 0.01 0") == :subscribe("north", 0.01, 0s)
+expect parse_worker_command("subscribe north 100 1440") == :subscribe("north", 100, 24h)
+expect parse_worker_command("oxygen 5") fails :bad_command
+
+test "a subscription's numbers are checked" {
+  level = each("0", "-1", "100.01", "3.001", "low")
+  expect parse_worker_command("subscribe north {level} 10") fails :bad_level
+  minutes = each("-1", "1441", "1.5", "10m", "9223372036854775807")
+  expect parse_worker_command("subscribe north 3 {minutes}") fails :bad_lead_time
+}
+
 expect is_pond_name("north-2")
 expect not is_pond_name("north 2")
 expect not is_pond_name("")

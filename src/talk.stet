@@ -6,8 +6,9 @@ import server/auth_throttle
 import server/config
 import server/listener { Connection }
 import ./broker { Shared }
+import ./pond { SessionId }
 import ./protocol { max_line_size }
-import ./units { Reading }
+import ./subscription { Subscription }
 
 const probe_idle_timeout = 1h
 
@@ -19,7 +20,7 @@ pub const options: listener.Options = listener.Options {
 }
 
 // A probe's token is listed under the name of its pond.
-pub data Credentials { probes: config.Tokens }
+pub data Credentials { probes: config.Tokens, workers: config.Tokens }
 
 pub fn handle_connection(edit connection: Connection, credentials: Credentials) {
   connection.mark_idle()  // A shutdown doesn't wait for a connection that is between requests.
@@ -31,6 +32,9 @@ pub fn handle_connection(edit connection: Connection, credentials: Credentials) 
     :probe(token) => {
       pond_name = verify(edit connection, token, credentials.probes) else return
       serve_probe(edit connection, pond_name)
+    }
+    :worker(token) => if verify(edit connection, token, credentials.workers) is not none {
+      serve_worker(edit connection)
     }
   }
 }
@@ -61,9 +65,59 @@ fn serve_probe(edit connection: Connection, pond_name: Str) {
 fn answer_probe(pond_name: Str, line: [u8]) -> Text {
   command = protocol.parse_probe_command(line)
   now = Clock.monotonic()
-  shared_state.change(Shared, (state, _) => match command {
-    :oxygen(oxygen) => state.publish(pond_name, Reading { oxygen, at: now })
+  shared_state.change(Shared, (state, tx) => match command {
+    :oxygen(oxygen) => state.publish(edit tx, pond_name, oxygen, now)
   })
+
+  "ok\n"
+}
+
+// However a worker's connection ends, even in a panic, dropping this ends its subscriptions.
+unique type OpenSession { id: SessionId } cleanup close_session(id)
+
+fn close_session(id: SessionId) {
+  shared_state.change(Shared, (state, _) => state.close_session(id))
+}
+
+// Only this task writes to the worker's socket, so a slow worker delays nobody else.
+fn serve_worker(edit connection: Connection) {
+  session = OpenSession { id: shared_state.change(Shared, (state, _) => state.open_session()) }
+  connection.idle_timeout = forever  // A worker may only listen. TCP keepalive drops a dead one.
+  loop {
+    connection.mark_idle()
+    request = connection.read_line_or(
+      max_line_size,
+      broker.mail_signal(session.id),
+      () => shared_state.read(Shared, state => state.has_mail(session.id)),
+    )
+
+    // Nothing waits between taking the mail and running the command. So a reply comes after every
+    // earlier notice, and before any that the command causes.
+    var output = ""
+    for mail in shared_state.change(Shared, (state, _) => state.take_mail(session.id)) {
+      output.add(protocol.notice_line(mail.pond_name, mail.notice))
+    }
+
+    if request is some(line) {
+      output.add(answer_worker(session.id, line) catch refusal { "error {refusal.name}\n" })
+    }
+
+    connection.send(output)
+  }
+}
+
+fn answer_worker(session: SessionId, line: [u8]) -> Text {
+  command = protocol.parse_worker_command(line)
+  now = Clock.monotonic()
+  shared_state.change(Shared, (state, tx) => match command {
+    :subscribe(pond_name, level, lead_time) => {
+      state.subscribe(edit tx, pond_name, session, Subscription(level, lead_time), now)
+    }
+    :unsubscribe(pond_name) => state.unsubscribe(pond_name, session)
+    :ping => {}
+  }) catch broker.NoSuchPond(_) {
+    fail protocol.Refusal.no_such_pond
+  }
 
   "ok\n"
 }

@@ -7,5 +7,11 @@ pub type Concentration = Decimal(2)
 // oxygen, and that reading matters most of all. Anything outside this range is a fault code.
 pub type Oxygen = Concentration where -5 <= it <= 100
 
+// The concentration that a worker doesn't want a pond to fall below.
+pub type Level = Concentration where 0 < it <= 100
+
+// How long a worker needs to reach a pond.
+pub type LeadTime = Duration where 0s <= it <= 24h
+
 // A reading is timed by the broker as it arrives, so a probe needs no clock.
 pub data Reading { oxygen: Oxygen, at: MonotonicTime }

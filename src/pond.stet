@@ -1,0 +1,45 @@
+// One pond and its subscribers. Each event returns the notices that it causes.
+import ./subscription { Notice, Subscription }
+import ./units { Oxygen, Reading }
+
+// Names one connection of a worker.
+pub type SessionId = distinct Int
+
+pub type Notices = Map<SessionId, Notice>
+
+pub type Pond {
+  pub readonly latest: Reading? = none,
+  pub readonly subscriptions: Map<SessionId, Subscription> = Map(),
+}
+
+pub fn Pond.new() -> Pond { Pond {} }
+
+pub fn Pond.publish(edit self, oxygen: Oxygen, now: MonotonicTime) -> Notices {
+  @latest = Reading { oxygen, at: now }
+  @notify(is_new_reading: true, now)
+}
+
+// This replaces any subscription that the session already has here.
+pub fn Pond.subscribe(
+  edit self,
+  session: SessionId,
+  take subscription: Subscription,
+  now: MonotonicTime,
+) -> Notices {
+  @subscriptions[session] = subscription
+  @notify(is_new_reading: false, now)
+}
+
+pub fn Pond.unsubscribe(edit self, session: SessionId) { @subscriptions.swap_remove(session) }
+
+// All subscribers are judged together, on the same facts at the same time.
+fn Pond.notify(edit self, is_new_reading: Bool, now: MonotonicTime) -> Notices {
+  var notices = Notices()
+  for session, edit subscription in @subscriptions {
+    if subscription.update(@latest, is_new_reading, now) is some(notice) {
+      notices[session] = notice
+    }
+  }
+
+  notices
+}
