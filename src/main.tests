@@ -51,7 +51,7 @@ test "every reading below a worker's level is forwarded, and no other pond's" {
     connect_probe("north")
     connect_probe("south")
     publish("north", "5")
-    expect subscribe("ann", "north 3 20") == "clear north oxygen=5.00 age=0\n"
+    expect subscribe("ann", "north 3 20") == "clear north oxygen=5.00 age=0 trend=none\n"
     _ = subscribe("bob", "north 2 20")
 
     publish("north", "3")
@@ -60,10 +60,20 @@ test "every reading below a worker's level is forwarded, and no other pond's" {
 
     for _ in 0..2 {
       publish("north", "2.999")
-      expect receive("ann") == "low north oxygen=2.99 age=0\n"
+      expect receive("ann") == "low north oxygen=2.99 age=0 trend=none\n"
     }
 
     expect receive("bob") == ""
+  })
+}
+
+test "a notice gives the trend once there is one" {
+  with_server(() => {
+    connect_probe("north")
+    publish("north", "5")
+    wait(4m)
+    publish("north", "5")
+    expect subscribe("ann", "north 3 20") == "clear north oxygen=5.00 age=0 trend=0.000\n"
   })
 }
 
@@ -74,8 +84,9 @@ test "a worker who subscribes, or comes back, is told how the pond stands" {
     connect_probe("north")
     publish("north", "2")
     wait(10s)
-    expect subscribe("ann", "north 3 20") == "low north oxygen=2.00 age=10\n"
-    expect send("ann", "subscribe north 1 20\n") == "ok\nclear north oxygen=2.00 age=10\n"
+    expect subscribe("ann", "north 3 20") == "low north oxygen=2.00 age=10 trend=none\n"
+    expect send("ann", "subscribe north 1 20\n")
+      == "ok\nclear north oxygen=2.00 age=10 trend=none\n"
   })
 }
 
@@ -86,7 +97,7 @@ test "a worker's mistakes leave their subscription alone, until they end it" {
     expect send("ann", "subscribe nroth 3 20\nsubscribe north 0 20\noxygen 9\nping\n")
       == "error no_such_pond\nerror bad_level\nerror bad_command\nok\n"
     publish("north", "2")
-    expect receive("ann") == "low north oxygen=2.00 age=0\n"
+    expect receive("ann") == "low north oxygen=2.00 age=0 trend=none\n"
 
     expect send("ann", "unsubscribe north\n") == "ok\n"
     publish("north", "2")

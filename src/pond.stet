@@ -1,5 +1,6 @@
 // One pond and its subscribers. Each event returns the notices that it causes.
-import ./subscription { Notice, Subscription }
+import ./subscription { Notice, Outlook, Subscription }
+import ./trend { Trend }
 import ./units { Oxygen, Reading }
 
 // Names one connection of a worker.
@@ -9,13 +10,16 @@ pub type Notices = Map<SessionId, Notice>
 
 pub type Pond {
   pub readonly latest: Reading? = none,
+  pub readonly trend: Trend = Trend(),
   pub readonly subscriptions: Map<SessionId, Subscription> = Map(),
 }
 
 pub fn Pond.new() -> Pond { Pond {} }
 
 pub fn Pond.publish(edit self, oxygen: Oxygen, now: MonotonicTime) -> Notices {
-  @latest = Reading { oxygen, at: now }
+  reading = Reading { oxygen, at: now }
+  @latest = reading
+  @trend.add(reading)
   @notify(is_new_reading: true, now)
 }
 
@@ -32,11 +36,14 @@ pub fn Pond.subscribe(
 
 pub fn Pond.unsubscribe(edit self, session: SessionId) { @subscriptions.swap_remove(session) }
 
+pub fn Pond.outlook(self) -> Outlook? { Outlook { reading: try @latest, rate: @trend.rate } }
+
 // All subscribers are judged together, on the same facts at the same time.
 fn Pond.notify(edit self, is_new_reading: Bool, now: MonotonicTime) -> Notices {
+  outlook = @outlook()
   var notices = Notices()
   for session, edit subscription in @subscriptions {
-    if subscription.update(@latest, is_new_reading, now) is some(notice) {
+    if subscription.update(outlook, is_new_reading, now) is some(notice) {
       notices[session] = notice
     }
   }

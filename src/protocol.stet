@@ -66,5 +66,6 @@ fn parse_lead_time(minutes: Str) -> LeadTime? { LeadTime.of(1m * (try minutes.to
 pub fn notice_line(pond: Str, notice: Notice) -> Text {
   heading = "{notice.status.name} {pond}"
   figures = notice.figures else return "{heading}\n"
-  "{heading} oxygen={figures.oxygen} age={figures.age.seconds()}\n"
+  trend = figures.rate.map(rate => rate.text()) else "none"
+  "{heading} oxygen={figures.oxygen} age={figures.age.seconds()} trend={trend}\n"
 }

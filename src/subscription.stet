@@ -1,12 +1,15 @@
 // One worker's interest in one pond, and the rules for what they're told.
-import ./units { LeadTime, Level, Oxygen, Reading }
+import ./units { LeadTime, Level, Oxygen, Rate, Reading }
 
 pub type Status =
   | unknown  // There's no reading to go by.
   | low      // The reading is below the level.
   | clear
 
-pub data Figures { oxygen: Oxygen, age: Duration }
+// What's known of a pond: its latest reading, and its trend if it has one yet.
+pub data Outlook { reading: Reading, rate: Rate? }
+
+pub data Figures { oxygen: Oxygen, age: Duration, rate: Rate? }
 pub data Notice { status: Status, figures: Figures? }  // An unknown pond has no figures.
 
 pub type Subscription {
@@ -19,22 +22,27 @@ pub fn Subscription.new(level: Level, lead_time: LeadTime) -> Subscription {
   Subscription { level, lead_time }
 }
 
-pub fn Subscription.status(self, latest: Reading?) -> Status {
-  reading = latest else return :unknown
-  if reading.oxygen < @level { :low } else { :clear }
+pub fn Subscription.status(self, outlook: Outlook?) -> Status {
+  known = outlook else return :unknown
+  if known.reading.oxygen < @level { :low } else { :clear }
 }
 
 // Returns what the worker has to be told now. They hear of every change of status, and get every
 // new reading unless the pond is clear.
 pub fn Subscription.update(
   edit self,
-  latest: Reading?,
+  outlook: Outlook?,
   is_new_reading: Bool,
   now: MonotonicTime,
 ) -> Notice? {
-  status = @status(latest)
+  status = @status(outlook)
   if @last_told == status and (status is :clear or not is_new_reading) { return none }
   @last_told = status
-  figures = latest.map(reading => Figures { oxygen: reading.oxygen, age: now - reading.at })
+  figures = outlook.map(known => Figures {
+    oxygen: known.reading.oxygen,
+    age: now - known.reading.at,
+    rate: known.rate,
+  })
+
   Notice { status, figures }
 }

@@ -13,5 +13,8 @@ pub type Level = Concentration where 0 < it <= 100
 // How long a worker needs to reach a pond.
 pub type LeadTime = Duration where 0s <= it <= 24h
 
+// How fast the oxygen changes, in mg/L per hour. It's negative when the oxygen falls.
+pub type Rate = Decimal(3)
+
 // A reading is timed by the broker as it arrives, so a probe needs no clock.
 pub data Reading { oxygen: Oxygen, at: MonotonicTime }
