@@ -7,6 +7,7 @@ import ./pond { Notices, Pond, SessionId }
 import ./subscription { Notice, Subscription }
 import ./units { Oxygen }
 
+const check_interval = 1s
 const mail_arrived = tasks.Notify.new()
 
 pub shared port Shared = SharedState<Broker>
@@ -35,6 +36,15 @@ pub fn new(pond_names: [Text]) -> SharedState<Broker> {
   shared_state.new(broker, Broker.visit_tables)
 }
 
+// Sends the notices that fall due between readings, until the server stops. A panic here ends the
+// process, which workers would notice, where a broker that had stopped checking would look calm.
+pub fn keep_checking() {
+  while tasks.sleep(check_interval) is :woke {
+    now = Clock.monotonic()
+    shared_state.change(Shared, (broker, tx) => broker.check_ponds(edit tx, now))
+  }
+}
+
 // The name comes from a probe's token, so the pond exists.
 pub fn Broker.publish(edit self, edit tx: Tx, pond_name: Str, oxygen: Oxygen, now: MonotonicTime) {
   notices = @ponds.at_to_edit(pond_name).publish(oxygen, now)
@@ -57,6 +67,13 @@ pub fn Broker.subscribe(
 pub fn Broker.unsubscribe(edit self, pond_name: Str, session: SessionId) {
   edit pond = @ponds.get_to_edit(pond_name) else fail NoSuchPond {}
   pond.unsubscribe(session)
+}
+
+pub fn Broker.check_ponds(edit self, edit tx: Tx, now: MonotonicTime) {
+  for name in @ponds.keys_where((_, pond) => pond.has_news(now)) {
+    notices = @ponds.at_to_edit(name).check(now)
+    @post(edit tx, name, notices)
+  }
 }
 
 pub fn Broker.open_session(edit self) -> SessionId {

@@ -38,6 +38,7 @@ fn main() {
       port => Console.line("listening on {address.line_with_port(port)}"),
       connection => talk.handle_connection(edit connection, credentials),
       talk.send_goodbye,
+      background: broker.keep_checking,
     )
     if not has_listened { tasks.quit(1) }
   }

@@ -51,7 +51,8 @@ test "every reading below a worker's level is forwarded, and no other pond's" {
     connect_probe("north")
     connect_probe("south")
     publish("north", "5")
-    expect subscribe("ann", "north 3 20") == "clear north oxygen=5.00 age=0 trend=none\n"
+    expect subscribe("ann", "north 3 20")
+      == "clear north oxygen=5.00 age=0 trend=none crossing=none\n"
     _ = subscribe("bob", "north 2 20")
 
     publish("north", "3")
@@ -60,7 +61,7 @@ test "every reading below a worker's level is forwarded, and no other pond's" {
 
     for _ in 0..2 {
       publish("north", "2.999")
-      expect receive("ann") == "low north oxygen=2.99 age=0 trend=none\n"
+      expect receive("ann") == "low north oxygen=2.99 age=0 trend=none crossing=0\n"
     }
 
     expect receive("bob") == ""
@@ -73,7 +74,29 @@ test "a notice gives the trend once there is one" {
     publish("north", "5")
     wait(4m)
     publish("north", "5")
-    expect subscribe("ann", "north 3 20") == "clear north oxygen=5.00 age=0 trend=0.000\n"
+    expect subscribe("ann", "north 3 20")
+      == "clear north oxygen=5.00 age=0 trend=0.000 crossing=none\n"
+  })
+}
+
+test "workers are warned at their own lead times, though no reading arrives just then" {
+  with_server(() => {
+    connect_probe("north")
+    publish("north", "4.2")
+    wait(4m - 100ms)  // A send takes the other 100 ms.
+    publish("north", "4")
+    expect subscribe("ann", "north 3 19")
+      == "clear north oxygen=4.00 age=0 trend=-3.000 crossing=1199\n"
+    _ = subscribe("bob", "north 3 17")
+
+    wait(58s)
+    expect receive("ann") == ""
+    wait(3s)
+    expect receive("ann") == "falling north oxygen=4.00 age=60 trend=-3.000 crossing=1139\n"
+    expect receive("bob") == ""
+    wait(2m)
+    expect receive("bob") == "falling north oxygen=4.00 age=180 trend=-3.000 crossing=1019\n"
+    expect receive("ann") == ""
   })
 }
 
@@ -84,9 +107,9 @@ test "a worker who subscribes, or comes back, is told how the pond stands" {
     connect_probe("north")
     publish("north", "2")
     wait(10s)
-    expect subscribe("ann", "north 3 20") == "low north oxygen=2.00 age=10 trend=none\n"
+    expect subscribe("ann", "north 3 20") == "low north oxygen=2.00 age=10 trend=none crossing=0\n"
     expect send("ann", "subscribe north 1 20\n")
-      == "ok\nclear north oxygen=2.00 age=10 trend=none\n"
+      == "ok\nclear north oxygen=2.00 age=10 trend=none crossing=none\n"
   })
 }
 
@@ -97,7 +120,7 @@ test "a worker's mistakes leave their subscription alone, until they end it" {
     expect send("ann", "subscribe nroth 3 20\nsubscribe north 0 20\noxygen 9\nping\n")
       == "error no_such_pond\nerror bad_level\nerror bad_command\nok\n"
     publish("north", "2")
-    expect receive("ann") == "low north oxygen=2.00 age=0 trend=none\n"
+    expect receive("ann") == "low north oxygen=2.00 age=0 trend=none crossing=0\n"
 
     expect send("ann", "unsubscribe north\n") == "ok\n"
     publish("north", "2")

@@ -1,5 +1,6 @@
 // One pond and its subscribers. Each event returns the notices that it causes.
-import ./subscription { Notice, Outlook, Subscription }
+import ./outlook { Outlook }
+import ./subscription { Notice, Subscription }
 import ./trend { Trend }
 import ./units { Oxygen, Reading }
 
@@ -35,6 +36,17 @@ pub fn Pond.subscribe(
 }
 
 pub fn Pond.unsubscribe(edit self, session: SessionId) { @subscriptions.swap_remove(session) }
+
+// Time alone can bring a crossing within someone's lead time, so this is called between readings.
+pub fn Pond.check(edit self, now: MonotonicTime) -> Notices { @notify(is_new_reading: false, now) }
+
+// Whether `check` has anything to say.
+pub fn Pond.has_news(self, now: MonotonicTime) -> Bool {
+  outlook = @outlook()
+  @subscriptions.any(
+    (_, subscription) => subscription.last_told != subscription.status(outlook, now)
+  )
+}
 
 pub fn Pond.outlook(self) -> Outlook? { Outlook { reading: try @latest, rate: @trend.rate } }
 

@@ -67,5 +67,6 @@ pub fn notice_line(pond: Str, notice: Notice) -> Text {
   heading = "{notice.status.name} {pond}"
   figures = notice.figures else return "{heading}\n"
   trend = figures.rate.map(rate => rate.text()) else "none"
-  "{heading} oxygen={figures.oxygen} age={figures.age.seconds()} trend={trend}\n"
+  crossing = figures.time_to_cross.map(left => "{left.seconds()}") else "none"
+  "{heading} oxygen={figures.oxygen} age={figures.age.seconds()} trend={trend} crossing={crossing}\n"
 }

@@ -1,0 +1,66 @@
+import ./subscription { Status }
+
+const ann: SessionId = 1
+const bob: SessionId = 2
+
+fn at(elapsed: Duration) -> MonotonicTime { MonotonicTime.distant_past() + elapsed }
+
+fn told(notices: Notices, session: SessionId) -> Status? { notices.get(session)?.status }
+
+// After five minutes it's at 4.5 mg/L and losing 1.2 an hour, so it will reach 3 at minute 80.
+// Ann needs 70 minutes to get there, and Bob 68.
+fn falling_pond() -> Pond {
+  var pond = Pond()
+  _ = pond.publish(4.6, at(0m))
+  _ = pond.subscribe(ann, Subscription(3, 70m), at(0m))
+  _ = pond.subscribe(bob, Subscription(3, 68m), at(0m))
+  expect pond.publish(4.5, at(5m)).is_empty()
+  pond
+}
+
+test "each worker's readings start when the crossing comes within their own lead time" {
+  var pond = falling_pond()
+  expect pond.publish(4.42, at(9m)).is_empty()
+
+  first = pond.publish(4.4, at(10m))
+  expect told(first, ann) == :falling and told(first, bob) is none
+  expect first[ann].figures?.time_to_cross == 70m
+
+  second = pond.publish(4.36, at(12m))
+  expect told(second, ann) == :falling and told(second, bob) == :falling
+}
+
+test "a warning that falls due between readings doesn't wait for the next, and is sent once" {
+  var pond = falling_pond()
+  _ = pond.publish(4.44, at(8m))
+  expect not pond.has_news(at(10m - 1us))
+  expect pond.has_news(at(10m))
+  expect pond.check(at(10m)).keys() == [ann]
+  expect pond.check(at(11m)).is_empty()
+  expect pond.check(at(12m)).keys() == [bob]
+}
+
+test "a low reading is forwarded while the trend is rising" {
+  var pond = Pond()
+  _ = pond.subscribe(ann, Subscription(3, 0s), at(0m))
+  for minute in 0..10 {
+    _ = pond.publish(Oxygen.units(400 + 10 * minute), at(1m * minute))
+  }
+
+  notices = pond.publish(2.5, at(9m + 1s))
+  expect told(notices, ann) == :low
+  expect notices[ann].figures?.rate == 6
+}
+
+test "the readings go on for ten minutes after the last warning, and end with an all-clear" {
+  var pond = Pond()
+  _ = pond.subscribe(ann, Subscription(3, 20m), at(0m))
+  expect told(pond.publish(2.9, at(0m)), ann) == :low
+  for minute in 1..10 {
+    expect told(pond.publish(3.1, at(1m * minute)), ann) == :easing
+  }
+
+  expect pond.check(at(11m)).is_empty()
+  expect told(pond.publish(3.1, at(11m)), ann) == :clear
+  expect pond.publish(3.1, at(12m)).is_empty()
+}
