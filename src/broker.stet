@@ -5,7 +5,7 @@ import shared_state { Queue, SharedState, Table, Tx, Visitor }
 import tasks
 import ./pond { Notices, Pond, SessionId }
 import ./subscription { Notice, Subscription }
-import ./units { Oxygen }
+import ./units { AeratorReport, Oxygen }
 
 const check_interval = 1s
 const mail_arrived = tasks.Notify.new()
@@ -45,9 +45,21 @@ pub fn keep_checking() {
   }
 }
 
-// The name comes from a probe's token, so the pond exists.
 pub fn Broker.publish(edit self, edit tx: Tx, pond_name: Str, oxygen: Oxygen, now: MonotonicTime) {
-  notices = @ponds.at_to_edit(pond_name).publish(oxygen, now)
+  edit pond = @ponds.get_to_edit(pond_name) else fail NoSuchPond {}
+  notices = pond.publish(oxygen, now)
+  @post(edit tx, pond_name, notices)
+}
+
+pub fn Broker.report_aerator(
+  edit self,
+  edit tx: Tx,
+  pond_name: Str,
+  report: AeratorReport,
+  now: MonotonicTime,
+) {
+  edit pond = @ponds.get_to_edit(pond_name) else fail NoSuchPond {}
+  notices = pond.report_aerator(report, now)
   @post(edit tx, pond_name, notices)
 }
 

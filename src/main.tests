@@ -100,6 +100,23 @@ test "workers are warned at their own lead times, though no reading arrives just
   })
 }
 
+test "a probe or a worker can report a switch, and low readings still get through after it" {
+  with_server(() => {
+    connect_probe("north")
+    connect_worker("bob")
+    publish("north", "4.2")
+    wait(4m - 100ms)
+    publish("north", "4")
+    expect subscribe("ann", "north 3 30").starts_with("falling north ")
+
+    (reporter, line) = each(("north", "aerator 1 on\n"), ("bob", "aerator north 1 on\n"))
+    expect send(reporter, line) == "ok\n"
+    expect receive("ann") == "easing north oxygen=4.00 age=0 trend=none crossing=none\n"
+    publish("north", "2.5")
+    expect receive("ann") == "low north oxygen=2.50 age=0 trend=none crossing=0\n"
+  })
+}
+
 test "a worker who subscribes, or comes back, is told how the pond stands" {
   with_server(() => {
     expect subscribe("ann", "north 3 20") == "unknown north\n"

@@ -2,7 +2,7 @@
 import ./outlook { Outlook }
 import ./subscription { Notice, Subscription }
 import ./trend { Trend }
-import ./units { Oxygen, Reading }
+import ./units { AeratorNumber, AeratorReport, Oxygen, Reading }
 
 // Names one connection of a worker.
 pub type SessionId = distinct Int
@@ -12,6 +12,7 @@ pub type Notices = Map<SessionId, Notice>
 pub type Pond {
   pub readonly latest: Reading? = none,
   pub readonly trend: Trend = Trend(),
+  pub readonly aerators: Map<AeratorNumber, Bool> = Map(),  // whether each was last reported on
   pub readonly subscriptions: Map<SessionId, Subscription> = Map(),
 }
 
@@ -22,6 +23,17 @@ pub fn Pond.publish(edit self, oxygen: Oxygen, now: MonotonicTime) -> Notices {
   @latest = reading
   @trend.add(reading)
   @notify(is_new_reading: true, now)
+}
+
+// A switch starts the trend afresh. A report that repeats the last one isn't a switch, or a
+// controller that sent its state with every reading would keep the pond from ever having a trend.
+pub fn Pond.report_aerator(edit self, report: AeratorReport, now: MonotonicTime) -> Notices {
+  if @aerators.get(report.number) != report.is_on {
+    @aerators[report.number] = report.is_on
+    @trend = Trend()
+  }
+
+  @notify(is_new_reading: false, now)
 }
 
 // This replaces any subscription that the session already has here.

@@ -64,3 +64,40 @@ test "the readings go on for ten minutes after the last warning, and end with an
   expect told(pond.publish(3.1, at(11m)), ann) == :clear
   expect pond.publish(3.1, at(12m)).is_empty()
 }
+
+fn switch(edit pond: Pond, number: AeratorNumber, is_on: Bool, elapsed: Duration) -> Notices {
+  pond.report_aerator(AeratorReport { number, is_on }, at(elapsed))
+}
+
+test "a switch discards the trend, and the crossing that was projected from it" {
+  var pond = falling_pond()
+  _ = pond.publish(4.44, at(8m))
+  expect switch(edit pond, 1, is_on: each(true, false), 9m).is_empty()
+  expect pond.check(at(12m)).is_empty()
+
+  _ = pond.publish(4.5, at(12m))
+  expect pond.trend.rate is none
+  _ = pond.publish(4.6, at(15m))
+  expect pond.trend.rate == 2
+}
+
+test "repeating an aerator's state keeps the trend, and any other report restarts it" {
+  var pond = Pond()
+  _ = switch(edit pond, 1, is_on: true, 0m)
+  _ = pond.publish(5, at(0m))
+  _ = switch(edit pond, 1, is_on: true, 1m)
+  _ = pond.publish(4.9, at(3m))
+  expect pond.trend.rate == -2
+
+  (number, is_on) = each((1, false), (2, true))
+  _ = switch(edit pond, number, is_on, 4m)
+  expect pond.trend.rate is none
+}
+
+test "a switch isn't an all-clear, which waits for a new trend however long that takes" {
+  var pond = falling_pond()
+  expect told(pond.publish(4.4, at(10m)), ann) == :falling
+  expect told(switch(edit pond, 1, is_on: true, 11m), ann) == :easing
+  expect told(pond.publish(5, at(30m)), ann) == :easing
+  expect told(pond.publish(5, at(33m)), ann) == :clear
+}

@@ -1,20 +1,21 @@
 // The text of the protocol. README.md describes it for those who write clients.
 import ./subscription { Notice }
-import ./units { Concentration, LeadTime, Level, Oxygen }
+import ./units { AeratorNumber, AeratorReport, Concentration, LeadTime, Level, Oxygen }
 
 pub const max_line_size = 512
 pub const max_name_size = 64
 
 pub type SignIn = probe(token: Text) | worker(token: Text)
-pub type ProbeCommand = oxygen(Oxygen)
+pub type ProbeCommand = oxygen(Oxygen) | aerator(AeratorReport)
 
 pub type WorkerCommand =
   | subscribe(pond: Text, level: Level, lead_time: LeadTime)
   | unsubscribe(pond: Text)
+  | aerator(pond: Text, AeratorReport)
   | ping
 
 // Why a line was refused. The client is told the case's name.
-pub type Refusal = bad_command | bad_oxygen | bad_level | bad_lead_time | no_such_pond
+pub type Refusal = bad_command | bad_oxygen | bad_level | bad_lead_time | bad_aerator | no_such_pond
 
 // A pond's name has to be one word, since it appears in commands and notices.
 pub fn is_pond_name(name: Str) -> Bool {
@@ -32,6 +33,8 @@ pub fn parse_sign_in(line: [u8]) -> SignIn? {
 pub fn parse_probe_command(line: [u8]) -> ProbeCommand {
   match words_of(line) {
     ["oxygen", value] => :oxygen(parse_oxygen(value) else fail Refusal.bad_oxygen)
+    ["aerator", number, state] =>
+      :aerator(parse_aerator(number, state) else fail Refusal.bad_aerator)
     else => fail Refusal.bad_command
   }
 }
@@ -44,6 +47,8 @@ pub fn parse_worker_command(line: [u8]) -> WorkerCommand {
       parse_lead_time(minutes) else fail Refusal.bad_lead_time,
     )
     ["unsubscribe", pond] => :unsubscribe(pond)
+    ["aerator", pond, number, state] =>
+      :aerator(pond, parse_aerator(number, state) else fail Refusal.bad_aerator)
     ["ping"] => :ping
     else => fail Refusal.bad_command
   }
@@ -62,6 +67,11 @@ fn parse_oxygen(text: Str) -> Oxygen? {
 fn parse_level(text: Str) -> Level? { Level.of(try Concentration.read(text)) }
 
 fn parse_lead_time(minutes: Str) -> LeadTime? { LeadTime.of(1m * (try minutes.to_int())) }
+
+fn parse_aerator(number: Str, state: Str) -> AeratorReport? {
+  if state is not "on" | "off" { return none }
+  AeratorReport { number: try AeratorNumber.of(try number.to_int()), is_on: state == "on" }
+}
 
 pub fn notice_line(pond: Str, notice: Notice) -> Text {
   heading = "{notice.status.name} {pond}"

@@ -30,6 +30,17 @@ test "a subscription's numbers are checked" {
   expect parse_worker_command("subscribe north 3 {minutes}") fails :bad_lead_time
 }
 
+expect parse_probe_command("aerator 2 on") == :aerator(AeratorReport { number: 2, is_on: true })
+
+expect parse_worker_command("aerator north 0 off")
+  == :aerator("north", AeratorReport { number: 0, is_on: false })
+
+test "an aerator's number and state are checked" {
+  expect parse_probe_command(
+    "aerator {each("1 ON", "1 1", "-1 on", "1000 on", "a on")}"
+  ) fails :bad_aerator
+}
+
 expect is_pond_name("north-2")
 expect not is_pond_name("north 2")
 expect not is_pond_name("")

@@ -67,7 +67,10 @@ fn answer_probe(pond_name: Str, line: [u8]) -> Text {
   now = Clock.monotonic()
   shared_state.change(Shared, (state, tx) => match command {
     :oxygen(oxygen) => state.publish(edit tx, pond_name, oxygen, now)
-  })
+    :aerator(report) => state.report_aerator(edit tx, pond_name, report, now)
+  }) catch broker.NoSuchPond(_) {
+    panic("every probe's token names a pond")
+  }
 
   "ok\n"
 }
@@ -114,6 +117,7 @@ fn answer_worker(session: SessionId, line: [u8]) -> Text {
       state.subscribe(edit tx, pond_name, session, Subscription(level, lead_time), now)
     }
     :unsubscribe(pond_name) => state.unsubscribe(pond_name, session)
+    :aerator(pond_name, report) => state.report_aerator(edit tx, pond_name, report, now)
     :ping => {}
   }) catch broker.NoSuchPond(_) {
     fail protocol.Refusal.no_such_pond

@@ -16,5 +16,9 @@ pub type LeadTime = Duration where 0s <= it <= 24h
 // How fast the oxygen changes, in mg/L per hour. It's negative when the oxygen falls.
 pub type Rate = Decimal(3)
 
+// A pond's aerators are numbered by the farm.
+pub type AeratorNumber = Int where 0 <= it <= 999
+pub data AeratorReport { number: AeratorNumber, is_on: Bool }
+
 // A reading is timed by the broker as it arrives, so a probe needs no clock.
 pub data Reading { oxygen: Oxygen, at: MonotonicTime }
