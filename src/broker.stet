@@ -3,7 +3,7 @@
 // connections carry on.
 import shared_state { Queue, SharedState, Table, Tx, Visitor }
 import tasks
-import ./pond { Notices, Pond, SessionId }
+import ./pond { Notices, Pond, SessionId, SilenceLimit }
 import ./subscription { Notice, Subscription }
 import ./units { AeratorReport, Oxygen }
 
@@ -30,9 +30,9 @@ fn Broker.visit_tables(edit self, edit visitor: Visitor) {
   @sessions.visit_with_rows(edit visitor, Session.visit_tables)
 }
 
-pub fn new(pond_names: [Text]) -> SharedState<Broker> {
+pub fn new(pond_names: [Text], silence_limit: SilenceLimit) -> SharedState<Broker> {
   var broker = Broker {}
-  for name in pond_names { broker.ponds.put(name, Pond()) }
+  for name in pond_names { broker.ponds.put(name, Pond(silence_limit)) }
   shared_state.new(broker, Broker.visit_tables)
 }
 

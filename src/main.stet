@@ -7,16 +7,18 @@ import tasks
 import server/config
 import server/listener
 import ./broker { Shared }
+import ./pond { SilenceLimit }
 import ./protocol
 import ./talk
 
 data Options is cli.Cli {
-  listen: net.Address,  // where probes and workers connect
+  listen: net.Address,         // where probes and workers connect
+  silence: SilenceLimit = 5m,  // how long a probe may go without a reading
 }
 
 // The exit code is 2 for a bad setting, and 1 for any other failure.
 fn main() {
-  Options { listen: address } = cli.read<Options>("broker")
+  Options { listen: address, silence } = cli.read<Options>("broker")
   credentials = talk.Credentials {
     probes: config.tokens_from_env("PROBE_TOKENS"),
     workers: config.tokens_from_env("WORKER_TOKENS"),
@@ -30,7 +32,7 @@ fn main() {
     )
   }
 
-  with Shared = broker.new(pond_names) {
+  with Shared = broker.new(pond_names, silence) {
     has_listened = listener.serve(
       address.host,
       address.port,

@@ -117,6 +117,26 @@ test "a probe or a worker can report a switch, and low readings still get throug
   })
 }
 
+test "a probe that sends no valid reading for five minutes is unknown, connected or not" {
+  with_server(() => {
+    connect_probe("north")
+    publish("north", "6")
+    _ = subscribe("ann", "north 3 20")
+    wait(298s)
+    expect send("north", "oxygen -99\naerator 1 on\n") == "error bad_oxygen\nok\n"
+    hangs_up = each(true, false)
+    if hangs_up { close("north") }
+    expect receive("ann") == ""
+    wait(3s)
+    expect receive("ann") == "unknown north\n"
+    expect subscribe("bob", "north 3 20") == "unknown north\n"
+
+    if hangs_up { connect_probe("north") }
+    publish("north", "6")
+    expect receive("ann") == "clear north oxygen=6.00 age=0 trend=none crossing=none\n"
+  })
+}
+
 test "a worker who subscribes, or comes back, is told how the pond stands" {
   with_server(() => {
     expect subscribe("ann", "north 3 20") == "unknown north\n"

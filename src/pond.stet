@@ -9,14 +9,19 @@ pub type SessionId = distinct Int
 
 pub type Notices = Map<SessionId, Notice>
 
+// How old a pond's latest reading may get before the pond is unknown. It's no longer than the
+// trend's window, or a probe could count as live while its pond never had a trend.
+pub type SilenceLimit = Duration where 1s <= it <= trend.window
+
 pub type Pond {
+  pub readonly silence_limit: SilenceLimit,
   pub readonly latest: Reading? = none,
   pub readonly trend: Trend = Trend(),
   pub readonly aerators: Map<AeratorNumber, Bool> = Map(),  // whether each was last reported on
   pub readonly subscriptions: Map<SessionId, Subscription> = Map(),
 }
 
-pub fn Pond.new() -> Pond { Pond {} }
+pub fn Pond.new(silence_limit: SilenceLimit) -> Pond { Pond { silence_limit } }
 
 pub fn Pond.publish(edit self, oxygen: Oxygen, now: MonotonicTime) -> Notices {
   reading = Reading { oxygen, at: now }
@@ -49,22 +54,28 @@ pub fn Pond.subscribe(
 
 pub fn Pond.unsubscribe(edit self, session: SessionId) { @subscriptions.swap_remove(session) }
 
-// Time alone can bring a crossing within someone's lead time, so this is called between readings.
+// This is called between readings, since time alone can bring a crossing within someone's lead
+// time, or show that the probe is silent.
 pub fn Pond.check(edit self, now: MonotonicTime) -> Notices { @notify(is_new_reading: false, now) }
 
 // Whether `check` has anything to say.
 pub fn Pond.has_news(self, now: MonotonicTime) -> Bool {
-  outlook = @outlook()
+  outlook = @outlook(now)
   @subscriptions.any(
     (_, subscription) => subscription.last_told != subscription.status(outlook, now)
   )
 }
 
-pub fn Pond.outlook(self) -> Outlook? { Outlook { reading: try @latest, rate: @trend.rate } }
+// It's none while the probe is silent, so nothing can be projected from a stale reading.
+pub fn Pond.outlook(self, now: MonotonicTime) -> Outlook? {
+  reading = try @latest
+  if now - reading.at > @silence_limit { return none }
+  Outlook { reading, rate: @trend.rate }
+}
 
 // All subscribers are judged together, on the same facts at the same time.
 fn Pond.notify(edit self, is_new_reading: Bool, now: MonotonicTime) -> Notices {
-  outlook = @outlook()
+  outlook = @outlook(now)
   var notices = Notices()
   for session, edit subscription in @subscriptions {
     if subscription.update(outlook, is_new_reading, now) is some(notice) {

@@ -10,7 +10,7 @@ fn told(notices: Notices, session: SessionId) -> Status? { notices.get(session)?
 // After five minutes it's at 4.5 mg/L and losing 1.2 an hour, so it will reach 3 at minute 80.
 // Ann needs 70 minutes to get there, and Bob 68.
 fn falling_pond() -> Pond {
-  var pond = Pond()
+  var pond = Pond(5m)
   _ = pond.publish(4.6, at(0m))
   _ = pond.subscribe(ann, Subscription(3, 70m), at(0m))
   _ = pond.subscribe(bob, Subscription(3, 68m), at(0m))
@@ -41,7 +41,7 @@ test "a warning that falls due between readings doesn't wait for the next, and i
 }
 
 test "a low reading is forwarded while the trend is rising" {
-  var pond = Pond()
+  var pond = Pond(5m)
   _ = pond.subscribe(ann, Subscription(3, 0s), at(0m))
   for minute in 0..10 {
     _ = pond.publish(Oxygen.units(400 + 10 * minute), at(1m * minute))
@@ -53,7 +53,7 @@ test "a low reading is forwarded while the trend is rising" {
 }
 
 test "the readings go on for ten minutes after the last warning, and end with an all-clear" {
-  var pond = Pond()
+  var pond = Pond(5m)
   _ = pond.subscribe(ann, Subscription(3, 20m), at(0m))
   expect told(pond.publish(2.9, at(0m)), ann) == :low
   for minute in 1..10 {
@@ -82,7 +82,7 @@ test "a switch discards the trend, and the crossing that was projected from it" 
 }
 
 test "repeating an aerator's state keeps the trend, and any other report restarts it" {
-  var pond = Pond()
+  var pond = Pond(5m)
   _ = switch(edit pond, 1, is_on: true, 0m)
   _ = pond.publish(5, at(0m))
   _ = switch(edit pond, 1, is_on: true, 1m)
@@ -100,4 +100,22 @@ test "a switch isn't an all-clear, which waits for a new trend however long that
   expect told(switch(edit pond, 1, is_on: true, 11m), ann) == :easing
   expect told(pond.publish(5, at(30m)), ann) == :easing
   expect told(pond.publish(5, at(33m)), ann) == :clear
+}
+
+test "a silent probe is reported once, and so is its return" {
+  var pond = falling_pond()
+  _ = pond.publish(9, at(6m))
+  expect not pond.has_news(at(11m))
+
+  silent = pond.check(at(11m + 1us))
+  expect silent[ann] == Notice { status: :unknown, figures: none } and told(silent, bob) == :unknown
+  expect pond.check(at(5h)).is_empty()
+  expect told(pond.publish(9, at(6h)), ann) == :clear
+}
+
+test "silence doesn't end a warning" {
+  var pond = falling_pond()
+  expect told(pond.publish(4.4, at(10m)), ann) == :falling
+  expect told(pond.check(at(16m)), ann) == :unknown
+  expect told(pond.publish(9, at(6h)), ann) == :easing
 }

@@ -7,7 +7,7 @@ import ./units { LeadTime, Level, Oxygen, Rate }
 const all_clear_delay = 10m
 
 pub table Status | is_warning: Bool {
-  unknown        | false  // There's no reading to go by.
+  unknown        | false  // The probe is silent, or has yet to be heard from.
   low            | true   // The reading is below the level.
   falling        | true   // The projected crossing is within the lead time.
   easing         | false  // Neither is so, but it's too soon after a warning to be sure.

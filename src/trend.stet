@@ -3,7 +3,7 @@
 import ./units { Rate, Reading }
 
 // How far back the readings go. A longer window is steadier, but slower to notice a turn.
-const window = 30m
+pub const window = 30m
 
 // A reading that comes sooner than this after the last sample is left out. That keeps a fit to 61
 // samples, however fast a probe publishes, and no slope is taken over a mere instant.
