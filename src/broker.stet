@@ -7,6 +7,10 @@ import ./pond { Notices, Pond, SessionId, SilenceLimit }
 import ./subscription { Notice, Subscription }
 import ./units { AeratorReport, Oxygen }
 
+// With the lists of tokens, these two bound the state's size.
+const max_outbox_size = 10_000
+const max_sessions_per_worker = 8
+
 const check_interval = 1s
 const mail_arrived = tasks.Notify.new()
 
@@ -15,7 +19,11 @@ pub shared port Shared = SharedState<Broker>
 pub data NoSuchPond {}
 pub data Mail { pond_name: Text, notice: Notice }
 
-type Session { outbox: Queue<Mail> = Queue() }
+// Why the broker ends a session. The worker is told the case's name, after the mail that's waiting.
+pub type Dismissal = too_slow | replaced
+pub data Pickup { mail: List<Mail>, dismissal: Dismissal? }
+
+type Session { worker: Text, outbox: Queue<Mail> = Queue(), dismissal: Dismissal? = none }
 
 pub type Broker {
   ponds: Table<Text, Pond> = Table(),
@@ -88,10 +96,19 @@ pub fn Broker.check_ponds(edit self, edit tx: Tx, now: MonotonicTime) {
   }
 }
 
-pub fn Broker.open_session(edit self) -> SessionId {
+// A phone that loses its signal leaves a dead session behind. So a worker who has too many loses
+// the oldest, and is never refused the new one.
+pub fn Broker.open_session(edit self, edit tx: Tx, worker: Str) -> SessionId {
+  open =
+    @sessions.keys_where((_, session) => session.worker == worker and session.dismissal is none)
+  if open.size >= max_sessions_per_worker and open.min() is some(oldest) {
+    @sessions.at_to_edit(oldest).dismissal = :replaced
+    tx.wake_all(mail_signal(oldest))
+  }
+
   id = @next_session
   @next_session += 1
-  @sessions.put(id, Session {})
+  @sessions.put(id, Session { worker })
   id
 }
 
@@ -106,18 +123,30 @@ pub fn Broker.close_session(edit self, id: SessionId) {
 // What a session's task waits on for `has_mail` to become true.
 pub fn mail_signal(id: SessionId) -> tasks.Notify { mail_arrived.derive(Int(id)) }
 
-pub fn Broker.has_mail(self, id: SessionId) -> Bool { not @sessions.at(id).outbox.is_empty() }
+pub fn Broker.has_mail(self, id: SessionId) -> Bool {
+  session = @sessions.at(id)
+  not session.outbox.is_empty() or session.dismissal is not none
+}
 
-pub fn Broker.take_mail(edit self, id: SessionId) -> List<Mail> {
+pub fn Broker.take_mail(edit self, id: SessionId) -> Pickup {
   edit session = @sessions.at_to_edit(id)
   var taken = List<Mail>()
   while session.outbox.pop_front() is some(mail) { taken.push(mail) }
-  taken
+  Pickup { mail: taken, dismissal: session.dismissal }
 }
 
+// A worker whose outbox is full is dismissed, so that nobody stays connected with a gap in their
+// notices.
 fn Broker.post(edit self, edit tx: Tx, pond_name: Str, notices: Notices) {
   for id, notice in notices {
-    @sessions.at_to_edit(id).outbox.push_back(Mail { pond_name, notice })
+    edit session = @sessions.at_to_edit(id)
+    if session.dismissal is not none { continue }
+    if session.outbox.size() < max_outbox_size {
+      session.outbox.push_back(Mail { pond_name, notice })
+    } else {
+      session.dismissal = :too_slow
+    }
+
     tx.wake_all(mail_signal(id))
   }
 }

@@ -1,7 +1,7 @@
 // These tests run the real main on a simulated network and clock, so a wait takes no time and a
 // race can be repeated.
 import tasks
-import server/scenarios { checkpoint, close, send_sigterm, wait, write_bytes }
+import server/scenarios { checkpoint, close, send_sigterm, wait, write_bytes, write_bytes_until }
 
 with scenarios
 
@@ -176,6 +176,42 @@ test "workers who subscribe as a low reading arrives each get it once" {
     }))
 
     for i, name in workers { expect (replies[i] + receive(name)).count("low north") == 1 }
+  })
+}
+
+test "a worker who stops reading delays nobody, and gets no gaps before being dismissed" {
+  set_time_limit(120s)
+  with_server(() => {
+    connect_probe("north")
+    _ = subscribe("ann", "north 3 20")
+    _ = subscribe("bob", "north 3 20")
+
+    var expected = ""
+    for batch in 0..25 {
+      expect send("north", "oxygen 2.{batch.zero_pad(2)}\n".repeat(500)) == "ok\n".repeat(500)
+      notices = "low north oxygen=2.{batch.zero_pad(2)} age=0 trend=none crossing=0\n".repeat(500)
+      expect receive("bob") == notices
+      expected.add(notices)
+    }
+
+    reply = write_bytes_until("ann", "", 10s, _ => false)
+    expect reply.is_closed()
+    text = reply.bytes().utf8_lossy()
+    received = text.strip_suffix("bye too_slow\n") else panic("Ann wasn't dismissed")
+    expect expected.starts_with(received)
+    expect received.count("\n") > 10_000
+  })
+}
+
+test "a worker's ninth connection replaces their oldest" {
+  with_server(() => {
+    connect_worker("bob")
+    for i in 1..=9 {
+      expect send("phone-{i}", "worker {token_of("ann")}\n") == "ok\n"
+    }
+
+    expect receive("phone-1") == "bye replaced\n"
+    for name in ["phone-2", "phone-9", "bob"] { expect send(name, "ping\n") == "ok\n" }
   })
 }
 

@@ -16,7 +16,7 @@ pub const options: listener.Options = listener.Options {
   read_timeout: 60s,
   shutdown_timeout: 4s,
   files_per_connection: 0,
-  limits: tasks.Limits { cpu: :per_slice(10s), memory: 4 << 20 },
+  limits: tasks.Limits { cpu: :per_slice(10s), memory: 16 << 20 },  // room for a full outbox
 }
 
 // A probe's token is listed under the name of its pond.
@@ -33,8 +33,9 @@ pub fn handle_connection(edit connection: Connection, credentials: Credentials) 
       pond_name = verify(edit connection, token, credentials.probes) else return
       serve_probe(edit connection, pond_name)
     }
-    :worker(token) => if verify(edit connection, token, credentials.workers) is not none {
-      serve_worker(edit connection)
+    :worker(token) => {
+      worker = verify(edit connection, token, credentials.workers) else return
+      serve_worker(edit connection, worker)
     }
   }
 }
@@ -83,8 +84,11 @@ fn close_session(id: SessionId) {
 }
 
 // Only this task writes to the worker's socket, so a slow worker delays nobody else.
-fn serve_worker(edit connection: Connection) {
-  session = OpenSession { id: shared_state.change(Shared, (state, _) => state.open_session()) }
+fn serve_worker(edit connection: Connection, worker: Str) {
+  session = OpenSession {
+    id: shared_state.change(Shared, (state, tx) => state.open_session(edit tx, worker)),
+  }
+
   connection.idle_timeout = forever  // A worker may only listen. TCP keepalive drops a dead one.
   loop {
     connection.mark_idle()
@@ -96,10 +100,13 @@ fn serve_worker(edit connection: Connection) {
 
     // Nothing waits between taking the mail and running the command. So a reply comes after every
     // earlier notice, and before any that the command causes.
+    pickup = shared_state.change(Shared, (state, _) => state.take_mail(session.id))
     var output = ""
-    for mail in shared_state.change(Shared, (state, _) => state.take_mail(session.id)) {
+    for mail in pickup.mail {
       output.add(protocol.notice_line(mail.pond_name, mail.notice))
     }
+
+    if pickup.dismissal is some(reason) { return connection.send("{output}bye {reason.name}\n") }
 
     if request is some(line) {
       output.add(answer_worker(session.id, line) catch refusal { "error {refusal.name}\n" })
