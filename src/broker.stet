@@ -4,8 +4,8 @@
 import shared_state { Queue, SharedState, Table, Tx, Visitor }
 import tasks
 import ./pond { Notices, Pond, SessionId, SilenceLimit }
-import ./subscription { Notice, Subscription }
-import ./units { AeratorReport, Oxygen }
+import ./subscription { Notice }
+import ./units { AeratorReport, LeadTime, Level, Oxygen }
 
 // With the lists of tokens, these two bound the state's size.
 const max_outbox_size = 10_000
@@ -76,11 +76,12 @@ pub fn Broker.subscribe(
   edit tx: Tx,
   pond_name: Str,
   session: SessionId,
-  take subscription: Subscription,
+  level: Level,
+  lead_time: LeadTime,
   now: MonotonicTime,
 ) {
   edit pond = @ponds.get_to_edit(pond_name) else fail NoSuchPond {}
-  notices = pond.subscribe(session, subscription, now)
+  notices = pond.subscribe(session, level, lead_time, now)
   @post(edit tx, pond_name, notices)
 }
 

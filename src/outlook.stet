@@ -1,13 +1,33 @@
 // Projects when a pond's oxygen will cross a level.
-import ./units { Level, Rate, Reading }
+import ./units { LeadTime, Level, Rate, Reading }
 
 // What's known of a pond: its latest reading, and its trend if it has one yet.
 pub data Outlook { reading: Reading, rate: Rate? }
+
+// Whether the pond is below the level, or falling along a line that's at or below it by `ahead`
+// from now. The sides are in thousandths of a mg/L, times the microseconds in an hour.
+pub spec fn Outlook.crosses_within(
+  self,
+  level: Level,
+  ahead: Duration,
+  now: MonotonicTime,
+) -> Bool {
+  if @reading.oxygen < level { return true }
+  rate = @rate else return false
+  elapsed = (now - @reading.at).micros() + ahead.micros()
+  rate < 0
+    and @reading.oxygen.units * 36_000_000_000 + rate.units * elapsed
+      <= level.units * 36_000_000_000
+}
 
 // How long until the oxygen reaches the level. It's zero if that time has come, and none if the
 // pond isn't heading there. The projection starts from the latest reading and not from the middle
 // of the fitted ones, so a sudden drop counts at once.
 pub fn Outlook.time_to_cross(self, level: Level, now: MonotonicTime) -> Duration? {
+  claim every lead_time: LeadTime {
+    (result is some(left) and left <= lead_time) == @crosses_within(level, lead_time, now)
+  }
+
   if @reading.oxygen < level { return 0s }
   rate = try @rate
   if rate >= 0 { return none }

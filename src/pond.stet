@@ -2,11 +2,12 @@
 import ./outlook { Outlook }
 import ./subscription { Notice, Subscription }
 import ./trend { Trend }
-import ./units { AeratorNumber, AeratorReport, Oxygen, Reading }
+import ./units { AeratorNumber, AeratorReport, LeadTime, Level, Oxygen, Reading }
 
 // Names one connection of a worker.
 pub type SessionId = distinct Int
 
+pub type Subscriptions = Map<SessionId, Subscription>
 pub type Notices = Map<SessionId, Notice>
 
 // How old a pond's latest reading may get before the pond is unknown. It's no longer than the
@@ -18,48 +19,130 @@ pub type Pond {
   pub readonly latest: Reading? = none,
   pub readonly trend: Trend = Trend(),
   pub readonly aerators: Map<AeratorNumber, Bool> = Map(),  // whether each was last reported on
-  pub readonly subscriptions: Map<SessionId, Subscription> = Map(),
+  pub readonly subscriptions: Subscriptions = Map(),
 }
+  // At the same level, nobody is under a warning unless all who have a longer lead time are too.
+  claim every _, near in @subscriptions {
+    every _, far in @subscriptions {
+      if far.level == near.level and far.lead_time >= near.lead_time and is_warned(near) {
+        is_warned(far)
+      }
+    }
+  }
 
 pub fn Pond.new(silence_limit: SilenceLimit) -> Pond { Pond { silence_limit } }
 
+spec fn is_warned(subscription: Subscription) -> Bool {
+  subscription.last_told is some(status) and status.is_warning
+}
+
+// Whether the last thing that each subscriber was told is true now.
+spec fn Pond.is_everyone_informed(self, now: MonotonicTime) -> Bool {
+  every _, subscription in @subscriptions { subscription.is_informed(@outlook(now), now) }
+}
+
+// Whether everyone in `before` is still subscribed, and `notices` has all that they've been told
+// since. Nobody else gets one.
+spec fn accounts_for(
+  notices: Notices,
+  before: Subscriptions,
+  after: Subscriptions,
+  outlook: Outlook?,
+  is_new_reading: Bool,
+) -> Bool {
+  every session: SessionId {
+    match before.get(session) {
+      some(earlier) => after.get(session) is some(later)
+        and later.follows(earlier, notices.get(session), outlook, is_new_reading)
+      none => not after.has(session) and not notices.has(session)
+    }
+  }
+}
+
 pub fn Pond.publish(edit self, oxygen: Oxygen, now: MonotonicTime) -> Notices {
+  claim @latest == Reading { oxygen, at: now }
+  claim @is_everyone_informed(now)
+  claim accounts_for(result, old @subscriptions, @subscriptions, @outlook(now), true)
+
+  // A reading below someone's level goes to them, whatever the trend and whatever came before.
+  claim every session, subscription in old @subscriptions {
+    if oxygen < subscription.level {
+      result.get(session) is some(notice)
+        and notice.status is :low
+        and notice.figures?.oxygen == oxygen
+    }
+  }
+
   reading = Reading { oxygen, at: now }
   @latest = reading
   @trend.add(reading)
-  @notify(is_new_reading: true, now)
+  notify(edit @subscriptions, @outlook(now), is_new_reading: true, now)
 }
 
 // A switch starts the trend afresh. A report that repeats the last one isn't a switch, or a
 // controller that sent its state with every reading would keep the pond from ever having a trend.
 pub fn Pond.report_aerator(edit self, report: AeratorReport, now: MonotonicTime) -> Notices {
+  claim @aerators.get(report.number) == report.is_on
+  claim if (old @aerators).get(report.number) == report.is_on {
+    @trend == old @trend
+  } else {
+    @trend.samples.is_empty() and @trend.rate is none
+  }
+
+  claim @latest == old @latest
+  claim @is_everyone_informed(now)
+  claim accounts_for(result, old @subscriptions, @subscriptions, @outlook(now), false)
+
   if @aerators.get(report.number) != report.is_on {
     @aerators[report.number] = report.is_on
     @trend = Trend()
   }
 
-  @notify(is_new_reading: false, now)
+  @check(now)
 }
 
 // This replaces any subscription that the session already has here.
 pub fn Pond.subscribe(
   edit self,
   session: SessionId,
-  take subscription: Subscription,
+  level: Level,
+  lead_time: LeadTime,
   now: MonotonicTime,
 ) -> Notices {
-  @subscriptions[session] = subscription
-  @notify(is_new_reading: false, now)
+  claim @subscriptions.get(session) is some(added)
+    and added.level == level
+    and added.lead_time == lead_time
+  claim result.get(session) is some(notice) and @subscriptions[session].last_told == notice.status
+  claim every other, earlier in old @subscriptions {
+    other == session
+      or (@subscriptions.get(other) is some(later)
+        and later.follows(earlier, result.get(other), @outlook(now), false))
+  }
+
+  claim @latest == old @latest and @trend == old @trend
+  claim @is_everyone_informed(now)
+
+  outlook = @outlook(now)
+  @subscriptions[session] = Subscription(level, lead_time)
+  notify(edit @subscriptions, outlook, is_new_reading: false, now)
 }
 
 pub fn Pond.unsubscribe(edit self, session: SessionId) { @subscriptions.swap_remove(session) }
 
 // This is called between readings, since time alone can bring a crossing within someone's lead
 // time, or show that the probe is silent.
-pub fn Pond.check(edit self, now: MonotonicTime) -> Notices { @notify(is_new_reading: false, now) }
+pub fn Pond.check(edit self, now: MonotonicTime) -> Notices {
+  claim identical(self, Pond { ..old self, subscriptions: @subscriptions })
+  claim @is_everyone_informed(now)
+  claim accounts_for(result, old @subscriptions, @subscriptions, @outlook(now), false)
+
+  notify(edit @subscriptions, @outlook(now), is_new_reading: false, now)
+}
 
 // Whether `check` has anything to say.
 pub fn Pond.has_news(self, now: MonotonicTime) -> Bool {
+  claim result or @is_everyone_informed(now)
+
   outlook = @outlook(now)
   @subscriptions.any(
     (_, subscription) => subscription.last_told != subscription.status(outlook, now)
@@ -68,16 +151,38 @@ pub fn Pond.has_news(self, now: MonotonicTime) -> Bool {
 
 // It's none while the probe is silent, so nothing can be projected from a stale reading.
 pub fn Pond.outlook(self, now: MonotonicTime) -> Outlook? {
+  claim (result is none) == (@latest is not some(latest) or now - latest.at > @silence_limit)
+  claim if result is some(known) { @latest == known.reading and known.rate == @trend.rate }
+
   reading = try @latest
   if now - reading.at > @silence_limit { return none }
   Outlook { reading, rate: @trend.rate }
 }
 
 // All subscribers are judged together, on the same facts at the same time.
-fn Pond.notify(edit self, is_new_reading: Bool, now: MonotonicTime) -> Notices {
-  outlook = @outlook(now)
+fn notify(
+  edit subscriptions: Subscriptions,
+  outlook: Outlook?,
+  is_new_reading: Bool,
+  now: MonotonicTime,
+) -> Notices {
+  claim every _, subscription in subscriptions { subscription.is_informed(outlook, now) }
+  claim accounts_for(result, old subscriptions, subscriptions, outlook, is_new_reading)
+
   var notices = Notices()
-  for session, edit subscription in @subscriptions {
+  for session, edit subscription in subscriptions {
+    invariant every other: SessionId {
+      match (old subscriptions).get(other) {
+        some(earlier) => subscriptions.get(other) is some(later)
+          and if _rest.has(other) {
+            later == earlier and not notices.has(other)
+          } else {
+            later.follows(earlier, notices.get(other), outlook, is_new_reading)
+          }
+        none => not subscriptions.has(other) and not notices.has(other)
+      }
+    }
+
     if subscription.update(outlook, is_new_reading, now) is some(notice) {
       notices[session] = notice
     }

@@ -12,8 +12,8 @@ fn told(notices: Notices, session: SessionId) -> Status? { notices.get(session)?
 fn falling_pond() -> Pond {
   var pond = Pond(5m)
   _ = pond.publish(4.6, at(0m))
-  _ = pond.subscribe(ann, Subscription(3, 70m), at(0m))
-  _ = pond.subscribe(bob, Subscription(3, 68m), at(0m))
+  _ = pond.subscribe(ann, 3, 70m, at(0m))
+  _ = pond.subscribe(bob, 3, 68m, at(0m))
   expect pond.publish(4.5, at(5m)).is_empty()
   pond
 }
@@ -42,7 +42,7 @@ test "a warning that falls due between readings doesn't wait for the next, and i
 
 test "a low reading is forwarded while the trend is rising" {
   var pond = Pond(5m)
-  _ = pond.subscribe(ann, Subscription(3, 0s), at(0m))
+  _ = pond.subscribe(ann, 3, 0s, at(0m))
   for minute in 0..10 {
     _ = pond.publish(Oxygen.units(400 + 10 * minute), at(1m * minute))
   }
@@ -54,7 +54,7 @@ test "a low reading is forwarded while the trend is rising" {
 
 test "the readings go on for ten minutes after the last warning, and end with an all-clear" {
   var pond = Pond(5m)
-  _ = pond.subscribe(ann, Subscription(3, 20m), at(0m))
+  _ = pond.subscribe(ann, 3, 20m, at(0m))
   expect told(pond.publish(2.9, at(0m)), ann) == :low
   for minute in 1..10 {
     expect told(pond.publish(3.1, at(1m * minute)), ann) == :easing

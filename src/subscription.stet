@@ -28,7 +28,42 @@ pub fn Subscription.new(level: Level, lead_time: LeadTime) -> Subscription {
   Subscription { level, lead_time }
 }
 
+// Whether this is a true thing to tell the worker. A warning is true exactly when the crossing is
+// within their lead time, so `easing` and `clear` never are then.
+pub spec fn Subscription.is_true(
+  self,
+  status: Status,
+  outlook: Outlook?,
+  now: MonotonicTime,
+) -> Bool {
+  known = outlook else return status is :unknown
+  status is not :unknown
+    and (status is :low) == (known.reading.oxygen < @level)
+    and status.is_warning == known.crosses_within(@level, @lead_time, now)
+}
+
+pub spec fn Subscription.is_informed(self, outlook: Outlook?, now: MonotonicTime) -> Bool {
+  @last_told is some(status) and @is_true(status, outlook, now)
+}
+
+// Whether `notice` accounts for the step from `before` to this: `last_told` changes only by a
+// notice, which has the pond's latest reading, and a new reading is withheld only if it's clear.
+pub spec fn Subscription.follows(
+  self,
+  before: Subscription,
+  notice: Notice?,
+  outlook: Outlook?,
+  is_new_reading: Bool,
+) -> Bool {
+  if @level != before.level or @lead_time != before.lead_time { return false }
+  sent = notice
+    else return @last_told == before.last_told and (@last_told == :clear or not is_new_reading)
+  @last_told == sent.status and sent.figures?.oxygen == outlook?.reading.oxygen
+}
+
 pub fn Subscription.status(self, outlook: Outlook?, now: MonotonicTime) -> Status {
+  claim @is_true(result, outlook, now)
+
   known = outlook else return :unknown
   if known.reading.oxygen < @level { return :low }
   if known.time_to_cross(@level, now) is some(left) and left <= @lead_time { return :falling }
@@ -50,6 +85,9 @@ pub fn Subscription.update(
   is_new_reading: Bool,
   now: MonotonicTime,
 ) -> Notice? {
+  claim @is_informed(outlook, now)
+  claim @follows(old self, result, outlook, is_new_reading)
+
   status = @status(outlook, now)
   if @last_told == status and (status is :clear or not is_new_reading) { return none }
 

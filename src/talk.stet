@@ -8,7 +8,6 @@ import server/listener { Connection }
 import ./broker { Shared }
 import ./pond { SessionId }
 import ./protocol { max_line_size }
-import ./subscription { Subscription }
 
 const probe_idle_timeout = 1h
 
@@ -121,7 +120,7 @@ fn answer_worker(session: SessionId, line: [u8]) -> Text {
   now = Clock.monotonic()
   shared_state.change(Shared, (state, tx) => match command {
     :subscribe(pond_name, level, lead_time) => {
-      state.subscribe(edit tx, pond_name, session, Subscription(level, lead_time), now)
+      state.subscribe(edit tx, pond_name, session, level, lead_time, now)
     }
     :unsubscribe(pond_name) => state.unsubscribe(pond_name, session)
     :aerator(pond_name, report) => state.report_aerator(edit tx, pond_name, report, now)
