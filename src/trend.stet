@@ -16,10 +16,27 @@ pub type Trend {
   pub readonly samples: List<Reading> = [],  // oldest first
   pub readonly rate: Rate? = none,           // none until the samples span enough time
 }
+  // No slope is taken over an instant, or over more than the window.
+  claim is_spaced(@samples)
+  claim @rate == fit(@samples)
+
+spec fn is_spaced(samples: [Reading]) -> Bool {
+  every j in 0..samples.size {
+    every i in 0..j { min_spacing <= samples[j].at - samples[i].at <= window }
+  }
+}
+
+spec fn keeps_falling(samples: [Reading]) -> Bool {
+  every j in 0..samples.size {
+    every i in 0..j { samples[j].oxygen < samples[i].oxygen }
+  }
+}
 
 pub fn Trend.new() -> Trend { Trend {} }
 
 pub fn Trend.add(edit self, reading: Reading) {
+  claim every sample in @samples { sample == reading or (old @samples).has(sample) }
+
   if @samples.last() is some(last) and reading.at - last.at < min_spacing { return }
   @samples.retain(sample => reading.at - sample.at <= window)
   @samples.push(reading)
@@ -27,11 +44,24 @@ pub fn Trend.add(edit self, reading: Reading) {
 }
 
 fn fit(samples: [Reading]) -> Rate? {
+  proved require is_spaced(samples)
+  claim (result is none)
+    == (samples.is_empty() or samples[samples.size - 1].at - samples[0].at < min_span)
+
+  // However slow a steady fall is, rounding never hides it.
+  claim if keeps_falling(samples) and result is some(rate) { rate < 0 }
+
   if (try samples.last()).at - samples[0].at < min_span { return none }
   median(pairwise_slopes(samples))
 }
 
 fn pairwise_slopes(samples: [Reading]) -> List<Rate> {
+  proved require is_spaced(samples)
+  claim 2 * result.size == samples.size * (samples.size - 1)
+  claim if keeps_falling(samples) {
+    every rate in result { rate < 0 }
+  }
+
   var slopes = List<Rate>()
   for i, later in samples {
     for earlier in samples[..i] { slopes.push(slope(earlier, later)) }
@@ -47,6 +77,10 @@ fn slope(earlier: Reading, later: Reading) -> Rate {
 }
 
 fn median(slopes: [Rate]) -> Rate {
+  require not slopes.is_empty()
+  claim 2 * slopes.count(rate => rate < result) <= slopes.size
+  claim 2 * slopes.count(rate => rate > result) <= slopes.size
+
   sorted = slopes.sorted()
   lower = sorted[(sorted.size - 1) / 2]
   upper = sorted[sorted.size / 2]
