@@ -1,0 +1,139 @@
+// Compares a Pond with a plain model that's written from SPEC.md and NOTES.md. The model keeps the
+// whole history, works in floating point, and calls none of the real code.
+import random
+import ./pond { Notices, Pond, SessionId }
+import ./units { AeratorReport, LeadTime, Level, Oxygen }
+
+data Point { second: Int, oxygen: F64 }
+
+data Worker {
+  level: Level,
+  lead_time: LeadTime,
+  told: Text = "",
+  warned: Int? = none,
+  first_warned: Int? = none,
+}
+
+type Model {
+  second: Int = 0,
+  latest: Point? = none,
+  since_switch: List<Point> = [],
+  aerators: List<Bool?> = [none, none],
+  workers: List<Worker>,
+}
+
+// In mg/L per hour.
+fn Model.trend(self) -> F64? {
+  var spaced = List<Point>()
+  for point in @since_switch {
+    if spaced.is_empty() or point.second >= spaced[spaced.size - 1].second + 30 {
+      spaced.push(point)
+    }
+  }
+
+  newest = (try spaced.last()).second
+  points = spaced.filter(point => point.second >= newest - 1800)
+  if newest - points[0].second < 180 { return none }
+
+  var slopes = List<F64>()
+  for a in points {
+    for b in points {
+      if a.second < b.second {
+        slopes.push(3600 * (b.oxygen - a.oxygen) / F64(b.second - a.second))
+      }
+    }
+  }
+
+  slopes.sort_by(slope => slope)
+  middle = slopes.size / 2
+  if slopes.size % 2 == 1 { slopes[middle] } else { (slopes[middle - 1] + slopes[middle]) / 2 }
+}
+
+fn Model.status(self, worker: Worker, trend: F64?) -> Text {
+  latest = @latest else return "unknown"
+  if @second - latest.second > 300 { return "unknown" }
+  if latest.oxygen < F64(worker.level) { return "low" }
+
+  // The true projection is a multiple of 1 / 3,600,000, so the allowance only settles exact ties.
+  hours = F64(@second - latest.second + worker.lead_time.seconds()) / 3600
+  if trend is some(rate) and rate < 0 and latest.oxygen + rate * hours <= F64(worker.level) + 1e-8 {
+    return "falling"
+  }
+
+  warned = worker.warned else return "clear"
+  if trend is not none and latest.second >= warned + 600 { "clear" } else { "easing" }
+}
+
+fn Model.compare(edit self, real: Pond, notices: Notices, is_reading: Bool) {
+  // The real trend is rounded down twice, to thousandths. Once it's checked, the model uses it.
+  trend = real.trend.rate.map(rate => F64(rate))
+  match @trend() {
+    some(exact) => expect trend is some(rounded) and -1e-8 < exact - rounded < 0.0015
+    none => expect trend is none
+  }
+
+  for i in 0..@workers.size {
+    status = @status(@workers[i], trend)
+    edit worker = @workers[i]
+    is_sent = status != worker.told or (is_reading and status != "clear")
+    expect (notices.get(SessionId(i))?.status.name else "") == if is_sent { status } else { "" }
+    if not is_sent { continue }
+
+    worker.told = status
+    if status == "clear" { worker.warned = none }
+    if status == "low" or status == "falling" {
+      worker.warned = @second
+      worker.first_warned = worker.first_warned else @second
+    }
+  }
+
+  for near in @workers {
+    first = near.first_warned else continue
+    for far in @workers.filter(far => far.level == near.level and far.lead_time > near.lead_time) {
+      expect far.first_warned is some(second) and second <= first
+    }
+  }
+}
+
+// A night of wandering oxygen, with bursts, gaps, wild readings and switches.
+test "a pond agrees with a plain model through a random night" (seed: u64) {
+  var rng = random.new(seed), real = Pond(5m), model = Model { workers: [] }
+  start = Clock.monotonic()
+  for i in 0..6 {
+    level = Level.units(300 + 50 * (i % 2))
+    lead_time = 1m * rng.below(120)
+    model.workers.push(Worker { level, lead_time })
+    notices = real.subscribe(SessionId(i), level, lead_time, start)
+    model.compare(real, notices, is_reading: false)
+  }
+
+  gaps = [0, 1, 29, 30, 30, 60, 60, 60, 60, 60, 120, 180, 300, 301]
+  var hundredths = 300 + rng.below(300), drift = 0
+  for _ in 0..120 {
+    model.second += if rng.below(100) == 0 { 1800 } else { gaps[rng.below(gaps.size)] }
+    now = start + 1s * model.second
+    if rng.below(20) == 0 { drift = rng.below(13) - 7 }
+    match rng.below(40) {
+      0 => {
+        report = AeratorReport { number: rng.below(2), is_on: rng.below(2) == 0 }
+        if model.aerators[report.number] != report.is_on { model.since_switch.clear() }
+        model.aerators[report.number] = report.is_on
+        notices = real.report_aerator(report, now)
+        model.compare(real, notices, is_reading: false)
+      }
+      1..=10 => {
+        notices = if real.has_news(now) { real.check(now) } else { Notices() }
+        model.compare(real, notices, is_reading: false)
+      }
+      else => {
+        hundredths = max(hundredths + drift + rng.below(5) - 2, 0)
+        oxygen = Oxygen.units(if rng.below(30) == 0 { rng.below(10_501) - 500 } else { hundredths })
+        point = Point { second: model.second, oxygen: F64(oxygen) }
+        model.latest = point
+        model.since_switch.push(point)
+        notices = real.publish(oxygen, now)
+        model.compare(real, notices, is_reading: true)
+      }
+    }
+  }
+}
