@@ -113,12 +113,19 @@ pub fn Broker.open_session(edit self, edit tx: Tx, worker: Str) -> SessionId {
   id
 }
 
-pub fn Broker.close_session(edit self, id: SessionId) {
-  for name in @ponds.keys_where((_, pond) => pond.subscriptions.has(id)) {
-    @ponds.at_to_edit(name).unsubscribe(id)
+// Each pond gets a change of its own. A change copies the rows that it edits, and on a large farm
+// all of them at once wouldn't fit in a connection's memory. The session goes last, so that every
+// subscription has one.
+pub fn close_session(id: SessionId) {
+  names = shared_state.read(
+    Shared,
+    broker => broker.ponds.keys_where((_, pond) => pond.subscriptions.has(id)),
+  )
+  for name in names {
+    shared_state.change(Shared, (broker, _) => broker.ponds.at_to_edit(name).unsubscribe(id))
   }
 
-  @sessions.remove(id)
+  shared_state.change(Shared, (broker, _) => broker.sessions.remove(id))
 }
 
 // What a session's task waits on for `has_mail` to become true.

@@ -78,8 +78,9 @@ fn answer_probe(pond_name: Str, line: [u8]) -> Text {
 // However a worker's connection ends, even in a panic, dropping this ends its subscriptions.
 unique type OpenSession { id: SessionId } cleanup close_session(id)
 
+// In a shutdown the state is about to go, and tidying it would hold up the other goodbyes.
 fn close_session(id: SessionId) {
-  shared_state.change(Shared, (state, _) => state.close_session(id))
+  if not listener.is_draining() { broker.close_session(id) }
 }
 
 // Only this task writes to the worker's socket, so a slow worker delays nobody else.
