@@ -215,6 +215,26 @@ test "a worker's ninth connection replaces their oldest" {
   })
 }
 
+test "a reading that's cut off by a lost connection isn't published" {
+  with_server(() => {
+    connect_probe("north")
+    _ = subscribe("ann", "north 3 20")
+    expect send("north", "oxygen 1") == ""  // It was going to be 12.5.
+    close("north")
+    expect receive("ann") == ""
+  })
+}
+
+test "a worker who only listens is still there hours later" {
+  with_server(() => {
+    _ = subscribe("ann", "north 3 20")
+    wait(8h)
+    connect_probe("north")
+    publish("north", "2")
+    expect receive("ann") == "low north oxygen=2.00 age=0 trend=none crossing=0\n"
+  })
+}
+
 test "a client that doesn't sign in is disconnected" {
   with_server(() => {
     (line, goodbye) = each(
