@@ -16,3 +16,15 @@
 5. The trend is the median of the pairwise slopes, and no reading from before an aerator switched counts toward it.
 6. I'm never given the all-clear while the pond is low, or due to be within my lead time.
 7. Nobody else's slow phone or bad input delays my warnings, and only a pond's own probe can publish its readings.
+
+## Other rules that a user would notice
+- A reading is timed when it arrives. A probe that has been offline should send its current reading, and not a backlog.
+- A reading that comes within 30 seconds of the last one that the trend took is left out of the trend. It's still forwarded, and the crossing is still projected from it.
+- The crossing is projected from the latest reading, at the trend's rate. So one low reading in a falling pond can bring a warning early, and one high one can hold it back until the next.
+- A reading that equals the level isn't below it. If the trend is falling, its crossing is now.
+- The trend is rounded down to 0.001 mg/L an hour, which errs toward an early warning.
+- The first report of an aerator counts as a switch. One that repeats the aerator's last reported state doesn't, so report "off" as well as "on".
+- Any worker may subscribe to any pond, and report any aerator.
+- Only a valid reading shows that a probe is alive. An aerator report or a fault code doesn't, and closing the connection doesn't make the pond unknown any sooner.
+- Nothing is projected for an unknown pond. A warning that stood before the silence still needs its all-clear after it.
+- Subscribing again starts over: an earlier warning is forgotten, so the answer may be `clear` where it would have been `easing`.

@@ -1,3 +1,76 @@
 # Enough Time to Get There
 
 A broker that warns fish farm workers of falling oxygen in time for them to reach the pond.
+
+Probes publish readings over TCP. A worker subscribes to a pond with a level and their travel time. The broker fits a trend from the median of pairwise slopes, starting afresh when an aerator switches, and sends each worker the readings once the projected crossing is within their own lead time.
+
+## Running it
+Build it with `stet build`. Each probe's token is listed under its pond's name, and those are the farm's ponds. For real use, make each token from 16 random bytes.
+
+    export PROBE_TOKENS=north:north-0123456789abcdef
+    export WORKER_TOKENS=ann:ann-0123456789abcdef,bob:bob-0123456789abcdef
+    tmp/main --listen 127.0.0.1:7300
+
+`--silence 20m` sets how long a probe may go without a reading. It's 5 minutes by default, and 30 at most. Nothing is saved or encrypted, so use a private network or a tunnel.
+
+To try it, play a worker who is 25 minutes from the north pond and wants it kept at 3 mg/L. In another bash:
+
+    exec 3<>/dev/tcp/127.0.0.1/7300
+    printf 'worker ann-0123456789abcdef\nsubscribe north 3 25\n' >&3
+    cat <&3
+
+In a third, play the probe for four minutes:
+
+    exec 3<>/dev/tcp/127.0.0.1/7300
+    echo 'probe north-0123456789abcdef' >&3
+    for mg in 4.20 4.15 4.10 4.05; do echo "oxygen $mg" >&3; sleep 61; done
+
+The worker sees this, give or take the last digits:
+
+    ok
+    ok
+    unknown north
+    clear north oxygen=4.20 age=0 trend=none crossing=none
+    falling north oxygen=4.05 age=0 trend=-2.951 crossing=1280
+
+## The protocol
+Clients send lines of up to 512 bytes. Each is answered with `ok`, with `error REASON`, or with `bye REASON` as the connection closes. The first line signs in, as `probe TOKEN` or `worker TOKEN`.
+
+| Who | Sends | Meaning |
+|-|-|-|
+| probe | `oxygen 4.25` | A reading in mg/L, from -5 to 100. Places after the second are dropped. |
+| probe | `aerator 1 on` | An aerator, numbered from 0 to 999, is now `on` or `off`. |
+| worker | `subscribe north 3.5 25` | A pond, a level from 0.01 to 100 mg/L, and a lead time from 0 to 1440 whole minutes. It replaces the connection's earlier subscription to that pond. |
+| worker | `unsubscribe north` | |
+| worker | `aerator north 1 on` | The same report, for an aerator that's switched by hand. |
+| worker | `ping` | Does nothing. Send it every minute or so, because a dead connection is as quiet as a healthy pond. |
+
+A worker is sent a notice on subscribing, whenever their status changes, and for every reading unless the pond is `clear`. Ponds are also checked every second, so a warning doesn't wait for the next reading.
+
+    STATUS POND oxygen=MG_PER_L age=SECONDS trend=MG_PER_L_PER_HOUR crossing=SECONDS
+
+| Status | Meaning |
+|-|-|
+| `low` | A warning: the reading is below your level. |
+| `falling` | A warning: the projected crossing is within your lead time. |
+| `easing` | Neither is so now, but the last warning was under ten minutes ago, or there's no new trend yet. |
+| `clear` | No warning stands. With `trend=none`, that only says that the reading isn't below your level. |
+| `unknown` | The probe is silent. The line ends after the pond's name. |
+
+`age` is how old the reading is. `trend` is `none` until the readings span three minutes. `crossing` is the time left until your level, or `none` if the pond isn't heading there.
+
+An `error` is `bad_command`, `bad_oxygen`, `bad_level`, `bad_lead_time`, `bad_aerator` or `no_such_pond`, and changes nothing. A `bye` is `sign_in_first`, `bad_token`, `try_later`, `line_too_long`, `idle` (a probe sent nothing for an hour, or a client took a minute over signing in or one line), `full`, `shutdown`, `too_slow` (10,000 notices were waiting) or `replaced` (it was the oldest of a worker's nine connections). Subscriptions end with their connection, so reconnect and subscribe again.
+
+## What's proved, and what's tested
+These are proved of a pond, for every reading, aerator report, new subscription and check:
+- A reading below a subscriber's level makes a `low` notice for them with that reading, whatever the trend.
+- Afterward, a subscriber's latest notice is a warning exactly when the probe is live and the pond is below their level, or projected to reach it within their lead time. So they aren't told `clear` or `easing` then.
+- Their latest notice is `unknown` exactly when the probe is silent.
+- At the same level, nobody is under a warning unless everyone with a longer lead time is too. So a longer lead time never brings a later first warning.
+- A switch empties the trend, and the trend only ever gains the reading that it's given.
+- The function that takes the median returns a median. If each reading in the trend is lower than the one before, rounding never hides the fall.
+
+These are only tested:
+- The slopes' values, which readings the trend keeps, and when the all-clear comes. They're compared with a plain model over random nights.
+- Parsing, signing in, the check every second, and getting each notice from the pond to the worker's socket, including past a worker who has stopped reading. The real program is run on a simulated network and clock.
+- Size. The built program is run with 500 ponds and 400 workers who subscribe to them all. When every pond goes low together, the 200,000 notices arrive in about half a second.
