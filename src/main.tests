@@ -165,6 +165,43 @@ test "a worker's mistakes leave their subscription alone, until they end it" {
   })
 }
 
+test "unsubscribing ends one connection's subscription to one pond, and no other" {
+  with_server(() => {
+    connect_probe("north")
+    connect_probe("south")
+    _ = subscribe("ann", "north 3 20")
+    expect send("ann", "subscribe south 3 20\n") == "ok\nunknown south\n"
+    _ = subscribe("bob", "north 3 20")
+    expect send("ann's tablet", "worker {token_of("ann")}\nsubscribe north 3 20\n")
+      == "ok\nok\nunknown north\n"
+
+    expect send("ann", "unsubscribe north\n") == "ok\n"
+    publish("north", "2")
+    publish("south", "1")
+    expect receive("ann") == "low south oxygen=1.00 age=0 trend=none crossing=0\n"
+    for name in ["bob", "ann's tablet"] {
+      expect receive(name) == "low north oxygen=2.00 age=0 trend=none crossing=0\n"
+    }
+  })
+}
+
+test "a switch at one pond leaves another pond's trend and warnings alone" {
+  with_server(() => {
+    connect_probe("north")
+    connect_probe("south")
+    connect_worker("bob")
+    publish("north", "4.2")
+    wait(4m - 100ms)
+    publish("north", "4")
+    expect subscribe("ann", "north 3 30").starts_with("falling north ")
+
+    (reporter, line) = each(("south", "aerator 1 on\n"), ("bob", "aerator south 1 on\n"))
+    expect send(reporter, line) == "ok\n"
+    publish("north", "4")
+    expect receive("ann") == "falling north oxygen=4.00 age=0 trend=-3.000 crossing=1200\n"
+  })
+}
+
 // With `only: []` there are no faults, and just the order of the server's tasks changes.
 test "workers who subscribe as a low reading arrives each get it once" {
   with_server(() => {
@@ -212,6 +249,27 @@ test "a worker's ninth connection replaces their oldest" {
 
     expect receive("phone-1") == "bye replaced\n"
     for name in ["phone-2", "phone-9", "bob"] { expect send(name, "ping\n") == "ok\n" }
+  })
+}
+
+test "a connection that has ended doesn't count toward a worker's eight" {
+  with_server(() => {
+    connect_probe("north")
+    _ = subscribe("ann", "north 3 20")
+    hangs_up = each(true, false)
+    for _ in 0..8 {
+      expect send("phone", "worker {token_of("ann")}\nsubscribe north 3 20\n")
+        == "ok\nok\nunknown north\n"
+      if not hangs_up {
+        expect send("phone", "{"x".repeat(600)}\n") == "bye line_too_long\n"
+      }
+
+      close("phone")
+      wait(3s)
+    }
+
+    publish("north", "2")
+    expect receive("ann") == "low north oxygen=2.00 age=0 trend=none crossing=0\n"
   })
 }
 

@@ -1,0 +1,22 @@
+const pond_names: List<Text> = ["north", "south"]
+
+with Shared = new(pond_names, 5m)
+
+fn subscribe_everywhere(worker: Str) -> SessionId {
+  now = Clock.monotonic()
+  shared_state.change(Shared, (broker, tx) => {
+    id = broker.open_session(edit tx, worker)
+    for name in pond_names { broker.subscribe(edit tx, name, id, 3, 20m, now) }
+    id
+  })
+}
+
+test "closing a session leaves nothing of it behind, and leaves the others alone" {
+  closed = subscribe_everywhere("ann")
+  kept = subscribe_everywhere(each("ann", "bob"))
+  close_session(closed)
+
+  broker = shared_state.read(Shared, broker => copy broker)
+  expect broker.sessions.keys() == [kept]
+  for name in pond_names { expect broker.ponds.at(name).subscriptions.keys() == [kept] }
+}
