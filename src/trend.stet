@@ -12,6 +12,9 @@ const min_spacing = 30s
 // Over less time than this, a probe's noise would pass for a steep trend.
 const min_span = 3m
 
+// No slope is steeper than a probe's whole range, 105 mg/L, in `min_spacing`.
+type Slope = Rate where -12_600 <= it <= 12_600
+
 pub type Trend {
   pub readonly samples: List<Reading> = [],  // oldest first
   pub readonly rate: Rate? = none,           // none until the samples span enough time
@@ -45,6 +48,8 @@ pub fn Trend.add(edit self, reading: Reading) {
 
 fn fit(samples: [Reading]) -> Rate? {
   proved require is_spaced(samples)
+  claim never panics
+  claim terminates
   claim (result is none)
     == (samples.is_empty() or samples[samples.size - 1].at - samples[0].at < min_span)
 
@@ -55,14 +60,14 @@ fn fit(samples: [Reading]) -> Rate? {
   median(pairwise_slopes(samples))
 }
 
-fn pairwise_slopes(samples: [Reading]) -> List<Rate> {
+fn pairwise_slopes(samples: [Reading]) -> List<Slope> {
   proved require is_spaced(samples)
   claim 2 * result.size == samples.size * (samples.size - 1)
   claim if keeps_falling(samples) {
     every rate in result { rate < 0 }
   }
 
-  var slopes = List<Rate>()
+  var slopes = List<Slope>()
   for i, later in samples {
     for earlier in samples[..i] { slopes.push(slope(earlier, later)) }
   }
@@ -71,12 +76,14 @@ fn pairwise_slopes(samples: [Reading]) -> List<Rate> {
 }
 
 // Slopes are rounded down, here and in `median`, so that rounding never makes a warning late.
-fn slope(earlier: Reading, later: Reading) -> Rate {
+fn slope(earlier: Reading, later: Reading) -> Slope {
+  proved require later.at - earlier.at >= min_spacing
+
   thousandths = (later.oxygen.units - earlier.oxygen.units) * 10
   Rate.units((thousandths * 1h.micros()).floor_div((later.at - earlier.at).micros()))
 }
 
-fn median(slopes: [Rate]) -> Rate {
+fn median(slopes: [Slope]) -> Rate {
   require not slopes.is_empty()
   claim 2 * slopes.count(rate => rate < result) <= slopes.size
   claim 2 * slopes.count(rate => rate > result) <= slopes.size

@@ -46,3 +46,8 @@ test "a probe that publishes every second still shows a slow fall" {
   expect trend.samples.size == 61
   expect trend.rate == -0.6
 }
+
+test "the steepest slopes that a probe can report still give a trend" {
+  expect trend_of([(0s, 100), (30s, -5), (3m, -5)]).rate == -2100
+  expect trend_of([(0s, -5), (30s, 100), (3m, 100)]).rate == 2100
+}
