@@ -21,12 +21,49 @@ pub type Trend {
 }
   // No slope is taken over an instant, or over more than the window.
   claim is_spaced(@samples)
-  claim @rate == fit(@samples)
+  claim is_trend_of(@samples, @rate)
 
 spec fn is_spaced(samples: [Reading]) -> Bool {
   every j in 0..samples.size {
     every i in 0..j { min_spacing <= samples[j].at - samples[i].at <= window }
   }
+}
+
+// The change from one reading to a later one, in thousandths of a mg/L per hour, rounded down.
+spec fn slope_between(earlier: Reading, later: Reading) -> Int {
+  micros = (later.at - earlier.at).micros()
+  if micros <= 0 { return 0 }
+  ((later.oxygen.units - earlier.oxygen.units) * 36_000_000_000).floor_div(micros)
+}
+
+// The slope between each pair of samples, with every pair taken once.
+spec fn slopes_of(samples: [Reading]) -> [Int] {
+  newest = samples.last() else return []
+  rest = samples[..samples.size - 1]
+  slopes_of(rest) + rest.map(earlier => slope_between(earlier, newest))
+}
+
+// Whether `value` would be at index `rank` if the values were sorted.
+spec fn has_rank(values: [Int], value: Int, rank: Int) -> Bool {
+  values.count(other => other < value) <= rank < values.count(other => other <= value)
+}
+
+// Whether `middle` is the middle value, or halfway between the middle two and rounded down.
+spec fn is_median(values: [Int], middle: Int) -> Bool {
+  any lower: Int {
+    any upper: Int {
+      has_rank(values, lower, (values.size - 1) / 2)
+        and has_rank(values, upper, values.size / 2)
+        and 0 <= lower + upper - 2 * middle <= 1
+    }
+  }
+}
+
+// There's a trend exactly when the samples span enough time, and it's the median of their slopes.
+spec fn is_trend_of(samples: [Reading], trend: Rate?) -> Bool {
+  is_long_enough = samples.last() is some(newest) and newest.at - samples[0].at >= min_span
+  rate = trend else return not is_long_enough
+  is_long_enough and is_median(slopes_of(samples), rate.units)
 }
 
 spec fn keeps_falling(samples: [Reading]) -> Bool {
@@ -50,8 +87,7 @@ fn fit(samples: [Reading]) -> Rate? {
   proved require is_spaced(samples)
   claim never panics
   claim terminates
-  claim (result is none)
-    == (samples.is_empty() or samples[samples.size - 1].at - samples[0].at < min_span)
+  claim is_trend_of(samples, result)
 
   // However slow a steady fall is, rounding never hides it.
   claim if keeps_falling(samples) and result is some(rate) { rate < 0 }
@@ -63,6 +99,7 @@ fn fit(samples: [Reading]) -> Rate? {
 fn pairwise_slopes(samples: [Reading]) -> List<Slope> {
   proved require is_spaced(samples)
   claim 2 * result.size == samples.size * (samples.size - 1)
+  claim result.map(rate => rate.units) == slopes_of(samples)
   claim if keeps_falling(samples) {
     every rate in result { rate < 0 }
   }
@@ -78,6 +115,7 @@ fn pairwise_slopes(samples: [Reading]) -> List<Slope> {
 // Slopes are rounded down, here and in `median`, so that rounding never makes a warning late.
 fn slope(earlier: Reading, later: Reading) -> Slope {
   proved require later.at - earlier.at >= min_spacing
+  claim result.units == slope_between(earlier, later)
 
   thousandths = (later.oxygen.units - earlier.oxygen.units) * 10
   Rate.units((thousandths * 1h.micros()).floor_div((later.at - earlier.at).micros()))
@@ -85,11 +123,26 @@ fn slope(earlier: Reading, later: Reading) -> Slope {
 
 fn median(slopes: [Slope]) -> Rate {
   require not slopes.is_empty()
+  claim is_median(slopes.map(rate => rate.units), result.units)
   claim 2 * slopes.count(rate => rate < result) <= slopes.size
   claim 2 * slopes.count(rate => rate > result) <= slopes.size
 
   sorted = slopes.sorted()
   lower = sorted[(sorted.size - 1) / 2]
   upper = sorted[sorted.size / 2]
+  proof sorting_gives_rank(slopes, (slopes.size - 1) / 2)
+  proof sorting_gives_rank(slopes, slopes.size / 2)
   Rate.units((lower.units + upper.units).floor_div(2))
+}
+
+proof fn sorting_gives_rank(slopes: [Slope], rank: Int) {
+  require 0 <= rank < slopes.size <= 1 << 48
+  claim has_rank(slopes.map(rate => rate.units), slopes.sorted()[rank].units, rank)
+
+  spec sorted = slopes.sorted()
+  spec value = sorted[rank].units
+  prove sorted.count(rate => rate.units < value) <= rank
+  prove sorted.count(rate => rate.units <= value) > rank
+  prove slopes.count(rate => rate.units < value) <= rank
+  prove slopes.count(rate => rate.units <= value) > rank
 }
