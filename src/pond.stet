@@ -30,6 +30,8 @@ pub type Pond {
     }
   }
 
+  claim every method { @silence_limit == old @silence_limit }
+
 pub fn Pond.new(silence_limit: SilenceLimit) -> Pond { Pond { silence_limit } }
 
 spec fn is_warned(subscription: Subscription) -> Bool {
@@ -61,6 +63,8 @@ spec fn accounts_for(
 
 pub fn Pond.publish(edit self, oxygen: Oxygen, now: MonotonicTime) -> Notices {
   claim @latest == Reading { oxygen, at: now }
+  claim @trend.has_taken(old @trend, Reading { oxygen, at: now })
+  claim identical(@aerators, old @aerators)
   claim @is_everyone_informed(now)
   claim accounts_for(result, old @subscriptions, @subscriptions, @outlook(now), true)
 
@@ -83,6 +87,10 @@ pub fn Pond.publish(edit self, oxygen: Oxygen, now: MonotonicTime) -> Notices {
 // controller that sent its state with every reading would keep the pond from ever having a trend.
 pub fn Pond.report_aerator(edit self, report: AeratorReport, now: MonotonicTime) -> Notices {
   claim @aerators.get(report.number) == report.is_on
+  claim every other: AeratorNumber {
+    other == report.number or @aerators.get(other) == (old @aerators).get(other)
+  }
+
   claim if (old @aerators).get(report.number) == report.is_on {
     @trend == old @trend
   } else {
@@ -119,7 +127,7 @@ pub fn Pond.subscribe(
         and later.follows(earlier, result.get(other), @outlook(now), false))
   }
 
-  claim @latest == old @latest and @trend == old @trend
+  claim identical(self, Pond { ..old self, subscriptions: @subscriptions })
   claim @is_everyone_informed(now)
 
   outlook = @outlook(now)
@@ -127,7 +135,16 @@ pub fn Pond.subscribe(
   notify(edit @subscriptions, outlook, is_new_reading: false, now)
 }
 
-pub fn Pond.unsubscribe(edit self, session: SessionId) { @subscriptions.swap_remove(session) }
+pub fn Pond.unsubscribe(edit self, session: SessionId) {
+  claim not @subscriptions.has(session)
+  claim every other: SessionId {
+    other == session or @subscriptions.get(other) == (old @subscriptions).get(other)
+  }
+
+  claim identical(self, Pond { ..old self, subscriptions: @subscriptions })
+
+  @subscriptions.swap_remove(session)
+}
 
 // This is called between readings, since time alone can bring a crossing within someone's lead
 // time, or show that the probe is silent.

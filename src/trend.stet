@@ -72,10 +72,26 @@ spec fn keeps_falling(samples: [Reading]) -> Bool {
   }
 }
 
+// Whether this is `before` once it has been given the reading. Unless that came too soon after the
+// last sample, it's the newest, and the others are all those within the window of it.
+pub spec fn Trend.has_taken(self, before: Trend, reading: Reading) -> Bool {
+  if before.samples.last() is some(last) and reading.at - last.at < min_spacing {
+    return self == before
+  }
+
+  @samples == before.samples.filter(sample => reading.at - sample.at <= window) + [reading]
+}
+
 pub fn Trend.new() -> Trend { Trend {} }
 
 pub fn Trend.add(edit self, reading: Reading) {
+  claim never panics
+  claim @has_taken(old self, reading)
   claim every sample in @samples { sample == reading or (old @samples).has(sample) }
+
+  // The trend never goes stale while readings arrive, and never loses a recent sample.
+  claim @samples.last() is some(newest) and reading.at - newest.at < min_spacing
+  claim every sample in old @samples { reading.at - sample.at > window or @samples.has(sample) }
 
   if @samples.last() is some(last) and reading.at - last.at < min_spacing { return }
   @samples.retain(sample => reading.at - sample.at <= window)
