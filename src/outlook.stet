@@ -20,10 +20,21 @@ pub spec fn Outlook.crosses_within(
       <= level.units * 36_000_000_000
 }
 
+// Whether `left` is the shortest time within which the pond crosses the level, or is none because
+// it never will. The clock doesn't go backward, so this says nothing of a time before the reading.
+pub spec fn Outlook.crosses_in(self, level: Level, left: Duration?, now: MonotonicTime) -> Bool {
+  if now < @reading.at { return true }
+  ahead = left else return @reading.oxygen >= level and not (@rate is some(rate) and rate < 0)
+  ahead >= 0s
+    and @crosses_within(level, ahead, now)
+    and (ahead == 0s or not @crosses_within(level, ahead - 1us, now))
+}
+
 // How long until the oxygen reaches the level. It's zero if that time has come, and none if the
 // pond isn't heading there. The projection starts from the latest reading and not from the middle
 // of the fitted ones, so a sudden drop counts at once.
 pub fn Outlook.time_to_cross(self, level: Level, now: MonotonicTime) -> Duration? {
+  claim @crosses_in(level, result, now)
   claim every lead_time: LeadTime {
     (result is some(left) and left <= lead_time) == @crosses_within(level, lead_time, now)
   }

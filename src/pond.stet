@@ -51,11 +51,12 @@ spec fn accounts_for(
   after: Subscriptions,
   outlook: Outlook?,
   is_new_reading: Bool,
+  now: MonotonicTime,
 ) -> Bool {
   every session: SessionId {
     match before.get(session) {
       some(earlier) => after.get(session) is some(later)
-        and later.follows(earlier, notices.get(session), outlook, is_new_reading)
+        and later.follows(earlier, notices.get(session), outlook, is_new_reading, now)
       none => not after.has(session) and not notices.has(session)
     }
   }
@@ -66,7 +67,7 @@ pub fn Pond.publish(edit self, oxygen: Oxygen, now: MonotonicTime) -> Notices {
   claim @trend.has_taken(old @trend, Reading { oxygen, at: now })
   claim identical(@aerators, old @aerators)
   claim @is_everyone_informed(now)
-  claim accounts_for(result, old @subscriptions, @subscriptions, @outlook(now), true)
+  claim accounts_for(result, old @subscriptions, @subscriptions, @outlook(now), true, now)
 
   // A reading below someone's level goes to them, whatever the trend and whatever came before.
   claim every session, subscription in old @subscriptions {
@@ -99,7 +100,7 @@ pub fn Pond.report_aerator(edit self, report: AeratorReport, now: MonotonicTime)
 
   claim @latest == old @latest
   claim @is_everyone_informed(now)
-  claim accounts_for(result, old @subscriptions, @subscriptions, @outlook(now), false)
+  claim accounts_for(result, old @subscriptions, @subscriptions, @outlook(now), false, now)
 
   if @aerators.get(report.number) != report.is_on {
     @aerators[report.number] = report.is_on
@@ -117,14 +118,19 @@ pub fn Pond.subscribe(
   lead_time: LeadTime,
   now: MonotonicTime,
 ) -> Notices {
+  claim result.has(session)
   claim @subscriptions.get(session) is some(added)
-    and added.level == level
-    and added.lead_time == lead_time
-  claim result.get(session) is some(notice) and @subscriptions[session].last_told == notice.status
+    and added.follows(
+      Subscription(level, lead_time),
+      result.get(session),
+      @outlook(now),
+      false,
+      now,
+    )
   claim every other, earlier in old @subscriptions {
     other == session
       or (@subscriptions.get(other) is some(later)
-        and later.follows(earlier, result.get(other), @outlook(now), false))
+        and later.follows(earlier, result.get(other), @outlook(now), false, now))
   }
 
   claim identical(self, Pond { ..old self, subscriptions: @subscriptions })
@@ -151,7 +157,7 @@ pub fn Pond.unsubscribe(edit self, session: SessionId) {
 pub fn Pond.check(edit self, now: MonotonicTime) -> Notices {
   claim identical(self, Pond { ..old self, subscriptions: @subscriptions })
   claim @is_everyone_informed(now)
-  claim accounts_for(result, old @subscriptions, @subscriptions, @outlook(now), false)
+  claim accounts_for(result, old @subscriptions, @subscriptions, @outlook(now), false, now)
 
   notify(edit @subscriptions, @outlook(now), is_new_reading: false, now)
 }
@@ -184,7 +190,7 @@ fn notify(
   now: MonotonicTime,
 ) -> Notices {
   claim every _, subscription in subscriptions { subscription.is_informed(outlook, now) }
-  claim accounts_for(result, old subscriptions, subscriptions, outlook, is_new_reading)
+  claim accounts_for(result, old subscriptions, subscriptions, outlook, is_new_reading, now)
 
   var notices = Notices()
   for session, edit subscription in subscriptions {
@@ -194,7 +200,7 @@ fn notify(
           and if _rest.has(other) {
             later == earlier and not notices.has(other)
           } else {
-            later.follows(earlier, notices.get(other), outlook, is_new_reading)
+            later.follows(earlier, notices.get(other), outlook, is_new_reading, now)
           }
         none => not subscriptions.has(other) and not notices.has(other)
       }

@@ -25,6 +25,9 @@ pub type Subscription {
 }
 
 pub fn Subscription.new(level: Level, lead_time: LeadTime) -> Subscription {
+  claim result.level == level and result.lead_time == lead_time
+  claim result.last_told is none and result.warned_at is none
+
   Subscription { level, lead_time }
 }
 
@@ -46,19 +49,37 @@ pub spec fn Subscription.is_informed(self, outlook: Outlook?, now: MonotonicTime
   @last_told is some(status) and @is_true(status, outlook, now)
 }
 
-// Whether `notice` accounts for the step from `before` to this: `last_told` changes only by a
-// notice, which has the pond's latest reading, and a new reading is withheld only if it's clear.
+// Whether these are the pond's latest reading, its age, the trend, and the crossing of `level`.
+pub spec fn describes(
+  figures: Figures?,
+  outlook: Outlook?,
+  level: Level,
+  now: MonotonicTime,
+) -> Bool {
+  known = outlook else return figures is none
+  figures is some(given)
+    and given.oxygen == known.reading.oxygen
+    and given.age == now - known.reading.at
+    and given.rate == known.rate
+    and known.crosses_in(level, given.time_to_cross, now)
+}
+
+// Whether `notice` accounts for the step from `before` to this: a subscription changes only by a
+// notice, which is true in every part, and a new reading is withheld only if it's clear.
 pub spec fn Subscription.follows(
   self,
   before: Subscription,
   notice: Notice?,
   outlook: Outlook?,
   is_new_reading: Bool,
+  now: MonotonicTime,
 ) -> Bool {
-  if @level != before.level or @lead_time != before.lead_time { return false }
-  sent = notice
-    else return @last_told == before.last_told and (@last_told == :clear or not is_new_reading)
-  @last_told == sent.status and sent.figures?.oxygen == outlook?.reading.oxygen
+  sent = notice else return self == before and (@last_told == :clear or not is_new_reading)
+  @level == before.level
+    and @lead_time == before.lead_time
+    and @last_told == sent.status
+    and @is_true(sent.status, outlook, now)
+    and describes(sent.figures, outlook, @level, now)
 }
 
 pub fn Subscription.status(self, outlook: Outlook?, now: MonotonicTime) -> Status {
@@ -86,7 +107,7 @@ pub fn Subscription.update(
   now: MonotonicTime,
 ) -> Notice? {
   claim @is_informed(outlook, now)
-  claim @follows(old self, result, outlook, is_new_reading)
+  claim @follows(old self, result, outlook, is_new_reading, now)
 
   status = @status(outlook, now)
   if @last_told == status and (status is :clear or not is_new_reading) { return none }
