@@ -102,6 +102,13 @@ pub fn Pond.report_aerator(edit self, report: AeratorReport, now: MonotonicTime)
   claim @is_everyone_informed(now)
   claim accounts_for(result, old @subscriptions, @subscriptions, @outlook(now), false, now)
 
+  // A switch takes the projection away, but that never turns back a worker who's on their way.
+  claim every session, subscription in old @subscriptions {
+    if is_warned(subscription) and (old @aerators).get(report.number) != report.is_on {
+      @subscriptions[session].last_told != :clear
+    }
+  }
+
   if @aerators.get(report.number) != report.is_on {
     @aerators[report.number] = report.is_on
     @trend = Trend()
@@ -164,7 +171,7 @@ pub fn Pond.check(edit self, now: MonotonicTime) -> Notices {
 
 // Whether `check` has anything to say.
 pub fn Pond.has_news(self, now: MonotonicTime) -> Bool {
-  claim result or @is_everyone_informed(now)
+  claim result != @is_everyone_informed(now)
 
   outlook = @outlook(now)
   @subscriptions.any(

@@ -23,12 +23,20 @@ pub type Subscription {
   pub readonly last_told: Status? = none,
   pub readonly warned_at: MonotonicTime? = none,  // the latest warning since the last all-clear
 }
+  // A warning isn't forgotten before its all-clear.
+  claim if @last_told is some(:low | :falling | :easing) { @warned_at is not none }
 
 pub fn Subscription.new(level: Level, lead_time: LeadTime) -> Subscription {
   claim result.level == level and result.lead_time == lead_time
   claim result.last_told is none and result.warned_at is none
 
   Subscription { level, lead_time }
+}
+
+// Whether an earlier warning still stands in the way of the all-clear.
+spec fn Subscription.is_too_soon(self, known: Outlook) -> Bool {
+  @warned_at is some(warned_at)
+    and not (known.rate is not none and known.reading.at - warned_at >= all_clear_delay)
 }
 
 // Whether this is a true thing to tell the worker. A warning is true exactly when the crossing is
@@ -43,6 +51,7 @@ pub spec fn Subscription.is_true(
   status is not :unknown
     and (status is :low) == (known.reading.oxygen < @level)
     and status.is_warning == known.crosses_within(@level, @lead_time, now)
+    and (status.is_warning or (status is :easing) == @is_too_soon(known))
 }
 
 pub spec fn Subscription.is_informed(self, outlook: Outlook?, now: MonotonicTime) -> Bool {
@@ -78,7 +87,12 @@ pub spec fn Subscription.follows(
   @level == before.level
     and @lead_time == before.lead_time
     and @last_told == sent.status
-    and @is_true(sent.status, outlook, now)
+    and @warned_at == match sent.status {
+      :low | :falling => some(now)
+      :easing | :unknown => before.warned_at
+      :clear => none
+    }
+    and before.is_true(sent.status, outlook, now)
     and describes(sent.figures, outlook, @level, now)
 }
 
@@ -108,6 +122,11 @@ pub fn Subscription.update(
 ) -> Notice? {
   claim @is_informed(outlook, now)
   claim @follows(old self, result, outlook, is_new_reading, now)
+
+  // The check every second doesn't repeat itself, and a clear pond is quiet.
+  claim if result is some(sent) and old @last_told == sent.status {
+    is_new_reading and sent.status is not :clear
+  }
 
   status = @status(outlook, now)
   if @last_told == status and (status is :clear or not is_new_reading) { return none }
