@@ -1,14 +1,13 @@
 // The state that all connections share: the ponds, and the mail that waits for each worker. A
 // change runs on a draft, so if it fails or panics, the state stays as it was and the other
 // connections carry on.
-import shared_state { Queue, SharedState, Table, Tx, Visitor }
+import shared_state { SharedState, Table, Tx, Visitor }
 import tasks
 import ./pond { Notices, Pond, SessionId, SilenceLimit }
-import ./subscription { Notice }
+import ./session { Mail, Pickup, Session }
 import ./units { AeratorReport, LeadTime, Level, Oxygen }
 
-// With the lists of tokens, these two bound the state's size.
-const max_outbox_size = 10_000
+// With the lists of tokens and the size of an outbox, this bounds the state's size.
 const max_sessions_per_worker = 8
 
 const check_interval = 1s
@@ -17,21 +16,12 @@ const mail_arrived = tasks.Notify.new()
 pub shared port Shared = SharedState<Broker>
 
 pub data NoSuchPond {}
-pub data Mail { pond_name: Text, notice: Notice }
-
-// Why the broker ends a session. The worker is told the case's name, after the mail that's waiting.
-pub type Dismissal = too_slow | replaced
-pub data Pickup { mail: List<Mail>, dismissal: Dismissal? }
-
-type Session { worker: Text, outbox: Queue<Mail> = Queue(), dismissal: Dismissal? = none }
 
 pub type Broker {
   ponds: Table<Text, Pond> = Table(),
   sessions: Table<SessionId, Session> = Table(),
   next_session: SessionId = 0,
 }
-
-fn Session.visit_tables(edit self, edit visitor: Visitor) { @outbox.visit(edit visitor) }
 
 fn Broker.visit_tables(edit self, edit visitor: Visitor) {
   @ponds.visit(edit visitor)
@@ -103,13 +93,13 @@ pub fn Broker.open_session(edit self, edit tx: Tx, worker: Str) -> SessionId {
   open =
     @sessions.keys_where((_, session) => session.worker == worker and session.dismissal is none)
   if open.size >= max_sessions_per_worker and open.min() is some(oldest) {
-    @sessions.at_to_edit(oldest).dismissal = :replaced
+    @sessions.at_to_edit(oldest).dismiss(:replaced)
     tx.wake_all(mail_signal(oldest))
   }
 
   id = @next_session
   @next_session += 1
-  @sessions.put(id, Session { worker })
+  @sessions.put(id, Session(worker))
   id
 }
 
@@ -131,30 +121,13 @@ pub fn close_session(id: SessionId) {
 // What a session's task waits on for `has_mail` to become true.
 pub fn mail_signal(id: SessionId) -> tasks.Notify { mail_arrived.derive(Int(id)) }
 
-pub fn Broker.has_mail(self, id: SessionId) -> Bool {
-  session = @sessions.at(id)
-  not session.outbox.is_empty() or session.dismissal is not none
-}
+pub fn Broker.has_mail(self, id: SessionId) -> Bool { @sessions.at(id).has_mail() }
 
-pub fn Broker.take_mail(edit self, id: SessionId) -> Pickup {
-  edit session = @sessions.at_to_edit(id)
-  var taken = List<Mail>()
-  while session.outbox.pop_front() is some(mail) { taken.push(mail) }
-  Pickup { mail: taken, dismissal: session.dismissal }
-}
+pub fn Broker.take_mail(edit self, id: SessionId) -> Pickup { @sessions.at_to_edit(id).take_mail() }
 
-// A worker whose outbox is full is dismissed, so that nobody stays connected with a gap in their
-// notices.
 fn Broker.post(edit self, edit tx: Tx, pond_name: Str, notices: Notices) {
   for id, notice in notices {
-    edit session = @sessions.at_to_edit(id)
-    if session.dismissal is not none { continue }
-    if session.outbox.size() < max_outbox_size {
-      session.outbox.push_back(Mail { pond_name, notice })
-    } else {
-      session.dismissal = :too_slow
-    }
-
+    @sessions.at_to_edit(id).send(Mail { pond_name, notice })
     tx.wake_all(mail_signal(id))
   }
 }

@@ -1,0 +1,82 @@
+// One connection of a worker, and the mail that waits for it.
+import shared_state { Queue, Visitor }
+import ./subscription { Notice }
+
+pub const max_outbox_size = 10_000
+
+pub data Mail { pond_name: Text, notice: Notice }
+
+// Why the broker ends a session. The worker is told the case's name, after the mail that's waiting.
+pub type Dismissal = too_slow | replaced
+pub data Pickup { mail: List<Mail>, dismissal: Dismissal? }
+
+pub type Session {
+  pub readonly worker: Text,
+  pub readonly dismissal: Dismissal? = none,
+  outbox: Queue<Mail> = Queue(),
+  pub readonly waiting: ProofOnly<List<Mail>> = proof_only([]),  // the outbox, as a list for claims
+}
+  claim @outbox.size() == @waiting.size <= max_outbox_size
+  claim every i: Int { @outbox.get(i) == @waiting.get(i) }
+
+pub fn Session.new(worker: Str) -> Session {
+  claim result.worker == worker and result.waiting.is_empty() and result.dismissal is none
+
+  Session { worker }
+}
+
+pub fn Session.visit_tables(edit self, edit visitor: Visitor) { @outbox.visit(edit visitor) }
+
+// Whether this is `before` once it has been sent the mail. That goes at the back of the outbox.
+// It's only left out if the session is dismissed, which it is if its own outbox is full.
+pub spec fn Session.was_sent(self, before: Session, mail: Mail) -> Bool {
+  if before.dismissal is not none { return identical(self, before) }
+  @worker == before.worker
+    and if before.waiting.size < max_outbox_size {
+      @waiting == before.waiting + [mail] and @dismissal is none
+    } else {
+      @waiting == before.waiting and @dismissal == :too_slow
+    }
+}
+
+// A worker whose outbox is full is dismissed, so that nobody stays connected with a gap in their
+// notices.
+pub fn Session.send(edit self, take mail: Mail) {
+  claim @was_sent(old self, mail)
+
+  if @dismissal is not none { return }
+  if @outbox.size() < max_outbox_size {
+    @waiting = proof_only(@waiting + [mail])
+    @outbox.push_back(mail)
+  } else {
+    @dismissal = :too_slow
+  }
+}
+
+pub fn Session.dismiss(edit self, reason: Dismissal) {
+  claim @dismissal == reason and @worker == old @worker and @waiting == old @waiting
+
+  @dismissal = reason
+}
+
+pub fn Session.has_mail(self) -> Bool {
+  claim result == (not @waiting.is_empty() or @dismissal is not none)
+
+  not @outbox.is_empty() or @dismissal is not none
+}
+
+pub fn Session.take_mail(edit self) -> Pickup {
+  claim result.mail == old @waiting and @waiting.is_empty()
+  claim result.dismissal == @dismissal == old @dismissal and @worker == old @worker
+
+  var mail = List<Mail>()
+  for i in 0..@outbox.size() {
+    invariant mail == @waiting[..i]
+
+    mail.push(@outbox.get(i) else panic("the outbox has this many"))
+  }
+
+  @outbox = Queue()
+  @waiting = proof_only([])
+  Pickup { mail, dismissal: @dismissal }
+}
