@@ -5,7 +5,8 @@ import shared_state { SharedState, Table, Tx, Visitor }
 import tasks
 import ./pond { Notices, Pond, SessionId, SilenceLimit }
 import ./session { Mail, Pickup, Session }
-import ./units { AeratorReport, LeadTime, Level, Oxygen }
+import ./subscription { Subscription }
+import ./units { AeratorReport, LeadTime, Level, Oxygen, Reading }
 
 // With the lists of tokens and the size of an outbox, this bounds the state's size.
 const max_sessions_per_worker = 8
@@ -21,6 +22,27 @@ pub type Broker {
   ponds: Table<Text, Pond> = Table(),
   sessions: Table<SessionId, Session> = Table(),
   next_session: SessionId = 0,
+}
+
+spec fn Broker.subscription(self, pond_name: Str, id: SessionId) -> Subscription? {
+  @ponds.get(pond_name)?.subscriptions.get(id)
+}
+
+// Whether every pond but this one is just as it was, with its trend and all its subscriptions.
+spec fn Broker.keeps_other_ponds(self, before: Broker, pond_name: Str) -> Bool {
+  every name: Text {
+    name == pond_name or identical(@ponds.get(name), before.ponds.get(name))
+  }
+}
+
+// Whether the ponds are the same ones, and only their subscriptions may have changed.
+spec fn Broker.keeps_readings(self, before: Broker) -> Bool {
+  every name: Text {
+    match before.ponds.get(name) {
+      some(earlier) => @ponds.get(name) is some(pond) and pond.keeps_readings(earlier)
+      none => not @ponds.has(name)
+    }
+  }
 }
 
 fn Broker.visit_tables(edit self, edit visitor: Visitor) {
@@ -44,6 +66,12 @@ pub fn keep_checking() {
 }
 
 pub fn Broker.publish(edit self, edit tx: Tx, pond_name: Str, oxygen: Oxygen, now: MonotonicTime) {
+  claim fails == not (old @ponds).has(pond_name)
+  claim @keeps_other_ponds(old self, pond_name)
+  claim if (old @ponds).get(pond_name) is some(before) {
+    @ponds.get(pond_name) is some(pond) and pond.has_taken(before, Reading { oxygen, at: now })
+  }
+
   edit pond = @ponds.get_to_edit(pond_name) else fail NoSuchPond {}
   notices = pond.publish(oxygen, now)
   @post(edit tx, pond_name, notices)
@@ -56,6 +84,12 @@ pub fn Broker.report_aerator(
   report: AeratorReport,
   now: MonotonicTime,
 ) {
+  claim fails == not (old @ponds).has(pond_name)
+  claim @keeps_other_ponds(old self, pond_name)
+  claim if (old @ponds).get(pond_name) is some(before) {
+    @ponds.get(pond_name) is some(pond) and pond.has_noted(before, report)
+  }
+
   edit pond = @ponds.get_to_edit(pond_name) else fail NoSuchPond {}
   notices = pond.report_aerator(report, now)
   @post(edit tx, pond_name, notices)
@@ -70,12 +104,25 @@ pub fn Broker.subscribe(
   lead_time: LeadTime,
   now: MonotonicTime,
 ) {
+  claim fails == not (old @ponds).has(pond_name)
+  claim @keeps_other_ponds(old self, pond_name)
+  claim @keeps_readings(old self)
+
   edit pond = @ponds.get_to_edit(pond_name) else fail NoSuchPond {}
   notices = pond.subscribe(session, level, lead_time, now)
   @post(edit tx, pond_name, notices)
 }
 
 pub fn Broker.unsubscribe(edit self, pond_name: Str, session: SessionId) {
+  claim fails == not (old @ponds).has(pond_name)
+  claim @keeps_other_ponds(old self, pond_name)
+  claim @keeps_readings(old self)
+  claim identical(@sessions, old @sessions)
+  claim every id: SessionId {
+    @subscription(pond_name, id)
+      == if id == session { none } else { (old self).subscription(pond_name, id) }
+  }
+
   edit pond = @ponds.get_to_edit(pond_name) else fail NoSuchPond {}
   pond.unsubscribe(session)
 }
@@ -126,6 +173,8 @@ pub fn Broker.has_mail(self, id: SessionId) -> Bool { @sessions.at(id).has_mail(
 pub fn Broker.take_mail(edit self, id: SessionId) -> Pickup { @sessions.at_to_edit(id).take_mail() }
 
 fn Broker.post(edit self, edit tx: Tx, pond_name: Str, notices: Notices) {
+  claim identical(@ponds, old @ponds)
+
   for id, notice in notices {
     @sessions.at_to_edit(id).send(Mail { pond_name, notice })
     tx.wake_all(mail_signal(id))

@@ -62,10 +62,38 @@ spec fn accounts_for(
   }
 }
 
+// Whether this is `before` with a new latest reading, which has been given to the trend.
+pub spec fn Pond.has_taken(self, before: Pond, reading: Reading) -> Bool {
+  @latest == reading
+    and @trend.has_taken(before.trend, reading)
+    and identical(@aerators, before.aerators)
+}
+
+// Whether this is `before` with the aerator's state noted, and an empty trend if that's a switch.
+pub spec fn Pond.has_noted(self, before: Pond, report: AeratorReport) -> Bool {
+  is_switch = before.aerators.get(report.number) != report.is_on
+  @latest == before.latest
+    and if is_switch {
+      @trend.samples.is_empty() and @trend.rate is none
+    } else {
+      @trend == before.trend
+    }
+    and every number: AeratorNumber {
+      @aerators.get(number)
+        == if number == report.number { some(report.is_on) } else { before.aerators.get(number) }
+    }
+}
+
+// Whether only the subscriptions may differ from `before`.
+pub spec fn Pond.keeps_readings(self, before: Pond) -> Bool {
+  @latest == before.latest
+    and @trend == before.trend
+    and @silence_limit == before.silence_limit
+    and identical(@aerators, before.aerators)
+}
+
 pub fn Pond.publish(edit self, oxygen: Oxygen, now: MonotonicTime) -> Notices {
-  claim @latest == Reading { oxygen, at: now }
-  claim @trend.has_taken(old @trend, Reading { oxygen, at: now })
-  claim identical(@aerators, old @aerators)
+  claim @has_taken(old self, Reading { oxygen, at: now })
   claim @is_everyone_informed(now)
   claim accounts_for(result, old @subscriptions, @subscriptions, @outlook(now), true, now)
 
@@ -87,18 +115,7 @@ pub fn Pond.publish(edit self, oxygen: Oxygen, now: MonotonicTime) -> Notices {
 // A switch starts the trend afresh. A report that repeats the last one isn't a switch, or a
 // controller that sent its state with every reading would keep the pond from ever having a trend.
 pub fn Pond.report_aerator(edit self, report: AeratorReport, now: MonotonicTime) -> Notices {
-  claim @aerators.get(report.number) == report.is_on
-  claim every other: AeratorNumber {
-    other == report.number or @aerators.get(other) == (old @aerators).get(other)
-  }
-
-  claim if (old @aerators).get(report.number) == report.is_on {
-    @trend == old @trend
-  } else {
-    @trend.samples.is_empty() and @trend.rate is none
-  }
-
-  claim @latest == old @latest
+  claim @has_noted(old self, report)
   claim @is_everyone_informed(now)
   claim accounts_for(result, old @subscriptions, @subscriptions, @outlook(now), false, now)
 
@@ -140,7 +157,7 @@ pub fn Pond.subscribe(
         and later.follows(earlier, result.get(other), @outlook(now), false, now))
   }
 
-  claim identical(self, Pond { ..old self, subscriptions: @subscriptions })
+  claim @keeps_readings(old self)
   claim @is_everyone_informed(now)
 
   outlook = @outlook(now)
@@ -154,7 +171,7 @@ pub fn Pond.unsubscribe(edit self, session: SessionId) {
     other == session or @subscriptions.get(other) == (old @subscriptions).get(other)
   }
 
-  claim identical(self, Pond { ..old self, subscriptions: @subscriptions })
+  claim @keeps_readings(old self)
 
   @subscriptions.swap_remove(session)
 }
@@ -162,7 +179,7 @@ pub fn Pond.unsubscribe(edit self, session: SessionId) {
 // This is called between readings, since time alone can bring a crossing within someone's lead
 // time, or show that the probe is silent.
 pub fn Pond.check(edit self, now: MonotonicTime) -> Notices {
-  claim identical(self, Pond { ..old self, subscriptions: @subscriptions })
+  claim @keeps_readings(old self)
   claim @is_everyone_informed(now)
   claim accounts_for(result, old @subscriptions, @subscriptions, @outlook(now), false, now)
 
