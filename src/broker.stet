@@ -23,6 +23,16 @@ pub type Broker {
   sessions: Table<SessionId, Session> = Table(),
   next_session: SessionId = 0,
 }
+  // Every subscription has a session to send its notices to, and no id is given out twice.
+  claim every name: Text {
+    every id: SessionId {
+      if @ponds.get(name) is some(pond) and pond.subscriptions.has(id) { @sessions.has(id) }
+    }
+  }
+
+  claim every id: SessionId {
+    if @sessions.has(id) { id < @next_session }
+  }
 
 spec fn Broker.subscription(self, pond_name: Str, id: SessionId) -> Subscription? {
   @ponds.get(pond_name)?.subscriptions.get(id)
@@ -41,6 +51,14 @@ spec fn Broker.keeps_readings(self, before: Broker) -> Bool {
     match before.ponds.get(name) {
       some(earlier) => @ponds.get(name) is some(pond) and pond.keeps_readings(earlier)
       none => not @ponds.has(name)
+    }
+  }
+}
+
+spec fn Broker.keeps_other_subscriptions(self, before: Broker, id: SessionId) -> Bool {
+  every name: Text {
+    every other: SessionId {
+      other == id or @subscription(name, other) == before.subscription(name, other)
     }
   }
 }
@@ -104,6 +122,7 @@ pub fn Broker.subscribe(
   lead_time: LeadTime,
   now: MonotonicTime,
 ) {
+  require @sessions.has(session)
   claim fails == not (old @ponds).has(pond_name)
   claim @keeps_other_ponds(old self, pond_name)
   claim @keeps_readings(old self)
@@ -137,8 +156,29 @@ pub fn Broker.check_ponds(edit self, edit tx: Tx, now: MonotonicTime) {
 // A phone that loses its signal leaves a dead session behind. So a worker who has too many loses
 // the oldest, and is never refused the new one.
 pub fn Broker.open_session(edit self, edit tx: Tx, worker: Str) -> SessionId {
+  claim not (old @sessions).has(result)
+  claim @sessions.get(result) is some(added)
+    and added.worker == worker
+    and added.waiting.is_empty()
+    and added.dismissal is none
+  claim identical(@ponds, old @ponds)
+
+  // Signing in can only ever cost the same worker a session, and loses none of its mail.
+  claim every id: SessionId {
+    match (old @sessions).get(id) {
+      some(earlier) => @sessions.get(id) is some(later)
+        and later.waiting == earlier.waiting
+        and (earlier.worker == worker or identical(later, earlier))
+      none => id == result or not @sessions.has(id)
+    }
+  }
+
   open =
     @sessions.keys_where((_, session) => session.worker == worker and session.dismissal is none)
+  prove every id in open {
+    @sessions.get(id) is some(session) and session.worker == worker
+  }
+
   if open.size >= max_sessions_per_worker and open.min() is some(oldest) {
     @sessions.at_to_edit(oldest).dismiss(:replaced)
     tx.wake_all(mail_signal(oldest))
@@ -150,19 +190,41 @@ pub fn Broker.open_session(edit self, edit tx: Tx, worker: Str) -> SessionId {
   id
 }
 
-// Each pond gets a change of its own. A change copies the rows that it edits, and on a large farm
-// all of them at once wouldn't fit in a connection's memory. The session goes last, so that every
-// subscription has one.
+// Each pond gets a change of its own first. A change copies the rows that it edits, and on a large
+// farm all of them at once wouldn't fit in a connection's memory.
 pub fn close_session(id: SessionId) {
-  names = shared_state.read(
-    Shared,
-    broker => broker.ponds.keys_where((_, pond) => pond.subscriptions.has(id)),
-  )
-  for name in names {
+  for name in shared_state.read(Shared, broker => broker.ponds_of(id)) {
     shared_state.change(Shared, (broker, _) => broker.ponds.at_to_edit(name).unsubscribe(id))
   }
 
-  shared_state.change(Shared, (broker, _) => broker.sessions.remove(id))
+  shared_state.change(Shared, (broker, _) => broker.end_session(id))
+}
+
+fn Broker.ponds_of(self, id: SessionId) -> List<Text> {
+  claim every name: Text { @subscription(name, id) is none or result.has(name) }
+
+  @ponds.keys_where((_, pond) => pond.subscriptions.has(id))
+}
+
+// Any subscriptions that are left go with the session, since a notice for one would be a panic.
+fn Broker.end_session(edit self, id: SessionId) {
+  claim not @sessions.has(id)
+  claim every other: SessionId {
+    other == id or identical(@sessions.get(other), (old @sessions).get(other))
+  }
+
+  claim @keeps_readings(old self)
+  claim @keeps_other_subscriptions(old self, id)
+
+  names = @ponds_of(id)
+  for i, name in names {
+    invariant @keeps_readings(old self) and @keeps_other_subscriptions(old self, id)
+    invariant every other: Text { @subscription(other, id) is none or names[i..].has(other) }
+
+    @ponds.at_to_edit(name).unsubscribe(id)
+  }
+
+  @sessions.remove(id)
 }
 
 // What a session's task waits on for `has_mail` to become true.
