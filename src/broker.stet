@@ -4,8 +4,8 @@
 import shared_state { SharedState, Table, Tx, Visitor }
 import tasks
 import ./pond { Notices, Pond, SessionId, SilenceLimit }
-import ./session { Mail, Pickup, Session }
-import ./subscription { Subscription }
+import ./session { Mail, Pickup, Session, max_outbox_size }
+import ./subscription { Notice, Subscription }
 import ./units { AeratorReport, LeadTime, Level, Oxygen, Reading }
 
 // With the lists of tokens and the size of an outbox, this bounds the state's size.
@@ -63,6 +63,41 @@ spec fn Broker.keeps_other_subscriptions(self, before: Broker, id: SessionId) ->
   }
 }
 
+// Whether the session was sent this notice under the pond's name, and nothing else.
+spec fn Broker.has_sent(
+  self,
+  before: Broker,
+  id: SessionId,
+  pond_name: Text,
+  notice: Notice?,
+) -> Bool {
+  sent = notice else return identical(@sessions.get(id), before.sessions.get(id))
+  @sessions.get(id) is some(later)
+    and before.sessions.get(id) is some(earlier)
+    and later.was_sent(earlier, Mail { pond_name, notice: sent })
+}
+
+// Whether the session was sent just what takes its subscription at this pond from `earlier` to the
+// truth. One that had no subscription still has none, and was sent nothing.
+spec fn Broker.has_told(
+  self,
+  before: Broker,
+  id: SessionId,
+  pond_name: Text,
+  earlier: Subscription?,
+  is_new_reading: Bool,
+  now: MonotonicTime,
+) -> Bool {
+  pond = @ponds.get(pond_name) else return false
+  was = earlier
+    else return not pond.subscriptions.has(id) and @has_sent(before, id, pond_name, none)
+  later = pond.subscriptions.get(id) else return false
+  later.is_informed(pond.outlook(now), now) and any notice: Notice? {
+    later.follows(was, notice, pond.outlook(now), is_new_reading, now)
+      and @has_sent(before, id, pond_name, notice)
+  }
+}
+
 fn Broker.visit_tables(edit self, edit visitor: Visitor) {
   @ponds.visit(edit visitor)
   @sessions.visit_with_rows(edit visitor, Session.visit_tables)
@@ -90,6 +125,29 @@ pub fn Broker.publish(edit self, edit tx: Tx, pond_name: Str, oxygen: Oxygen, no
     @ponds.get(pond_name) is some(pond) and pond.has_taken(before, Reading { oxygen, at: now })
   }
 
+  claim if succeeds {
+    every id: SessionId {
+      @has_told(old self, id, pond_name, (old self).subscription(pond_name, id), true, now)
+    }
+  }
+
+  // A low reading reaches the outbox of each worker who has room, however far behind the others
+  // are.
+  claim every id: SessionId {
+    if (old self).subscription(pond_name, id) is some(terms)
+        and oxygen < terms.level
+        and (old @sessions).get(id) is some(earlier)
+        and earlier.dismissal is none
+        and earlier.waiting.size < max_outbox_size {
+      @sessions.get(id) is some(later)
+        and later.waiting.size == earlier.waiting.size + 1
+        and later.waiting.last() is some(mail)
+        and mail.pond_name == pond_name
+        and mail.notice.status is :low
+        and mail.notice.figures?.oxygen == oxygen
+    }
+  }
+
   edit pond = @ponds.get_to_edit(pond_name) else fail NoSuchPond {}
   notices = pond.publish(oxygen, now)
   @post(edit tx, pond_name, notices)
@@ -106,6 +164,12 @@ pub fn Broker.report_aerator(
   claim @keeps_other_ponds(old self, pond_name)
   claim if (old @ponds).get(pond_name) is some(before) {
     @ponds.get(pond_name) is some(pond) and pond.has_noted(before, report)
+  }
+
+  claim if succeeds {
+    every id: SessionId {
+      @has_told(old self, id, pond_name, (old self).subscription(pond_name, id), false, now)
+    }
   }
 
   edit pond = @ponds.get_to_edit(pond_name) else fail NoSuchPond {}
@@ -126,6 +190,13 @@ pub fn Broker.subscribe(
   claim fails == not (old @ponds).has(pond_name)
   claim @keeps_other_ponds(old self, pond_name)
   claim @keeps_readings(old self)
+  claim if succeeds {
+    @has_told(old self, session, pond_name, Subscription(level, lead_time), false, now)
+      and every id: SessionId {
+        id == session
+          or @has_told(old self, id, pond_name, (old self).subscription(pond_name, id), false, now)
+      }
+  }
 
   edit pond = @ponds.get_to_edit(pond_name) else fail NoSuchPond {}
   notices = pond.subscribe(session, level, lead_time, now)
@@ -232,12 +303,35 @@ pub fn mail_signal(id: SessionId) -> tasks.Notify { mail_arrived.derive(Int(id))
 
 pub fn Broker.has_mail(self, id: SessionId) -> Bool { @sessions.at(id).has_mail() }
 
-pub fn Broker.take_mail(edit self, id: SessionId) -> Pickup { @sessions.at_to_edit(id).take_mail() }
+pub fn Broker.take_mail(edit self, id: SessionId) -> Pickup {
+  claim (old @sessions).get(id) is some(earlier)
+    and @sessions.get(id) is some(later)
+    and result.mail == earlier.waiting
+    and later.waiting.is_empty()
+    and result.dismissal == later.dismissal == earlier.dismissal
+  claim every other: SessionId {
+    other == id or identical(@sessions.get(other), (old @sessions).get(other))
+  }
+
+  claim identical(@ponds, old @ponds)
+
+  @sessions.at_to_edit(id).take_mail()
+}
 
 fn Broker.post(edit self, edit tx: Tx, pond_name: Str, notices: Notices) {
   claim identical(@ponds, old @ponds)
+  claim every id: SessionId { @has_sent(old self, id, pond_name, notices.get(id)) }
 
   for id, notice in notices {
+    invariant every other: SessionId {
+      @has_sent(
+        old self,
+        other,
+        pond_name,
+        if _rest.has(other) { none } else { notices.get(other) },
+      )
+    }
+
     @sessions.at_to_edit(id).send(Mail { pond_name, notice })
     tx.wake_all(mail_signal(id))
   }

@@ -151,10 +151,12 @@ pub fn Pond.subscribe(
       false,
       now,
     )
-  claim every other, earlier in old @subscriptions {
-    other == session
-      or (@subscriptions.get(other) is some(later)
-        and later.follows(earlier, result.get(other), @outlook(now), false, now))
+  claim every other: SessionId {
+    other == session or match (old @subscriptions).get(other) {
+      some(earlier) => @subscriptions.get(other) is some(later)
+        and later.follows(earlier, result.get(other), @outlook(now), false, now)
+      none => not @subscriptions.has(other) and not result.has(other)
+    }
   }
 
   claim @keeps_readings(old self)
