@@ -1,6 +1,8 @@
 // The state that all connections share: the ponds, and the mail that waits for each worker. A
 // change runs on a draft, so if it fails or panics, the state stays as it was and the other
 // connections carry on.
+part broker_terms
+
 import shared_state { SharedState, Table, Tx, Visitor }
 import tasks
 import ./pond { Notices, Pond, SessionId, SilenceLimit }
@@ -33,70 +35,6 @@ pub type Broker {
   claim every id: SessionId {
     if @sessions.has(id) { id < @next_session }
   }
-
-spec fn Broker.subscription(self, pond_name: Str, id: SessionId) -> Subscription? {
-  @ponds.get(pond_name)?.subscriptions.get(id)
-}
-
-// Whether every pond but this one is just as it was, with its trend and all its subscriptions.
-spec fn Broker.keeps_other_ponds(self, before: Broker, pond_name: Str) -> Bool {
-  every name: Text {
-    name == pond_name or identical(@ponds.get(name), before.ponds.get(name))
-  }
-}
-
-// Whether the ponds are the same ones, and only their subscriptions may have changed.
-spec fn Broker.keeps_readings(self, before: Broker) -> Bool {
-  every name: Text {
-    match before.ponds.get(name) {
-      some(earlier) => @ponds.get(name) is some(pond) and pond.keeps_readings(earlier)
-      none => not @ponds.has(name)
-    }
-  }
-}
-
-spec fn Broker.keeps_other_subscriptions(self, before: Broker, id: SessionId) -> Bool {
-  every name: Text {
-    every other: SessionId {
-      other == id or @subscription(name, other) == before.subscription(name, other)
-    }
-  }
-}
-
-// Whether the session was sent this notice under the pond's name, and nothing else.
-spec fn Broker.has_sent(
-  self,
-  before: Broker,
-  id: SessionId,
-  pond_name: Text,
-  notice: Notice?,
-) -> Bool {
-  sent = notice else return identical(@sessions.get(id), before.sessions.get(id))
-  @sessions.get(id) is some(later)
-    and before.sessions.get(id) is some(earlier)
-    and later.was_sent(earlier, Mail { pond_name, notice: sent })
-}
-
-// Whether the session was sent just what takes its subscription at this pond from `earlier` to the
-// truth. One that had no subscription still has none, and was sent nothing.
-spec fn Broker.has_told(
-  self,
-  before: Broker,
-  id: SessionId,
-  pond_name: Text,
-  earlier: Subscription?,
-  is_new_reading: Bool,
-  now: MonotonicTime,
-) -> Bool {
-  pond = @ponds.get(pond_name) else return false
-  was = earlier
-    else return not pond.subscriptions.has(id) and @has_sent(before, id, pond_name, none)
-  later = pond.subscriptions.get(id) else return false
-  later.is_informed(pond.outlook(now), now) and any notice: Notice? {
-    later.follows(was, notice, pond.outlook(now), is_new_reading, now)
-      and @has_sent(before, id, pond_name, notice)
-  }
-}
 
 fn Broker.visit_tables(edit self, edit visitor: Visitor) {
   @ponds.visit(edit visitor)
@@ -218,10 +156,56 @@ pub fn Broker.unsubscribe(edit self, pond_name: Str, session: SessionId) {
 }
 
 pub fn Broker.check_ponds(edit self, edit tx: Tx, now: MonotonicTime) {
-  for name in @ponds.keys_where((_, pond) => pond.has_news(now)) {
-    notices = @ponds.at_to_edit(name).check(now)
-    @post(edit tx, name, notices)
+  claim @keeps_readings(old self)
+  claim every name: Text {
+    if @ponds.get(name) is some(pond) { pond.is_everyone_informed(now) }
   }
+
+  claim @keeps_mail(old self)
+  claim every name: Text {
+    every id: SessionId { @has_caught_up(old self, id, name, now) }
+  }
+
+  names = @ponds_with_news(now)
+  for i, name in names {
+    invariant @keeps_readings(old self)
+    invariant every other: Text {
+      if @ponds.get(other) is some(pond) { pond.is_everyone_informed(now) or names[i..].has(other) }
+    }
+
+    invariant @keeps_mail(old self)
+    invariant every other: Text {
+      every id: SessionId { @has_caught_up(old self, id, other, now) }
+    }
+
+    spec before = self
+    @check_pond(edit tx, name, now)
+    prove every other: Text {
+      every id: SessionId { @has_caught_up(old self, id, other, now) }
+    } by {
+      stays_caught_up(old self, before, self, name, other, id, now)
+    }
+  }
+}
+
+fn Broker.ponds_with_news(self, now: MonotonicTime) -> List<Text> {
+  claim every name: Text {
+    if @ponds.get(name) is some(pond) { pond.is_everyone_informed(now) or result.has(name) }
+  }
+
+  @ponds.keys_where((_, pond) => pond.has_news(now))
+}
+
+fn Broker.check_pond(edit self, edit tx: Tx, pond_name: Str, now: MonotonicTime) {
+  claim @keeps_mail(old self)
+  claim @keeps_other_ponds(old self, pond_name)
+  claim @keeps_readings(old self)
+  claim every id: SessionId {
+    @has_told(old self, id, pond_name, (old self).subscription(pond_name, id), false, now)
+  }
+
+  notices = @ponds.at_to_edit(pond_name).check(now)
+  @post(edit tx, pond_name, notices)
 }
 
 // A phone that loses its signal leaves a dead session behind. So a worker who has too many loses

@@ -39,7 +39,7 @@ spec fn is_warned(subscription: Subscription) -> Bool {
 }
 
 // Whether the last thing that each subscriber was told is true now.
-spec fn Pond.is_everyone_informed(self, now: MonotonicTime) -> Bool {
+pub spec fn Pond.is_everyone_informed(self, now: MonotonicTime) -> Bool {
   every _, subscription in @subscriptions { subscription.is_informed(@outlook(now), now) }
 }
 

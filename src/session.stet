@@ -39,6 +39,22 @@ pub spec fn Session.was_sent(self, before: Session, mail: Mail) -> Bool {
     }
 }
 
+// Whether this is `before` with mail added at the back, and dismissed only if that filled its
+// outbox.
+pub spec fn Session.continues(self, before: Session) -> Bool {
+  @worker == before.worker
+    and before.waiting.is_prefix_of(@waiting)
+    and (@dismissal == before.dismissal
+      or (before.dismissal is none
+        and @dismissal == :too_slow
+        and @waiting.size == max_outbox_size))
+}
+
+// The mail about this pond that has been added since `before`.
+pub spec fn Session.news_since(self, before: Session, pond_name: Text) -> [Mail] {
+  @waiting[min(before.waiting.size, @waiting.size)..].filter(mail => mail.pond_name == pond_name)
+}
+
 // A worker whose outbox is full is dismissed, so that nobody stays connected with a gap in their
 // notices.
 pub fn Session.send(edit self, take mail: Mail) {

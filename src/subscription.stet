@@ -74,7 +74,8 @@ pub spec fn describes(
 }
 
 // Whether `notice` accounts for the step from `before` to this: a subscription changes only by a
-// notice, which is true in every part, and a new reading is withheld only if it's clear.
+// notice, which is true in every part, and isn't a repeat. A new reading is sent
+// unless the pond was clear and still is.
 pub spec fn Subscription.follows(
   self,
   before: Subscription,
@@ -87,6 +88,7 @@ pub spec fn Subscription.follows(
   @level == before.level
     and @lead_time == before.lead_time
     and @last_told == sent.status
+    and (before.last_told != sent.status or (is_new_reading and sent.status is not :clear))
     and @warned_at == match sent.status {
       :low | :falling => some(now)
       :easing | :unknown => before.warned_at
@@ -122,11 +124,6 @@ pub fn Subscription.update(
 ) -> Notice? {
   claim @is_informed(outlook, now)
   claim @follows(old self, result, outlook, is_new_reading, now)
-
-  // The check every second doesn't repeat itself, and a clear pond is quiet.
-  claim if result is some(sent) and old @last_told == sent.status {
-    is_new_reading and sent.status is not :clear
-  }
 
   status = @status(outlook, now)
   if @last_told == status and (status is :clear or not is_new_reading) { return none }
