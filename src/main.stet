@@ -11,6 +11,9 @@ import ./pond { SilenceLimit }
 import ./protocol
 import ./talk
 
+// Readings come only from a connection, which has to have signed in as the pond's probe.
+claim never uses broker.Broker.publish except [talk.handle_connection]
+
 data Options is cli.Cli {
   listen: net.Address,         // where probes and workers connect
   silence: SilenceLimit = 5m,  // how long a probe may go without a reading

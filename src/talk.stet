@@ -5,7 +5,7 @@ import tasks
 import server/auth_throttle
 import server/config
 import server/listener { Connection }
-import ./broker { Shared }
+import ./broker { Broker, Shared }
 import ./pond { SessionId }
 import ./protocol { max_line_size }
 
@@ -22,6 +22,20 @@ pub const options: listener.Options = listener.Options {
 pub data Credentials { probes: config.Tokens, workers: config.Tokens }
 
 pub fn handle_connection(edit connection: Connection, credentials: Credentials) {
+  // Only a pond's own probe can publish its readings.
+  claim before Broker.publish(pond_name: name) {
+    any auth_throttle.verify_token_text(_, _, tokens) returned :valid(owner) {
+      owner == name and identical(tokens, credentials.probes)
+    }
+  }
+
+  // A session is opened only for the worker whose token was given.
+  claim before Broker.open_session(worker: name) {
+    any auth_throttle.verify_token_text(_, _, tokens) returned :valid(owner) {
+      owner == name and identical(tokens, credentials.workers)
+    }
+  }
+
   connection.mark_idle()  // A shutdown doesn't wait for a connection that is between requests.
 
   // A bad first line closes the connection, since the client may be speaking some other protocol.
@@ -63,6 +77,13 @@ fn serve_probe(edit connection: Connection, pond_name: Str) {
 }
 
 fn answer_probe(pond_name: Str, line: [u8]) -> Text {
+  // Every valid reading is published, as it was parsed.
+  claim if protocol.parse_probe_command(line) returns :oxygen(value) {
+    any Broker.publish(pond_name: name, oxygen: given) returned _ {
+      name == pond_name and given == value
+    }
+  }
+
   command = protocol.parse_probe_command(line)
   now = Clock.monotonic()
   shared_state.change(Shared, (state, tx) => match command {
@@ -85,6 +106,19 @@ fn close_session(id: SessionId) {
 
 // Only this task writes to the worker's socket, so a slow worker delays nobody else.
 fn serve_worker(edit connection: Connection, worker: Str) {
+  // A connection can't take another's mail, or change another's subscriptions.
+  claim before Broker.take_mail(id: id) {
+    any Broker.open_session returned own { own == id }
+  }
+
+  claim before Broker.subscribe(session: id) {
+    any Broker.open_session returned own { own == id }
+  }
+
+  claim before Broker.unsubscribe(session: id) {
+    any Broker.open_session returned own { own == id }
+  }
+
   session = OpenSession {
     id: shared_state.change(Shared, (state, tx) => state.open_session(edit tx, worker)),
   }
