@@ -57,6 +57,7 @@ pub fn keep_checking() {
 }
 
 pub fn Broker.publish(edit self, edit tx: Tx, pond_name: Str, oxygen: Oxygen, now: MonotonicTime) {
+  claim never panics except [shared_state.Table.put]
   claim fails == not (old @ponds).has(pond_name)
   claim @keeps_other_ponds(old self, pond_name)
   claim if (old @ponds).get(pond_name) is some(before) {
@@ -156,6 +157,9 @@ pub fn Broker.unsubscribe(edit self, pond_name: Str, session: SessionId) {
 }
 
 pub fn Broker.check_ponds(edit self, edit tx: Tx, now: MonotonicTime) {
+  // A panic here would end the broker. The exception is a table that has no room for another row.
+  claim never panics except [shared_state.Table.put]
+
   claim @keeps_readings(old self)
   claim every name: Text {
     if @ponds.get(name) is some(pond) { pond.is_everyone_informed(now) }
@@ -189,6 +193,7 @@ pub fn Broker.check_ponds(edit self, edit tx: Tx, now: MonotonicTime) {
 }
 
 fn Broker.ponds_with_news(self, now: MonotonicTime) -> List<Text> {
+  claim every name in result { @ponds.has(name) }
   claim every name: Text {
     if @ponds.get(name) is some(pond) { pond.is_everyone_informed(now) or result.has(name) }
   }
@@ -197,6 +202,8 @@ fn Broker.ponds_with_news(self, now: MonotonicTime) -> List<Text> {
 }
 
 fn Broker.check_pond(edit self, edit tx: Tx, pond_name: Str, now: MonotonicTime) {
+  proved require @ponds.has(pond_name)
+  claim never panics except [shared_state.Table.put]
   claim @keeps_mail(old self)
   claim @keeps_other_ponds(old self, pond_name)
   claim @keeps_readings(old self)
@@ -303,6 +310,8 @@ pub fn Broker.take_mail(edit self, id: SessionId) -> Pickup {
 }
 
 fn Broker.post(edit self, edit tx: Tx, pond_name: Str, notices: Notices) {
+  proved require every id, _ in notices { @sessions.has(id) }
+  claim never panics except [shared_state.Table.put]
   claim identical(@ponds, old @ponds)
   claim every id: SessionId { @has_sent(old self, id, pond_name, notices.get(id)) }
 

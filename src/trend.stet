@@ -12,9 +12,6 @@ const min_spacing = 30s
 // Over less time than this, a probe's noise would pass for a steep trend.
 const min_span = 3m
 
-// No slope is steeper than a probe's whole range, 105 mg/L, in `min_spacing`.
-type Slope = Rate where -12_600 <= it <= 12_600
-
 pub type Trend {
   pub readonly samples: List<Reading> = [],  // oldest first
   pub readonly rate: Rate? = none,           // none until the samples span enough time
@@ -112,7 +109,7 @@ fn fit(samples: [Reading]) -> Rate? {
   median(pairwise_slopes(samples))
 }
 
-fn pairwise_slopes(samples: [Reading]) -> List<Slope> {
+fn pairwise_slopes(samples: [Reading]) -> List<Rate> {
   proved require is_spaced(samples)
   claim 2 * result.size == samples.size * (samples.size - 1)
   claim result.map(rate => rate.units) == slopes_of(samples)
@@ -120,7 +117,7 @@ fn pairwise_slopes(samples: [Reading]) -> List<Slope> {
     every rate in result { rate < 0 }
   }
 
-  var slopes = List<Slope>()
+  var slopes = List<Rate>()
   for i, later in samples {
     for earlier in samples[..i] { slopes.push(slope(earlier, later)) }
   }
@@ -129,7 +126,7 @@ fn pairwise_slopes(samples: [Reading]) -> List<Slope> {
 }
 
 // Slopes are rounded down, here and in `median`, so that rounding never makes a warning late.
-fn slope(earlier: Reading, later: Reading) -> Slope {
+fn slope(earlier: Reading, later: Reading) -> Rate {
   proved require later.at - earlier.at >= min_spacing
   claim result.units == slope_between(earlier, later)
 
@@ -137,7 +134,7 @@ fn slope(earlier: Reading, later: Reading) -> Slope {
   Rate.units((thousandths * 1h.micros()).floor_div((later.at - earlier.at).micros()))
 }
 
-fn median(slopes: [Slope]) -> Rate {
+fn median(slopes: [Rate]) -> Rate {
   require not slopes.is_empty()
   claim is_median(slopes.map(rate => rate.units), result.units)
   claim 2 * slopes.count(rate => rate < result) <= slopes.size
@@ -151,7 +148,7 @@ fn median(slopes: [Slope]) -> Rate {
   Rate.units((lower.units + upper.units).floor_div(2))
 }
 
-proof fn sorting_gives_rank(slopes: [Slope], rank: Int) {
+proof fn sorting_gives_rank(slopes: [Rate], rank: Int) {
   require 0 <= rank < slopes.size <= 1 << 48
   claim has_rank(slopes.map(rate => rate.units), slopes.sorted()[rank].units, rank)
 
