@@ -1,5 +1,6 @@
 // These tests run the real main on a simulated network and clock, so a wait takes no time and a
 // race can be repeated.
+import random
 import tasks
 import server/scenarios { checkpoint, close, send_sigterm, wait, write_bytes, write_bytes_until }
 
@@ -330,5 +331,77 @@ test "a pond's name that couldn't be subscribed to stops the broker from startin
     since = checkpoint()
     _ = scenarios.start([])
     expect since.exit_codes() == [2]
+  })
+}
+
+// What a phone has asked of a pond, in the plain model below.
+data Interest { phone: Text, pond: Text, level: Int, was_low: Bool = false }
+
+// The start of the notice that's due. The scene is too short for a trend, a silence or an
+// all-clear.
+fn Interest.notice(edit self, oxygen: Int?) -> Text {
+  reading = oxygen else return "unknown {@pond}"
+  if reading < @level { @was_low = true }
+  status = if reading < @level { "low" } else if @was_low { "easing" } else { "clear" }
+  "{status} {@pond} oxygen={reading}.00"
+}
+
+fn starts_of_lines(text: Str) -> List<Text> {
+  text.lines().map(line => "{line.cut_text(" age=").0}")
+}
+
+test "each phone gets just its own notices, in order, as workers come and go" (seed: u64) {
+  set_time_limit(120s)
+  with_server(() => {
+    ponds: List<Text> = ["north", "south"]
+    phones: List<Text> = ["ann 1", "ann 2", "bob 1"]
+    sign_ins = phones.map(phone => "worker {token_of(phone.cut(' ').0)}\n")
+    for pond in ponds { connect_probe(pond) }
+    for i, phone in phones { expect send(phone, sign_ins[i]) == "ok\n" }
+
+    var rng = random.new(seed), interests = List<Interest>(), latest = Map<Text, Int>()
+    for _ in 0..40 {
+      (actor, pond) = (rng.below(phones.size), ponds[rng.below(ponds.size)])
+      phone = phones[actor]
+      var due = Map<Text, List<Text>>()
+      match rng.below(10) {
+        0 => {
+          close(phone)
+          expect send(phone, sign_ins[actor]) == "ok\n"
+          interests.retain(interest => interest.phone != phone)
+        }
+        1 => {
+          expect send(phone, "unsubscribe {pond}\n") == "ok\n"
+          interests.retain(interest => interest.phone != phone or interest.pond != pond)
+        }
+        2 => expect send(phone, "aerator {pond} {rng.below(9)} on\n") == "ok\n"
+        3..=5 => {
+          var added = Interest { phone, pond, level: 2 + rng.below(3) }
+          notice = added.notice(latest.get(pond))
+          expect starts_of_lines(send(phone, "subscribe {pond} {added.level} 20\n"))
+            == ["ok", notice]
+          interests.retain(interest => interest.phone != phone or interest.pond != pond)
+          interests.push(added)
+        }
+        else => for _ in 0..=rng.below(3) {
+          // Nobody reads between these, and each goes to either pond.
+          (source, oxygen) = (ponds[rng.below(ponds.size)], 1 + rng.below(5))
+          is_first = not latest.has(source)
+          publish(source, "{oxygen}")
+          latest[source] = oxygen
+          for edit interest in interests {
+            if interest.pond != source { continue }
+            notice = interest.notice(oxygen)
+
+            // A clear pond is quiet, except as it stops being unknown.
+            if is_first or interest.was_low { due.get_or_insert(interest.phone, []).push(notice) }
+          }
+        }
+      }
+
+      for name in phones {
+        expect starts_of_lines(receive(name)) == (due.get(name) else [])
+      }
+    }
   })
 }
