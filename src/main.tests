@@ -217,6 +217,51 @@ test "workers who subscribe as a low reading arrives each get it once" {
   })
 }
 
+test "a reply comes after the notices that were waiting, and before those that it causes" {
+  with_server(() => {
+    connect_worker("ann")
+    expect send("ann", "subscribe north 3 20\nsubscribe south 3 20\nhello\nunsubscribe south\n")
+      == "ok\nunknown north\nok\nunknown south\nerror bad_command\nok\n"
+  })
+}
+
+test "a low reading gets through while workers ping, send bad input and hang up" {
+  with_server(() => {
+    connect_probe("north")
+    for name in ["ann", "bob", "cy"] { _ = subscribe(name, "north 3 20") }
+    (_, ann, bob, _) = simulate(
+      only: [],
+      () => tasks.all(
+        () => publish("north", "2"),
+        () => send("ann", "ping\n".repeat(5)),
+        () => send("bob", "hello\n".repeat(5)),
+        () => close("cy"),
+      ),
+    )
+
+    low = "low north oxygen=2.00 age=0 trend=none crossing=0\n"
+    for (text, reply) in [
+      (ann + receive("ann"), "ok\n"),
+      (bob + receive("bob"), "error bad_command\n"),
+    ] {
+      expect text.count(low) == 1 and text.replace(low, "") == reply.repeat(5)
+    }
+  })
+}
+
+test "a line that's only half sent holds up nobody's warning, not even its sender's" {
+  with_server(() => {
+    connect_probe("north")
+    connect_probe("south")
+    _ = subscribe("ann", "north 3 20")
+    expect send("stranger", "probe no") == "" and send("south", "oxy") == ""
+    expect send("ann", "ping\npi") == "ok\n"
+    publish("north", "2")
+    expect receive("ann") == "low north oxygen=2.00 age=0 trend=none crossing=0\n"
+    expect send("ann", "ng\n") == "ok\n"
+  })
+}
+
 test "a worker who stops reading delays nobody, and gets no gaps before being dismissed" {
   set_time_limit(120s)
   with_server(() => {
