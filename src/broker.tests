@@ -20,3 +20,11 @@ test "closing a session leaves nothing of it behind, and leaves the others alone
   expect broker.sessions.keys() == [kept]
   for name in pond_names { expect broker.ponds.at(name).subscriptions.keys() == [kept] }
 }
+
+// A dead phone's session lingers after it's replaced, for as long as its task is stuck in a write.
+test "each session past the eighth replaces another, though the replaced ones haven't closed yet" {
+  var broker = Broker {}, tx = Tx.for_test()
+  var ids = List<SessionId>()
+  for _ in 0..11 { ids.push(broker.open_session(edit tx, "ann")) }
+  expect ids.filter(id => broker.take_mail(id).dismissal == :replaced) == ids[..3]
+}

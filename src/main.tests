@@ -10,10 +10,14 @@ fn token_of(name: Str) -> Text { "{name}-0123456789abcdef" }
 
 fn token_list(names: [Str]) -> Text { names.map(name => "{name}:{token_of(name)}").join(",") }
 
-fn with_server(scenario: fn()) {
+fn with_server(scenario: fn()) { with_flags([], scenario) }
+
+fn with_flags(flags: [Str], scenario: fn()) {
   probes = "PROBE_TOKENS={token_list(["north", "south"])}"
   workers = "WORKER_TOKENS={token_list(["ann", "bob", "cy"])}"
-  scenarios.run(main, settings: ["--listen", "127.0.0.1:8090", probes, workers], scenario)
+  var settings: List<Str> = ["--listen", "127.0.0.1:8090", probes, workers]
+  settings.extend(flags)
+  scenarios.run(main, settings: settings, scenario)
 }
 
 // Sends text on the named connection, which stays open, and returns what arrives at once.
@@ -135,6 +139,25 @@ test "a probe that sends no valid reading for five minutes is unknown, connected
     if hangs_up { connect_probe("north") }
     publish("north", "6")
     expect receive("ann") == "clear north oxygen=6.00 age=0 trend=none crossing=none\n"
+  })
+}
+
+test "a farm can set how long a probe may be silent, and the probe stays connected meanwhile" {
+  minutes = each(1, 30)
+  with_flags(["--silence", "{minutes}m"], () => {
+    connect_probe("north")
+    publish("north", "6")
+    _ = subscribe("ann", "north 3 20")
+    wait(1m * minutes - 2s)
+    expect receive("ann") == ""
+    wait(3s)
+    expect receive("ann") == "unknown north\n"
+
+    wait(59m - 1m * minutes)
+    publish("north", "6")
+    expect receive("ann") == "clear north oxygen=6.00 age=0 trend=none crossing=none\n"
+    wait(61m)
+    expect receive("north") == "bye idle\n"
   })
 }
 
