@@ -6,13 +6,14 @@ import net
 import tasks
 import server/config
 import server/listener
-import ./broker { Shared }
-import ./pond { SilenceLimit }
+import ./broker { Broker, Shared }
+import ./pond { Pond, SilenceLimit }
 import ./protocol
 import ./talk
 
 // Readings come only from a connection, which has to have signed in as the pond's probe.
-claim never uses broker.Broker.publish except [talk.handle_connection]
+claim never uses Pond.publish except [Broker.publish]
+claim never uses Broker.publish except [talk.handle_connection]
 
 data Options is cli.Cli {
   listen: net.Address,         // where probes and workers connect
