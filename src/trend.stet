@@ -151,11 +151,4 @@ fn median(slopes: [Rate]) -> Rate {
 proof fn sorting_gives_rank(slopes: [Rate], rank: Int) {
   require 0 <= rank < slopes.size <= 1 << 48
   claim has_rank(slopes.map(rate => rate.units), slopes.sorted()[rank].units, rank)
-
-  spec sorted = slopes.sorted()
-  spec value = sorted[rank].units
-  prove sorted.count(rate => rate.units < value) <= rank
-  prove sorted.count(rate => rate.units <= value) > rank
-  prove slopes.count(rate => rate.units < value) <= rank
-  prove slopes.count(rate => rate.units <= value) > rank
 }
