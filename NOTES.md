@@ -28,3 +28,4 @@
 - Only a valid reading shows that a probe is alive. An aerator report or a fault code doesn't, and closing the connection doesn't make the pond unknown any sooner.
 - Nothing is projected for an unknown pond. A warning that stood before the silence still needs its all-clear after it.
 - Subscribing again starts over: an earlier warning is forgotten, so the answer may be `clear` where it would have been `easing`.
+- A worker's reply comes after the notices that were already waiting, and before any that the command causes.

@@ -62,15 +62,35 @@ A worker is sent a notice on subscribing, whenever their status changes, and for
 An `error` is `bad_command`, `bad_oxygen`, `bad_level`, `bad_lead_time`, `bad_aerator` or `no_such_pond`, and changes nothing. A `bye` is `sign_in_first`, `bad_token`, `try_later`, `line_too_long`, `idle` (a probe sent nothing for an hour, or a client took a minute over signing in or one line), `full`, `shutdown`, `too_slow` (10,000 notices were waiting) or `replaced` (it was the oldest of a worker's nine connections). Subscriptions end with their connection, so reconnect and subscribe again.
 
 ## What's proved, and what's tested
-These are proved of a pond, for every reading, aerator report, new subscription and check:
+The proofs run from a parsed command, or a check of the ponds, to the outbox where a worker's notices wait for their connection.
+
+**What a worker is told.** This is proved for every reading, aerator report, new subscription and check:
 - A reading below a subscriber's level makes a `low` notice for them with that reading, whatever the trend.
 - Afterward, a subscriber's latest notice is a warning exactly when the probe is live and the pond is below their level, or projected to reach it within their lead time. So they aren't told `clear` or `easing` then.
 - Their latest notice is `unknown` exactly when the probe is silent.
 - At the same level, nobody is under a warning unless everyone with a longer lead time is too. So a longer lead time never brings a later first warning.
-- A switch empties the trend, and the trend only ever gains the reading that it's given.
-- The function that takes the median returns a median. If each reading in the trend is lower than the one before, rounding never hides the fall.
+- After a warning, the all-clear comes exactly when there's a trend, the latest reading is ten minutes or more after the last warning, and no warning is due. A switch never turns a warning into an all-clear.
+- A notice has the latest reading, its age, the trend and the time to that worker's own level.
 
-These are only tested:
-- The slopes' values, which readings the trend keeps, and when the all-clear comes. They're compared with a plain model over random nights.
-- Parsing, signing in, the check every second, and getting each notice from the pond to the worker's socket, including past a worker who has stopped reading. The real program is run on a simulated network and clock.
+**The trend.** This is proved:
+- Every reading goes to its pond's trend. It's taken unless it comes within 30 seconds of the last one taken, and then the trend keeps just those of the last 30 minutes.
+- A switch empties the trend, and a repeated report doesn't. The trend only ever gains the reading that's being published.
+- There's a trend exactly when its readings span three minutes. It's the median of the slopes between all pairs of them, with the slopes and the median rounded down. If each reading is lower than the one before, rounding never hides the fall.
+
+**Who gets what.** This is proved:
+- Each notice goes to the back of its subscriber's outbox, once, under its pond's name, and nobody else is sent it. It's left out only if that connection is dismissed, which posting does only when its own outbox is full. A pickup takes all that's waiting, in order.
+- A check covers every pond.
+- A command changes only the pond that it names, and is refused by the broker only if there's no such pond. Unsubscribing ends just that one subscription.
+- Every subscription has a session, and ending a session ends all of its subscriptions and nobody else's. Signing in never costs another worker a session.
+- Every valid reading from a probe is published, and only under the name that its token was verified as. A worker's connection picks up mail and changes subscriptions only for its own session.
+- Publishing a reading and checking the ponds never panic, short of running out of room. Fitting a trend always returns.
+
+**Where the proofs stop.** They trust Stet's libraries to commit each change and to verify tokens. A notice's crossing is proved only for a clock that doesn't go backward. The claims share their time limits and the outbox's size with the code, so those numbers are held by tests. That a subscriber's session is open is checked at run time, on each `subscribe`.
+
+**These are only tested,** mostly by running the real program on a simulated network and clock:
+- Parsing, the text of a notice, and the settings.
+- That the check runs every second, that a parsed `subscribe`, `unsubscribe` or `aerator` is passed on as it was written, and that each is given the right time.
+- Waking a worker's connection and writing its pickup to the socket, including past a worker who has stopped reading or is sending bad input. What each connection receives is compared with a plain model as workers come and go.
+- That a connection's end closes its session, and which of a worker's connections is replaced.
+- That the claims mean what the spec does. A pond is compared with a separate plain model over random nights.
 - Size. The built program is run with 500 ponds and 400 workers who subscribe to them all. When every pond goes low together, the 200,000 notices arrive in about half a second.
