@@ -62,7 +62,7 @@ A worker is sent a notice on subscribing, whenever their status changes, and for
 An `error` is `bad_command`, `bad_oxygen`, `bad_level`, `bad_lead_time`, `bad_aerator` or `no_such_pond`, and changes nothing. A `bye` is `sign_in_first`, `bad_token`, `try_later`, `line_too_long`, `idle` (a probe sent nothing for an hour, or a client took a minute over signing in or one line), `full`, `shutdown`, `too_slow` (10,000 notices were waiting) or `replaced` (it was the oldest of a worker's nine connections). Subscriptions end with their connection, so reconnect and subscribe again.
 
 ## What's proved, and what's tested
-The proofs run from a parsed command, or a check of the ponds, to the outbox where a worker's notices wait for their connection.
+Most of the proofs run from a command reaching the broker's state, or a check of the ponds, to the outbox where a worker's notices wait for their connection.
 
 **What a worker is told.** This is proved for every reading, aerator report, new subscription and check:
 - A reading below a subscriber's level makes a `low` notice for them with that reading, whatever the trend.
@@ -70,7 +70,7 @@ The proofs run from a parsed command, or a check of the ponds, to the outbox whe
 - Their latest notice is `unknown` exactly when the probe is silent.
 - At the same level, nobody is under a warning unless everyone with a longer lead time is too. So a longer lead time never brings a later first warning.
 - After a warning, the all-clear comes exactly when there's a trend, the latest reading is ten minutes or more after the last warning, and no warning is due. A switch never turns a warning into an all-clear.
-- A notice has the latest reading, its age, the trend and the time to that worker's own level.
+- A notice other than `unknown` has the latest reading, its age, the trend and the time to that worker's own level.
 
 **The trend.** This is proved:
 - Every reading goes to its pond's trend. It's taken unless it comes within 30 seconds of the last one taken, and then the trend keeps just those of the last 30 minutes.
@@ -82,10 +82,10 @@ The proofs run from a parsed command, or a check of the ponds, to the outbox whe
 - A check covers every pond.
 - A command changes only the pond that it names, and is refused by the broker only if there's no such pond. Unsubscribing ends just that one subscription.
 - Every subscription has a session, and ending a session ends all of its subscriptions and nobody else's. Signing in never costs another worker a session.
-- Every valid reading from a probe is published, and only under the name that its token was verified as. A worker's connection picks up mail and changes subscriptions only for its own session.
+- Every valid reading from a probe is published, and only under the name that its token was verified as. A worker's connection picks up mail, subscribes and unsubscribes only for its own session.
 - Publishing a reading and checking the ponds never panic, short of running out of room. Fitting a trend always returns.
 
-**Where the proofs stop.** They trust Stet's libraries to commit each change and to verify tokens. A notice's crossing is proved only for a clock that doesn't go backward. The claims share their time limits and the outbox's size with the code, so those numbers are held by tests. That a subscriber's session is open is checked at run time, on each `subscribe`.
+**Where the proofs stop.** They trust Stet's libraries to commit each change and to verify tokens. A notice's crossing is proved only for a clock that doesn't go backward. The claims share their time limits and the outbox's size with the code, so those numbers are held by tests. Two things are checked at run time: that a subscriber's session is open, and that a probe's token names a pond.
 
 **These are only tested,** mostly by running the real program on a simulated network and clock:
 - Parsing, the text of a notice, and the settings.
