@@ -388,6 +388,48 @@ test "a shutdown tells its clients, and doesn't wait for them" {
   })
 }
 
+test "a worker who was behind at a shutdown still gets every low reading" {
+  with_server(() => {
+    connect_probe("north")
+    _ = subscribe("ann", "north 3 20")
+    expect send("north", "oxygen 2\n".repeat(2000)) == "ok\n".repeat(2000)
+    (_, reply) = tasks.all(
+      () => send_sigterm(),
+      () => {
+        wait(100ms)
+        write_bytes_until("ann", "", 3s, _ => false)
+      },
+    )
+
+    text = reply.bytes().utf8_lossy()
+    expect text.count("low north") == 2000 and text.ends_with("\nbye shutdown\n")
+  })
+}
+
+test "readings that arrive with a shutdown are forwarded just if they're answered with ok" {
+  with_server(() => {
+    connect_probe("north")
+    _ = subscribe("ann", "north 3 20")
+    (replies, _) = simulate(
+      only: [],
+      () => tasks.all(() => send("north", "oxygen 2\n".repeat(3)), () => send_sigterm()),
+    )
+
+    low = "low north oxygen=2.00 age=0 trend=none crossing=0\n"
+    expect receive("ann") == "{low.repeat(replies.count("ok\n"))}bye shutdown\n"
+  })
+}
+
+test "a worker is told how the pond stands, though their next line ends the connection" {
+  with_server(() => {
+    connect_probe("north")
+    publish("north", "2")
+    connect_worker("ann")
+    expect send("ann", "subscribe north 3 20\n{"x".repeat(600)}\n")
+      == "ok\nlow north oxygen=2.00 age=0 trend=none crossing=0\nbye line_too_long\n"
+  })
+}
+
 test "a pond's name that couldn't be subscribed to stops the broker from starting" {
   settings: List<Str> = [
     "--listen",
