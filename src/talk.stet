@@ -68,6 +68,9 @@ fn verify(edit connection: Connection, token: Str, tokens: config.Tokens) -> Tex
 }
 
 fn serve_probe(edit connection: Connection, pond_name: Str) {
+  // Workers are sent away as a shutdown begins, so a reading that's accepted later is lost.
+  claim before Broker.publish { last listener.is_draining returned false }
+
   connection.idle_timeout = probe_idle_timeout
   loop {
     connection.mark_idle()
@@ -118,6 +121,10 @@ fn serve_worker(edit connection: Connection, worker: Str) {
   claim before Broker.unsubscribe(session: id) {
     any Broker.open_session returned own { own == id }
   }
+
+  // However a read ends, the mail that's waiting by then is picked up, so it precedes any goodbye.
+  claim after Connection.read_line_or returned _ { Broker.take_mail called }
+  claim after Connection.read_line_or failed _ { Broker.take_mail called }
 
   session = OpenSession {
     id: shared_state.change(Shared, (state, tx) => state.open_session(edit tx, worker)),
