@@ -29,3 +29,4 @@
 - Nothing is projected for an unknown pond. A warning that stood before the silence still needs its all-clear after it.
 - Subscribing again starts over: an earlier warning is forgotten, so the answer may be `clear` where it would have been `easing`.
 - A worker's reply comes after the notices that were already waiting, and before any that the command causes.
+- Once a shutdown has begun, a reading is answered `bye shutdown` and not `ok`, and isn't forwarded. The probe should send its current reading when the broker is back.

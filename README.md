@@ -59,7 +59,7 @@ A worker is sent a notice on subscribing, whenever their status changes, and for
 
 `age` is how old the reading is. `trend` is `none` until the readings span three minutes. `crossing` is the time left until your level, or `none` if the pond isn't heading there.
 
-An `error` is `bad_command`, `bad_oxygen`, `bad_level`, `bad_lead_time`, `bad_aerator` or `no_such_pond`, and changes nothing. A `bye` is `sign_in_first`, `bad_token`, `try_later`, `line_too_long`, `idle` (a probe sent nothing for an hour, or a client took a minute over signing in or one line), `full`, `shutdown`, `too_slow` (10,000 notices were waiting) or `replaced` (it was the oldest of a worker's nine connections). Subscriptions end with their connection, so reconnect and subscribe again.
+An `error` is `bad_command`, `bad_oxygen`, `bad_level`, `bad_lead_time`, `bad_aerator` or `no_such_pond`, and changes nothing. A `bye` is `sign_in_first`, `bad_token`, `try_later`, `line_too_long`, `idle` (a probe sent nothing for an hour, or a client took a minute over signing in or one line), `full`, `shutdown`, `too_slow` (10,000 notices were waiting) or `replaced` (it was the oldest of a worker's nine connections). A worker's waiting notices come before their `bye`. Subscriptions end with their connection, so reconnect and subscribe again.
 
 ## What's proved, and what's tested
 Most of the proofs run from a command reaching the broker's state, or a check of the ponds, to the outbox where a worker's notices wait for their connection.
@@ -82,7 +82,8 @@ Most of the proofs run from a command reaching the broker's state, or a check of
 - A check covers every pond.
 - A command changes only the pond that it names, and is refused by the broker only if there's no such pond. Unsubscribing ends just that one subscription.
 - Every subscription has a session, and ending a session ends all of its subscriptions and nobody else's. Signing in never costs another worker a session.
-- Every valid reading from a probe is published, and only under the name that its token was verified as. A worker's connection picks up mail, subscribes and unsubscribes only for its own session.
+- Every valid reading that a probe's connection answers is published, and only under the name that its token was verified as. None is published once a shutdown has begun.
+- A worker's connection picks up mail, subscribes and unsubscribes only for its own session. It picks up its mail after a read, even one that ends the connection.
 - Publishing a reading and checking the ponds never panic, short of running out of room. Fitting a trend always returns.
 
 **Where the proofs stop.** They trust Stet's libraries to commit each change and to verify tokens. A notice's crossing is proved only for a clock that doesn't go backward. The claims share their time limits and the outbox's size with the code, so those numbers are held by tests. Two things are checked at run time: that a subscriber's session is open, and that a probe's token names a pond.

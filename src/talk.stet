@@ -8,6 +8,7 @@ import server/listener { Connection }
 import ./broker { Broker, Shared }
 import ./pond { SessionId }
 import ./protocol { max_line_size }
+import ./session { Pickup }
 
 const probe_idle_timeout = 1h
 
@@ -75,6 +76,7 @@ fn serve_probe(edit connection: Connection, pond_name: Str) {
   loop {
     connection.mark_idle()
     line = connection.read_line(max_line_size)
+    if listener.is_draining() { fail listener.EndReason.draining }
     connection.send(answer_probe(pond_name, line) catch refusal { "error {refusal.name}\n" })
   }
 }
@@ -137,16 +139,16 @@ fn serve_worker(edit connection: Connection, worker: Str) {
       max_line_size,
       broker.mail_signal(session.id),
       () => shared_state.read(Shared, state => state.has_mail(session.id)),
-    )
+    ) catch reason {
+      connection.send(notice_lines(take_mail(session.id)))
+      connection.mark_idle()
+      fail reason
+    }
 
     // Nothing waits between taking the mail and running the command. So a reply comes after every
     // earlier notice, and before any that the command causes.
-    pickup = shared_state.change(Shared, (state, _) => state.take_mail(session.id))
-    var output = ""
-    for mail in pickup.mail {
-      output.add(protocol.notice_line(mail.pond_name, mail.notice))
-    }
-
+    pickup = take_mail(session.id)
+    var output = notice_lines(pickup)
     if pickup.dismissal is some(reason) { return connection.send("{output}bye {reason.name}\n") }
 
     if request is some(line) {
@@ -155,6 +157,14 @@ fn serve_worker(edit connection: Connection, worker: Str) {
 
     connection.send(output)
   }
+}
+
+fn take_mail(id: SessionId) -> Pickup {
+  shared_state.change(Shared, (state, _) => state.take_mail(id))
+}
+
+fn notice_lines(pickup: Pickup) -> Text {
+  pickup.mail.map(mail => protocol.notice_line(mail.pond_name, mail.notice)).join("")
 }
 
 fn answer_worker(session: SessionId, line: [u8]) -> Text {
