@@ -321,6 +321,41 @@ test "a worker's ninth connection replaces their oldest" {
   })
 }
 
+// How a client leaves a connection that it has no more use for.
+type Neglect = silent | partway_through_a_line | not_reading
+
+test "one token holds eight connections at most, however it left the older ones" (seed: u64) {
+  with_server(() => {
+    (sign_in, command) =
+      each(("probe {token_of("south")}\n", "oxygen 6\n"), ("worker {token_of("bob")}\n", "ping\n"))
+    connect_probe("north")
+    _ = subscribe("ann", "north 3 20")
+
+    var rng = random.new(seed)
+    neglected = 1 + rng.below(12)
+    for i in 0..neglected + 8 {
+      expect send("line-{i}", sign_in) == "ok\n"
+      if i >= neglected { continue }
+      match Neglect.all[rng.below(Neglect.all.size)] {
+        :silent => {}
+        :partway_through_a_line => expect send("line-{i}", "pi") == ""
+        :not_reading => _ = write_bytes("line-{i}", "\n".repeat(8000), 0s)
+      }
+    }
+
+    wait(2s)
+    for i in neglected..neglected + 8 { expect send("line-{i}", command) == "ok\n" }
+    publish("north", "2")
+    expect receive("ann") == "low north oxygen=2.00 age=0 trend=none crossing=0\n"
+
+    // A shutdown would wait for a connection that was still stuck, and say goodbye to an idle one.
+    since = checkpoint()
+    send_sigterm()
+    expect checkpoint().at - since.at < 1000
+    for i in 0..neglected { expect not receive("line-{i}").contains("bye shutdown") }
+  })
+}
+
 test "a connection that has ended doesn't count toward a worker's eight" {
   with_server(() => {
     connect_probe("north")
