@@ -59,7 +59,7 @@ A worker is sent a notice on subscribing, whenever their status changes, and for
 
 `age` is how old the reading is. `trend` is `none` until the readings span three minutes. `crossing` is the time left until your level, or `none` if the pond isn't heading there.
 
-An `error` is `bad_command`, `bad_oxygen`, `bad_level`, `bad_lead_time`, `bad_aerator` or `no_such_pond`, and changes nothing. A `bye` is `sign_in_first`, `bad_token`, `try_later`, `line_too_long`, `idle` (a probe sent nothing for an hour, or a client took a minute over signing in or one line), `full`, `shutdown`, `too_slow` (10,000 notices were waiting) or `replaced` (it was the oldest of a worker's nine connections). A worker's waiting notices come before their `bye`. Subscriptions end with their connection, so reconnect and subscribe again.
+An `error` is `bad_command`, `bad_oxygen`, `bad_level`, `bad_lead_time`, `bad_aerator` or `no_such_pond`, and changes nothing. A `bye` is `sign_in_first`, `bad_token`, `try_later`, `line_too_long`, `idle` (a probe sent nothing for an hour, or a client took a minute over signing in or one line), `full`, `shutdown`, `too_slow` (10,000 notices were waiting) or `replaced` (it was the oldest of a probe's or a worker's nine connections). Keep reading, even as a probe: a connection whose output is stuck is cut off with no `bye` after a minute, or a second after it's replaced. A worker's waiting notices come before their `bye`. Subscriptions end with their connection, so reconnect and subscribe again.
 
 ## What's proved, and what's tested
 Most of the proofs run from a command reaching the broker's state, or a check of the ponds, to the outbox where a worker's notices wait for their connection.
@@ -81,7 +81,7 @@ Most of the proofs run from a command reaching the broker's state, or a check of
 - Each notice goes to the back of its subscriber's outbox, once, under its pond's name, and nobody else is sent it. It's left out only if that connection is dismissed, which posting does only when its own outbox is full. A pickup takes all that's waiting, in order.
 - A check covers every pond.
 - A command changes only the pond that it names, and is refused by the broker only if there's no such pond. Unsubscribing ends just that one subscription.
-- Every subscription has a session, and ending a session ends all of its subscriptions and nobody else's. Signing in never costs another worker a session.
+- Every subscription has a session, and ending a session ends all of its subscriptions and nobody else's. Signing in never costs another probe or worker a session.
 - Every valid reading that a probe's connection answers is published, and only under the name that its token was verified as. None is published once a shutdown has begun.
 - A worker's connection picks up mail, subscribes and unsubscribes only for its own session. It picks up its mail after a read, even one that ends the connection.
 - Publishing a reading and checking the ponds never panic, short of running out of room. Fitting a trend always returns.
@@ -92,6 +92,6 @@ Most of the proofs run from a command reaching the broker's state, or a check of
 - Parsing, the text of a notice, and the settings.
 - That the check runs every second, that a parsed `subscribe`, `unsubscribe` or `aerator` is passed on as it was written, and that each is given the right time.
 - Waking a worker's connection and writing its pickup to the socket, including past a worker who has stopped reading or is sending bad input. What each connection receives is compared with a plain model as workers come and go.
-- That a connection's end closes its session, and which of a worker's connections is replaced.
+- That a connection's end closes its session, which connection is replaced, and that it's then closed, so that one token can't use up the broker's connections.
 - That the claims mean what the spec does. A pond is compared with a separate plain model over random nights.
 - Size. The built program is run with 500 ponds and 400 workers who subscribe to them all. When every pond goes low together, the 200,000 notices arrive in about half a second.

@@ -6,15 +6,16 @@ part broker_terms
 import shared_state { SharedState, Table, Tx, Visitor }
 import tasks
 import ./pond { Notices, Pond, SessionId, SilenceLimit }
-import ./session { Mail, Pickup, Session, max_outbox_size }
+import ./session { Client, Mail, Pickup, Session, max_outbox_size }
 import ./subscription { Notice, Subscription }
 import ./units { AeratorReport, LeadTime, Level, Oxygen, Reading }
 
-// With the lists of tokens and the size of an outbox, this bounds the state's size.
-const max_sessions_per_worker = 8
+// This keeps one probe or worker from using up the connections that everyone shares.
+const max_sessions_per_client = 8
 
 const check_interval = 1s
 const mail_arrived = tasks.Notify.new()
+const session_replaced = tasks.Notify.new()
 
 pub shared port Shared = SharedState<Broker>
 
@@ -215,41 +216,50 @@ fn Broker.check_pond(edit self, edit tx: Tx, pond_name: Str, now: MonotonicTime)
   @post(edit tx, pond_name, notices)
 }
 
-// A phone that loses its signal leaves a dead session behind. So a worker who has too many loses
-// the oldest, and is never refused the new one.
-pub fn Broker.open_session(edit self, edit tx: Tx, worker: Str) -> SessionId {
+// A phone or a probe that loses its signal leaves a dead session behind. So a client that has too
+// many loses the oldest, and is never refused the new one.
+pub fn Broker.open_session(edit self, edit tx: Tx, client: Client) -> SessionId {
   claim not (old @sessions).has(result)
   claim @sessions.get(result) is some(added)
-    and added.worker == worker
+    and added.client == client
     and added.waiting.is_empty()
     and added.dismissal is none
   claim identical(@ponds, old @ponds)
 
-  // Signing in can only ever cost the same worker a session, and loses none of its mail.
+  // Signing in can only ever cost the same client a session, and loses none of its mail.
   claim every id: SessionId {
     match (old @sessions).get(id) {
       some(earlier) => @sessions.get(id) is some(later)
         and later.waiting == earlier.waiting
-        and (earlier.worker == worker or identical(later, earlier))
+        and (earlier.client == client or identical(later, earlier))
       none => id == result or not @sessions.has(id)
     }
   }
 
   open =
-    @sessions.keys_where((_, session) => session.worker == worker and session.dismissal is none)
+    @sessions.keys_where((_, session) => session.client == client and session.dismissal is none)
   prove every id in open {
-    @sessions.get(id) is some(session) and session.worker == worker
+    @sessions.get(id) is some(session) and session.client == client
   }
 
-  if open.size >= max_sessions_per_worker and open.min() is some(oldest) {
+  if open.size >= max_sessions_per_client and open.min() is some(oldest) {
     @sessions.at_to_edit(oldest).dismiss(:replaced)
     tx.wake_all(mail_signal(oldest))
+    tx.wake_all(session_replaced.derive(Int(oldest)))
   }
 
   id = @next_session
   @next_session += 1
-  @sessions.put(id, Session(worker))
+  @sessions.put(id, Session(client))
   id
+}
+
+// Returns false if the task is canceled first.
+pub fn wait_until_replaced(id: SessionId) -> Bool {
+  session_replaced.derive(Int(id)).wait_until(
+    forever,
+    () => shared_state.read(Shared, broker => broker.sessions.at(id).dismissal == :replaced),
+  )
 }
 
 // Each pond gets a change of its own first. A change copies the rows that it edits, and on a large

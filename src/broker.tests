@@ -5,7 +5,7 @@ with Shared = new(pond_names, 5m)
 fn subscribe_everywhere(worker: Str) -> SessionId {
   now = Clock.monotonic()
   shared_state.change(Shared, (broker, tx) => {
-    id = broker.open_session(edit tx, worker)
+    id = broker.open_session(edit tx, :worker(worker))
     for name in pond_names { broker.subscribe(edit tx, name, id, 3, 20m, now) }
     id
   })
@@ -25,6 +25,6 @@ test "closing a session leaves nothing of it behind, and leaves the others alone
 test "each session past the eighth replaces another, though the replaced ones haven't closed yet" {
   var broker = Broker {}, tx = Tx.for_test()
   var ids = List<SessionId>()
-  for _ in 0..11 { ids.push(broker.open_session(edit tx, "ann")) }
+  for _ in 0..11 { ids.push(broker.open_session(edit tx, :worker("ann"))) }
   expect ids.filter(id => broker.take_mail(id).dismissal == :replaced) == ids[..3]
 }

@@ -309,6 +309,18 @@ test "a worker who stops reading delays nobody, and gets no gaps before being di
   })
 }
 
+test "a probe's ninth connection replaces its oldest" {
+  with_server(() => {
+    connect_probe("north")
+    for i in 1..=9 {
+      expect send("modem-{i}", "probe {token_of("south")}\n") == "ok\n"
+    }
+
+    expect receive("modem-1") == "bye replaced\n"
+    for name in ["modem-2", "modem-9", "north"] { expect send(name, "oxygen 6\n") == "ok\n" }
+  })
+}
+
 test "a worker's ninth connection replaces their oldest" {
   with_server(() => {
     connect_worker("bob")

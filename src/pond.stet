@@ -4,7 +4,7 @@ import ./subscription { Notice, Subscription }
 import ./trend { Trend }
 import ./units { AeratorNumber, AeratorReport, LeadTime, Level, Oxygen, Reading }
 
-// Names one connection of a worker.
+// Names one connection that has signed in.
 pub type SessionId = distinct Int
 
 pub type Subscriptions = Map<SessionId, Subscription>

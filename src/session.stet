@@ -1,17 +1,20 @@
-// One connection of a worker, and the mail that waits for it.
+// One connection that has signed in, and the mail that waits for it. A probe never gets any.
 import shared_state { Queue, Visitor }
 import ./subscription { Notice }
 
 pub const max_outbox_size = 10_000
 
+// Whose token a connection gave.
+pub type Client = probe(pond_name: Text) | worker(name: Text)
+
 pub data Mail { pond_name: Text, notice: Notice }
 
-// Why the broker ends a session. The worker is told the case's name, after the mail that's waiting.
+// Why the broker ends a session. The client is told the case's name, after the mail that's waiting.
 pub type Dismissal = too_slow | replaced
 pub data Pickup { mail: List<Mail>, dismissal: Dismissal? }
 
 pub type Session {
-  pub readonly worker: Text,
+  pub readonly client: Client,
   pub readonly dismissal: Dismissal? = none,
   outbox: Queue<Mail> = Queue(),
   pub readonly waiting: ProofOnly<List<Mail>> = proof_only([]),  // the outbox, as a list for claims
@@ -19,10 +22,10 @@ pub type Session {
   claim @outbox.size() == @waiting.size <= max_outbox_size
   claim every i: Int { @outbox.get(i) == @waiting.get(i) }
 
-pub fn Session.new(worker: Str) -> Session {
-  claim result.worker == worker and result.waiting.is_empty() and result.dismissal is none
+pub fn Session.new(take client: Client) -> Session {
+  claim result.client == client and result.waiting.is_empty() and result.dismissal is none
 
-  Session { worker }
+  Session { client }
 }
 
 pub fn Session.visit_tables(edit self, edit visitor: Visitor) { @outbox.visit(edit visitor) }
@@ -31,7 +34,7 @@ pub fn Session.visit_tables(edit self, edit visitor: Visitor) { @outbox.visit(ed
 // It's only left out if the session is dismissed, which it is if its own outbox is full.
 pub spec fn Session.was_sent(self, before: Session, mail: Mail) -> Bool {
   if before.dismissal is not none { return identical(self, before) }
-  @worker == before.worker
+  @client == before.client
     and if before.waiting.size < max_outbox_size {
       @waiting == before.waiting + [mail] and @dismissal is none
     } else {
@@ -42,7 +45,7 @@ pub spec fn Session.was_sent(self, before: Session, mail: Mail) -> Bool {
 // Whether this is `before` with mail added at the back, and dismissed only if that filled its
 // outbox.
 pub spec fn Session.continues(self, before: Session) -> Bool {
-  @worker == before.worker
+  @client == before.client
     and before.waiting.is_prefix_of(@waiting)
     and (@dismissal == before.dismissal
       or (before.dismissal is none
@@ -70,7 +73,7 @@ pub fn Session.send(edit self, take mail: Mail) {
 }
 
 pub fn Session.dismiss(edit self, reason: Dismissal) {
-  claim @dismissal == reason and @worker == old @worker and @waiting == old @waiting
+  claim @dismissal == reason and @client == old @client and @waiting == old @waiting
 
   @dismissal = reason
 }
@@ -83,7 +86,7 @@ pub fn Session.has_mail(self) -> Bool {
 
 pub fn Session.take_mail(edit self) -> Pickup {
   claim result.mail == old @waiting and @waiting.is_empty()
-  claim result.dismissal == @dismissal == old @dismissal and @worker == old @worker
+  claim result.dismissal == @dismissal == old @dismissal and @client == old @client
 
   var mail = List<Mail>()
   for i in 0..@outbox.size() {

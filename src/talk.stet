@@ -8,9 +8,12 @@ import server/listener { Connection }
 import ./broker { Broker, Shared }
 import ./pond { SessionId }
 import ./protocol { max_line_size }
-import ./session { Pickup }
+import ./session { Client, Pickup }
 
 const probe_idle_timeout = 1h
+
+// A replaced connection has this long to say goodbye. One that's stuck in a write is then cut off.
+const time_to_leave = 1s
 
 pub const options: listener.Options = listener.Options {
   read_timeout: 60s,
@@ -30,10 +33,13 @@ pub fn handle_connection(edit connection: Connection, credentials: Credentials) 
     }
   }
 
-  // A session is opened only for the worker whose token was given.
-  claim before Broker.open_session(worker: name) {
+  // A session is opened only for the client whose token was given.
+  claim before Broker.open_session(client: client) {
     any auth_throttle.verify_token_text(_, _, tokens) returned :valid(owner) {
-      owner == name and identical(tokens, credentials.workers)
+      match client {
+        :probe(name) => owner == name and identical(tokens, credentials.probes)
+        :worker(name) => owner == name and identical(tokens, credentials.workers)
+      }
     }
   }
 
@@ -45,11 +51,11 @@ pub fn handle_connection(edit connection: Connection, credentials: Credentials) 
   match sign_in {
     :probe(token) => {
       pond_name = verify(edit connection, token, credentials.probes) else return
-      serve_probe(edit connection, pond_name)
+      serve(edit connection, :probe(pond_name))
     }
     :worker(token) => {
       worker = verify(edit connection, token, credentials.workers) else return
-      serve_worker(edit connection, worker)
+      serve(edit connection, :worker(worker))
     }
   }
 }
@@ -68,17 +74,66 @@ fn verify(edit connection: Connection, token: Str, tokens: config.Tokens) -> Tex
   none
 }
 
-fn serve_probe(edit connection: Connection, pond_name: Str) {
+// However a connection ends, even in a panic, dropping this ends its session and subscriptions.
+unique type OpenSession { id: SessionId } cleanup close_session(id)
+
+// In a shutdown the state is about to go, and tidying it would hold up the other goodbyes.
+fn close_session(id: SessionId) {
+  if not listener.is_draining() { broker.close_session(id) }
+}
+
+fn serve(edit connection: Connection, client: Client) {
+  // A connection can't take another's mail, or change another's subscriptions.
+  claim before Broker.take_mail(id: id) {
+    any Broker.open_session returned own { own == id }
+  }
+
+  claim before Broker.subscribe(session: id) {
+    any Broker.open_session returned own { own == id }
+  }
+
+  claim before Broker.unsubscribe(session: id) {
+    any Broker.open_session returned own { own == id }
+  }
+
+  session = OpenSession {
+    id: shared_state.change(Shared, (state, tx) => state.open_session(edit tx, client)),
+  }
+
+  tasks.cancel_when(
+    () => {
+      match client {
+        :probe(pond_name) => serve_probe(edit connection, session.id, pond_name)
+        :worker(_) => serve_worker(edit connection, session.id)
+      }
+
+      connection.flush()  // This may get stuck too, so it isn't left to the listener.
+    },
+    () => if broker.wait_until_replaced(session.id) { _ = tasks.sleep(time_to_leave) },
+  )
+}
+
+// Returns none if the session has mail first, or is dismissed.
+fn read_line_or_mail(edit connection: Connection, id: SessionId) -> List<u8>? {
+  connection.mark_idle()
+  connection.read_line_or(
+    max_line_size,
+    broker.mail_signal(id),
+    () => shared_state.read(Shared, state => state.has_mail(id)),
+  )
+}
+
+fn serve_probe(edit connection: Connection, id: SessionId, pond_name: Str) {
   // Workers are sent away as a shutdown begins, so a reading that's accepted later is lost.
   claim before Broker.publish { last listener.is_draining returned false }
 
   connection.idle_timeout = probe_idle_timeout
-  loop {
-    connection.mark_idle()
-    line = connection.read_line(max_line_size)
+  while read_line_or_mail(edit connection, id) is some(line) {
     if listener.is_draining() { fail listener.EndReason.draining }
     connection.send(answer_probe(pond_name, line) catch refusal { "error {refusal.name}\n" })
   }
+
+  connection.send("bye replaced\n")  // A probe gets no mail, so nothing else ends the loop.
 }
 
 fn answer_probe(pond_name: Str, line: [u8]) -> Text {
@@ -101,58 +156,28 @@ fn answer_probe(pond_name: Str, line: [u8]) -> Text {
   "ok\n"
 }
 
-// However a worker's connection ends, even in a panic, dropping this ends its subscriptions.
-unique type OpenSession { id: SessionId } cleanup close_session(id)
-
-// In a shutdown the state is about to go, and tidying it would hold up the other goodbyes.
-fn close_session(id: SessionId) {
-  if not listener.is_draining() { broker.close_session(id) }
-}
-
 // Only this task writes to the worker's socket, so a slow worker delays nobody else.
-fn serve_worker(edit connection: Connection, worker: Str) {
-  // A connection can't take another's mail, or change another's subscriptions.
-  claim before Broker.take_mail(id: id) {
-    any Broker.open_session returned own { own == id }
-  }
-
-  claim before Broker.subscribe(session: id) {
-    any Broker.open_session returned own { own == id }
-  }
-
-  claim before Broker.unsubscribe(session: id) {
-    any Broker.open_session returned own { own == id }
-  }
-
+fn serve_worker(edit connection: Connection, id: SessionId) {
   // However a read ends, the mail that's waiting by then is picked up, so it precedes any goodbye.
   claim after Connection.read_line_or returned _ { Broker.take_mail called }
   claim after Connection.read_line_or failed _ { Broker.take_mail called }
 
-  session = OpenSession {
-    id: shared_state.change(Shared, (state, tx) => state.open_session(edit tx, worker)),
-  }
-
   connection.idle_timeout = forever  // A worker may only listen. TCP keepalive drops a dead one.
   loop {
-    connection.mark_idle()
-    request = connection.read_line_or(
-      max_line_size,
-      broker.mail_signal(session.id),
-      () => shared_state.read(Shared, state => state.has_mail(session.id)),
-    ) catch reason {
-      connection.send(notice_lines(take_mail(session.id)))
+    request = read_line_or_mail(edit connection, id) catch reason {
+      connection.send(notice_lines(take_mail(id)))
       connection.mark_idle()
       fail reason
     }
 
     // Nothing waits between taking the mail and running the command. So a reply comes after every
     // earlier notice, and before any that the command causes.
-    pickup = take_mail(session.id)
+    pickup = take_mail(id)
     var output = notice_lines(pickup)
     if pickup.dismissal is some(reason) { return connection.send("{output}bye {reason.name}\n") }
 
     if request is some(line) {
-      output.add(answer_worker(session.id, line) catch refusal { "error {refusal.name}\n" })
+      output.add(answer_worker(id, line) catch refusal { "error {refusal.name}\n" })
     }
 
     connection.send(output)
