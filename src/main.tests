@@ -424,6 +424,25 @@ test "a client that doesn't sign in is disconnected" {
   })
 }
 
+test "a line has a minute to arrive, however steadily its bytes trickle in" {
+  with_server(() => {
+    match each("stranger", "probe", "worker") {
+      "stranger" => {}
+      "probe" => expect send("slow", "probe {token_of("north")}\n") == "ok\n"
+      else => expect send("slow", "worker {token_of("ann")}\n") == "ok\n"
+    }
+
+    for _ in 0..3 {
+      expect send("slow", "p") == ""
+      wait(19s)
+    }
+
+    expect send("slow", "p") == ""
+    wait(4s)
+    expect receive("slow") == "bye idle\n"
+  })
+}
+
 test "a shutdown tells its clients, and doesn't wait for them" {
   with_server(() => {
     connect_probe("north")
