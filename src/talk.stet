@@ -17,6 +17,7 @@ const time_to_leave = 1s
 
 pub const options: listener.Options = listener.Options {
   read_timeout: 60s,
+  request_read_timeout: 60s,
   shutdown_timeout: 4s,
   files_per_connection: 0,
   limits: tasks.Limits { cpu: :per_slice(10s), memory: 16 << 20 },  // room for a full outbox
