@@ -510,6 +510,20 @@ test "a pond's name that couldn't be subscribed to stops the broker from startin
   })
 }
 
+test "a token that's both a probe's and a worker's stops the broker from starting" {
+  settings: List<Str> = [
+    "--listen",
+    "127.0.0.1:8090",
+    "PROBE_TOKENS=north:0123456789abcdef,south:1111111111111111",
+    "WORKER_TOKENS=ann:fedcba9876543210,bob:0123456789abcdef",
+  ]
+  scenarios.run(main, autostart: false, settings, () => {
+    since = checkpoint()
+    _ = scenarios.start([])
+    expect since.exit_codes() == [2]
+  })
+}
+
 // What a phone has asked of a pond, in the plain model below.
 data Interest { phone: Text, pond: Text, level: Int, was_low: Bool = false }
 
