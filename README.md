@@ -5,7 +5,7 @@ A broker that warns fish farm workers of falling oxygen in time for them to reac
 Probes publish readings over TCP. A worker subscribes to a pond with a level and their travel time. The broker fits a trend from the median of pairwise slopes, starting afresh when an aerator switches, and sends each worker the readings once the projected crossing is within their own lead time.
 
 ## Running it
-Build it with `stet build`. Each probe's token is listed under its pond's name, and those are the farm's ponds. For real use, make each token from 16 random bytes.
+Build it with `stet build`. Each probe's token is listed under its pond's name, and those are the farm's ponds. For real use, make each token from 16 random bytes. No token may be listed twice, even as a probe's and a worker's.
 
     export PROBE_TOKENS=north:north-0123456789abcdef
     export WORKER_TOKENS=ann:ann-0123456789abcdef,bob:bob-0123456789abcdef

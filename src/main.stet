@@ -28,6 +28,10 @@ fn main() {
     workers: config.tokens_from_env("WORKER_TOKENS"),
   }
 
+  if credentials.probes.overlaps(credentials.workers) {
+    fail config.exit_error(2, "a token can't be in both PROBE_TOKENS and WORKER_TOKENS")
+  }
+
   pond_names = credentials.probes.names()
   if not pond_names.all(name => protocol.is_pond_name(name)) {
     fail config.exit_error(
