@@ -265,6 +265,10 @@ pub fn wait_until_replaced(id: SessionId) -> Bool {
 // Each pond gets a change of its own first. A change copies the rows that it edits, and on a large
 // farm all of them at once wouldn't fit in a connection's memory.
 pub fn close_session(id: SessionId) {
+  claim Broker.end_session(id: id) returned _
+  claim before Broker.end_session(id: ended) { ended == id }
+  claim before Pond.unsubscribe(session: ended) { ended == id }
+
   for name in shared_state.read(Shared, broker => broker.ponds_of(id)) {
     shared_state.change(Shared, (broker, _) => broker.ponds.at_to_edit(name).unsubscribe(id))
   }
