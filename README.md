@@ -82,16 +82,17 @@ Most of the proofs run from a command reaching the broker's state, or a check of
 - A check covers every pond.
 - A command changes only the pond that it names, and is refused by the broker only if there's no such pond. Unsubscribing ends just that one subscription.
 - Every subscription has a session, and ending a session ends all of its subscriptions and nobody else's. Signing in never costs another probe or worker a session.
-- Every valid reading that a probe's connection answers is published, and only under the name that its token was verified as. None is published once a shutdown has begun.
+- Until a shutdown begins, each line that's read from a probe and parses as a reading is published, and only under the name that its token was verified as. Answering a probe's line publishes nothing else, and nothing is published in a shutdown.
+- A `subscribe`, `unsubscribe` or `aerator` that's answered `ok` has reached the broker as it was parsed.
 - A worker's connection picks up mail, subscribes and unsubscribes only for its own session. It picks up its mail after a read, even one that ends the connection.
 - Publishing a reading and checking the ponds never panic, short of running out of room. Fitting a trend always returns.
 
-**Where the proofs stop.** They trust Stet's libraries to commit each change and to verify tokens. A notice's crossing is proved only for a clock that doesn't go backward. The claims share their time limits and the outbox's size with the code, so those numbers are held by tests. Two things are checked at run time: that a subscriber's session is open, and that a probe's token names a pond.
+**Where the proofs stop.** They trust Stet's libraries to commit each change and to verify tokens. A notice's crossing is proved only for a clock that doesn't go backward. The claims share their time limits and the outbox's size with the code, so those numbers are held by tests. Two things are checked at run time: that a connection's session is open, and that a probe's token names a pond.
 
 **These are only tested,** mostly by running the real program on a simulated network and clock:
 - Parsing, the text of a notice, and the settings.
-- That the check runs every second, that a parsed `subscribe`, `unsubscribe` or `aerator` is passed on as it was written, and that each is given the right time.
+- That the check runs every second, and that each reading and command is given the right time.
 - Waking a worker's connection and writing its pickup to the socket, including past a worker who has stopped reading or is sending bad input. What each connection receives is compared with a plain model as workers come and go.
-- That a connection's end closes its session, which connection is replaced, and that it's then closed, so that one token can't use up the broker's connections.
+- That a connection's end closes its own session, which connection is replaced, and that it's then closed, so that one token can't use up the broker's connections.
 - That the claims mean what the spec does. A pond is compared with a separate plain model over random nights.
 - Size. The built program is run with 500 ponds and 400 workers who subscribe to them all. When every pond goes low together, the 200,000 notices arrive in about half a second.

@@ -128,6 +128,11 @@ fn serve_probe(edit connection: Connection, id: SessionId, pond_name: Str) {
   // Workers are sent away as a shutdown begins, so a reading that's accepted later is lost.
   claim before Broker.publish { last listener.is_draining returned false }
 
+  // Until then, no line is skipped.
+  claim after Connection.read_line_or returned some(line) {
+    answer_probe(line: line) called or listener.is_draining returned true
+  }
+
   connection.idle_timeout = probe_idle_timeout
   while read_line_or_mail(edit connection, id) is some(line) {
     if listener.is_draining() { fail listener.EndReason.draining }
@@ -142,6 +147,17 @@ fn answer_probe(pond_name: Str, line: [u8]) -> Text {
   claim if protocol.parse_probe_command(line) returns :oxygen(value) {
     any Broker.publish(pond_name: name, oxygen: given) returned _ {
       name == pond_name and given == value
+    }
+  }
+
+  // Nothing else is, so no reading is made up.
+  claim before Broker.publish(oxygen: given) {
+    protocol.parse_probe_command(line) returns :oxygen(value) and given == value
+  }
+
+  claim if protocol.parse_probe_command(line) returns :aerator(report) {
+    any Broker.report_aerator(pond_name: name, report: given) returned _ {
+      name == pond_name and given == report
     }
   }
 
@@ -194,6 +210,23 @@ fn notice_lines(pickup: Pickup) -> Text {
 }
 
 fn answer_worker(session: SessionId, line: [u8]) -> Text {
+  // A command that's answered `ok` has reached the broker as it was parsed.
+  claim if succeeds and protocol.parse_worker_command(line) returns :subscribe(pond, level, lead) {
+    any Broker.subscribe(pond_name: name, level: given_level, lead_time: given_lead) returned _ {
+      name == pond and given_level == level and given_lead == lead
+    }
+  }
+
+  claim if succeeds and protocol.parse_worker_command(line) returns :unsubscribe(pond) {
+    any Broker.unsubscribe(pond_name: name) returned _ { name == pond }
+  }
+
+  claim if succeeds and protocol.parse_worker_command(line) returns :aerator(pond, report) {
+    any Broker.report_aerator(pond_name: name, report: given) returned _ {
+      name == pond and given == report
+    }
+  }
+
   command = protocol.parse_worker_command(line)
   now = Clock.monotonic()
   shared_state.change(Shared, (state, tx) => match command {
