@@ -161,6 +161,97 @@ test "a farm can set how long a probe may be silent, and the probe stays connect
   })
 }
 
+// A scene with exact times, in which Ann is 25 minutes from the north pond and wants it kept at 3.
+type Night { start: Moment }
+
+fn scene_time() -> Moment { Moment.from_ms(checkpoint().at) }
+
+fn Night.begin() -> Night {
+  connect_probe("north")
+  expect subscribe("ann", "north 3 25") == "unknown north\n"
+  Night { start: scene_time() }
+}
+
+fn Night.wait_until(self, elapsed: Duration) { wait(@start + elapsed - scene_time()) }
+
+// Each of these returns all that Ann has been sent since the last.
+fn Night.listen(self, elapsed: Duration) -> Text {
+  @wait_until(elapsed)
+  receive("ann")
+}
+
+fn Night.report(self, elapsed: Duration, line: Str) -> Text {
+  @wait_until(elapsed)
+  expect send("north", "{line}\n") == "ok\n"
+  receive("ann")
+}
+
+// The probe gives this reading every minute, and each brings Ann just one notice, with this status.
+fn Night.expect_each_minute(self, from: Duration, to: Duration, oxygen: Str, status: Str) {
+  for minute in 0..=(to - from).seconds() / 60 {
+    @expect_reading(from + 1m * minute, oxygen, status)
+  }
+}
+
+fn Night.expect_reading(self, elapsed: Duration, oxygen: Str, status: Str) {
+  expect starts_of_lines(@report(elapsed, "oxygen {oxygen}")) == ["{status} north oxygen={oxygen}"]
+}
+
+test "the all-clear comes after ten minutes of good readings, which a switch doesn't start over" {
+  with_server(() => {
+    night = Night.begin()
+    night.expect_reading(0m, "2.90", "low")
+    night.expect_each_minute(1m, 4m, "8.00", "easing")
+    if each(false, true) { expect night.report(4m + 30s, "aerator 1 on") == "" }
+    night.expect_each_minute(5m, 10m, "8.00", "easing")
+    night.expect_reading(11m, "8.00", "clear")
+    expect night.report(12m, "oxygen 8") == ""
+  })
+}
+
+test "after a late switch, the all-clear waits for the new trend" {
+  with_server(() => {
+    night = Night.begin()
+    night.expect_reading(0m, "2.90", "low")
+    night.expect_each_minute(1m, 9m, "8.00", "easing")
+    expect night.report(9m + 30s, "aerator 1 on") == ""
+    night.expect_each_minute(10m, 12m, "8.00", "easing")
+    night.expect_reading(13m, "8.00", "clear")
+  })
+}
+
+test "one high reading after a silence doesn't turn a warned worker back" {
+  with_server(() => {
+    night = Night.begin()
+    night.expect_reading(0m, "2.90", "low")
+    expect night.listen(4m + 59s) == ""
+    expect night.listen(5m + 2s) == "unknown north\n"
+    night.expect_each_minute(10m + 10s, 19m + 10s, "8.00", "easing")
+    night.expect_reading(20m + 10s, "8.00", "clear")
+  })
+}
+
+test "being told that the pond is unknown starts the ten minutes over" {
+  with_server(() => {
+    night = Night.begin()
+    night.expect_reading(0m, "2.90", "low")
+    night.expect_each_minute(1m, 5m, "8.00", "easing")
+    expect night.listen(9m + 59s) == ""
+    expect night.listen(10m + 2s) == "unknown north\n"
+    night.expect_each_minute(11m, 20m, "8.00", "easing")
+    night.expect_reading(21m, "8.00", "clear")
+  })
+}
+
+test "a probe that reads every ten minutes needs two good readings for an all-clear" {
+  with_flags(["--silence", "20m"], () => {
+    night = Night.begin()
+    night.expect_reading(0m, "2.90", "low")
+    night.expect_reading(10m, "8.00", "easing")
+    night.expect_reading(20m, "8.00", "clear")
+  })
+}
+
 test "a worker who subscribes, or comes back, is told how the pond stands" {
   with_server(() => {
     expect subscribe("ann", "north 3 20") == "unknown north\n"
