@@ -10,7 +10,8 @@ data Worker {
   level: Level,
   lead_time: LeadTime,
   told: Text = "",
-  warned: Int? = none,
+  awaits_all_clear: Bool = false,
+  good_readings: List<Int> = [],  // when each came, since the last warning or `unknown`
   first_warned: Int? = none,
 }
 
@@ -49,7 +50,7 @@ fn Model.trend(self) -> F64? {
   if slopes.size % 2 == 1 { slopes[middle] } else { (slopes[middle - 1] + slopes[middle]) / 2 }
 }
 
-fn Model.status(self, worker: Worker, trend: F64?) -> Text {
+fn Model.status(self, worker: Worker, trend: F64?, is_reading: Bool) -> Text {
   latest = @latest else return "unknown"
   if @second - latest.second > 300 { return "unknown" }
   if latest.oxygen < F64(worker.level) { return "low" }
@@ -60,8 +61,9 @@ fn Model.status(self, worker: Worker, trend: F64?) -> Text {
     return "falling"
   }
 
-  warned = worker.warned else return "clear"
-  if trend is not none and latest.second >= warned + 600 { "clear" } else { "easing" }
+  if not worker.awaits_all_clear { return "clear" }
+  has_ten_minutes = worker.good_readings.any(second => second <= @second - 600)
+  if is_reading and has_ten_minutes and trend is not none { "clear" } else { "easing" }
 }
 
 fn Model.compare(edit self, real: Pond, notices: Notices, is_reading: Bool) {
@@ -73,16 +75,22 @@ fn Model.compare(edit self, real: Pond, notices: Notices, is_reading: Bool) {
   }
 
   for i in 0..@workers.size {
-    status = @status(@workers[i], trend)
+    status = @status(@workers[i], trend, is_reading)
     edit worker = @workers[i]
     is_sent = status != worker.told or (is_reading and status != "clear")
     expect (notices.get(SessionId(i))?.status.name else "") == if is_sent { status } else { "" }
     if not is_sent { continue }
 
     worker.told = status
-    if status == "clear" { worker.warned = none }
+    if status is "low" | "falling" | "unknown" {
+      worker.good_readings.clear()
+    } else if is_reading {
+      worker.good_readings.push(@second)
+    }
+
+    if status == "clear" { worker.awaits_all_clear = false }
     if status == "low" or status == "falling" {
-      worker.warned = @second
+      worker.awaits_all_clear = true
       worker.first_warned = worker.first_warned else @second
     }
   }

@@ -17,14 +17,46 @@ pub table Status | is_warning: Bool {
 pub data Figures { oxygen: Oxygen, age: Duration, rate: Rate?, time_to_cross: Duration? }
 pub data Notice { status: Status, figures: Figures? }  // An unknown pond has no figures.
 
+// A notice that was sent, and when the reading in it was taken.
+pub data Told { status: Status, reading_at: MonotonicTime?, is_new_reading: Bool }
+
 pub type Subscription {
   pub readonly level: Level,
   pub readonly lead_time: LeadTime,
   pub readonly last_told: Status? = none,
   pub readonly warned_at: MonotonicTime? = none,  // the latest warning since the last all-clear
+  pub readonly history: ProofOnly<List<Told>> = proof_only([]),  // every notice, for claims
 }
+  // Nobody is told `clear` until each of their warnings has been followed by ten good minutes.
+  claim if @last_told == :clear { has_recovered(@history) }
+
   // A warning isn't forgotten before its all-clear.
   claim if @last_told is some(:low | :falling | :easing) { @warned_at is not none }
+
+// Whether the notice at `first` was for a new reading taken at `start`, and none from there to
+// `last` was a warning or `unknown`.
+spec fn is_good_run(history: [Told], first: Int, last: Int, start: MonotonicTime) -> Bool {
+  0 <= first <= last < history.size
+    and history[first].is_new_reading
+    and history[first].reading_at == start
+    and every i in first..=last { history[i].status is not :low | :falling | :unknown }
+}
+
+// Whether every warning is followed by good readings that span ten minutes.
+spec fn has_recovered(history: [Told]) -> Bool {
+  every warning in 0..history.size {
+    if history[warning].status.is_warning {
+      any first in warning..history.size {
+        any last in first..history.size {
+          history[first].reading_at is some(start)
+            and is_good_run(history, first, last, start)
+            and history[last].reading_at is some(end)
+            and end - start >= 10m
+        }
+      }
+    }
+  }
+}
 
 pub fn Subscription.new(level: Level, lead_time: LeadTime) -> Subscription {
   claim result.level == level and result.lead_time == lead_time
@@ -94,6 +126,9 @@ pub spec fn Subscription.follows(
       :easing | :unknown => before.warned_at
       :clear => none
     }
+    and @history
+      == before.history
+        + [Told { status: sent.status, reading_at: outlook?.reading.at, is_new_reading }]
     and before.is_true(sent.status, outlook, now)
     and describes(sent.figures, outlook, @level, now)
 }
@@ -129,6 +164,8 @@ pub fn Subscription.update(
   if @last_told == status and (status is :clear or not is_new_reading) { return none }
 
   @last_told = status
+  @history =
+    proof_only(@history + [Told { status, reading_at: outlook?.reading.at, is_new_reading }])
   if status.is_warning { @warned_at = now }
   if status is :clear { @warned_at = none }
   figures = outlook.map(known => Figures {
