@@ -53,11 +53,13 @@ A worker is sent a notice on subscribing, whenever their status changes, and for
 |-|-|
 | `low` | A warning: the reading is below your level. |
 | `falling` | A warning: the projected crossing is within your lead time. |
-| `easing` | Neither is so now, but the last warning was under ten minutes ago, or there's no new trend yet. |
+| `easing` | Neither is so now, but an earlier warning awaits its all-clear. |
 | `clear` | No warning stands. With `trend=none`, that only says that the reading isn't below your level. |
 | `unknown` | The probe is silent. The line ends after the pond's name. |
 
 `age` is how old the reading is. `trend` is `none` until the readings span three minutes. `crossing` is the time left until your level, or `none` if the pond isn't heading there.
+
+After a warning, the all-clear needs ten minutes of good readings, which are those that bring you no warning. The ten minutes start at the first good reading. Another warning or an `unknown` starts them over at the next, and a switch doesn't. `clear` comes with the first good reading that's ten minutes or more after the start and leaves the pond with a trend. A probe that stays wrong for ten minutes, such as one that's left out of the water, can still bring an all-clear.
 
 An `error` is `bad_command`, `bad_oxygen`, `bad_level`, `bad_lead_time`, `bad_aerator` or `no_such_pond`, and changes nothing. A `bye` is `sign_in_first`, `bad_token`, `try_later`, `line_too_long`, `idle` (a probe sent nothing for an hour, or a client took a minute to start signing in, or over one line), `full`, `shutdown`, `too_slow` (10,000 notices were waiting) or `replaced` (it was the oldest of a probe's or a worker's nine connections). Keep reading, even as a probe: a connection whose output is stuck is cut off with no `bye` after a minute, or a second after it's replaced. A worker's waiting notices come before their `bye`. Subscriptions end with their connection, so reconnect and subscribe again.
 
@@ -69,7 +71,8 @@ Most of the proofs run from a command reaching the broker's state, or a check of
 - Afterward, a subscriber's latest notice is a warning exactly when the probe is live and the pond is below their level, or projected to reach it within their lead time. So they aren't told `clear` or `easing` then.
 - Their latest notice is `unknown` exactly when the probe is silent.
 - At the same level, nobody is under a warning unless everyone with a longer lead time is too. So a longer lead time never brings a later first warning.
-- After a warning, the all-clear comes exactly when there's a trend, the latest reading is ten minutes or more after the last warning, and no warning is due. A switch never turns a warning into an all-clear.
+- No subscription is sent `clear` until each of its warnings has been followed by readings that span ten minutes, with no warning or `unknown` among them.
+- After a warning, the all-clear comes exactly when there's a trend, no warning is due, and the latest reading is ten minutes or more after the first good one since the last warning or `unknown`. A switch never turns a warning into an all-clear, and never starts the ten minutes over.
 - A notice other than `unknown` has the latest reading, its age, the trend and the time to that worker's own level.
 
 **The trend.** This is proved:

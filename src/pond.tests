@@ -52,7 +52,7 @@ test "a low reading is forwarded while the trend is rising" {
   expect notices[ann].figures?.rate == 6
 }
 
-test "the readings go on for ten minutes after the last warning, and end with an all-clear" {
+test "the readings go on until they've been good for ten minutes, and end with an all-clear" {
   var pond = Pond(5m)
   _ = pond.subscribe(ann, 3, 20m, at(0m))
   expect told(pond.publish(2.9, at(0m)), ann) == :low
@@ -98,8 +98,39 @@ test "a switch isn't an all-clear, which waits for a new trend however long that
   var pond = falling_pond()
   expect told(pond.publish(4.4, at(10m)), ann) == :falling
   expect told(switch(edit pond, 1, is_on: true, 11m), ann) == :easing
-  expect told(pond.publish(5, at(30m)), ann) == :easing
-  expect told(pond.publish(5, at(33m)), ann) == :clear
+  expect told(pond.publish(5, at(12m)), ann) == :easing
+  expect told(pond.publish(5, at(17m)), ann) == :easing
+  expect switch(edit pond, 1, is_on: false, 18m).is_empty()
+  expect told(pond.publish(5, at(22m)), ann) == :easing
+  expect told(pond.publish(5, at(25m)), ann) == :clear
+}
+
+test "the ten minutes start at a good reading, and not at a switch that ends the warnings" {
+  var pond = falling_pond()
+  expect told(pond.publish(4.4, at(10m)), ann) == :falling
+  expect told(switch(edit pond, 1, is_on: true, 11m), ann) == :easing
+  for minute in 12..=21 {
+    expect told(pond.publish(5, at(1m * minute)), ann) == :easing
+  }
+
+  expect told(pond.publish(5, at(22m - 1us)), ann) == :easing
+  expect told(pond.publish(5, at(22m)), ann) == :clear
+}
+
+test "another warning starts the ten minutes over" {
+  var pond = Pond(5m)
+  _ = pond.subscribe(ann, 3, 20m, at(0m))
+  for minute in 0..=19 {
+    (oxygen, status) = if minute is 0 | 9 {
+      (Oxygen(2.9), Status.low)
+    } else {
+      (Oxygen(8), Status.easing)
+    }
+
+    expect told(pond.publish(oxygen, at(1m * minute)), ann) == status
+  }
+
+  expect told(pond.publish(8, at(20m)), ann) == :clear
 }
 
 test "a silent probe is reported once, and so is its return" {

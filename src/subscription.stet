@@ -2,8 +2,8 @@
 import ./outlook { Outlook }
 import ./units { LeadTime, Level, Oxygen, Rate }
 
-// How long after a warning the all-clear has to wait. Without it, a noisy reading could turn a
-// worker back halfway to the pond.
+// How long the readings have to stay good before the all-clear. Without it, a noisy reading, or a
+// probe that's out of the water, could turn a worker back halfway to the pond.
 const all_clear_delay = 10m
 
 pub table Status | is_warning: Bool {
@@ -17,6 +17,12 @@ pub table Status | is_warning: Bool {
 pub data Figures { oxygen: Oxygen, age: Duration, rate: Rate?, time_to_cross: Duration? }
 pub data Notice { status: Status, figures: Figures? }  // An unknown pond has no figures.
 
+// How far a worker is from the all-clear. A good reading is one that brings them no warning.
+pub type Recovery =
+  | not_needed            // No warning awaits its all-clear.
+  | not_begun             // There's been no good reading since the last warning or `unknown`.
+  | begun(MonotonicTime)  // The first good reading since then was taken at this time.
+
 // A notice that was sent, and when the reading in it was taken.
 pub data Told { status: Status, reading_at: MonotonicTime?, is_new_reading: Bool }
 
@@ -24,14 +30,21 @@ pub type Subscription {
   pub readonly level: Level,
   pub readonly lead_time: LeadTime,
   pub readonly last_told: Status? = none,
-  pub readonly warned_at: MonotonicTime? = none,  // the latest warning since the last all-clear
+  pub readonly recovery: Recovery = :not_needed,
   pub readonly history: ProofOnly<List<Told>> = proof_only([]),  // every notice, for claims
 }
   // Nobody is told `clear` until each of their warnings has been followed by ten good minutes.
   claim if @last_told == :clear { has_recovered(@history) }
 
   // A warning isn't forgotten before its all-clear.
-  claim if @last_told is some(:low | :falling | :easing) { @warned_at is not none }
+  claim if @last_told is some(:low | :falling | :easing) { @recovery is not :not_needed }
+  claim match @recovery {
+    :not_needed => has_recovered(@history)
+    :not_begun => true
+    :begun(start) => any first in 0..@history.size {
+      is_good_run(@history, first, @history.size - 1, start)
+    }
+  }
 
 // Whether the notice at `first` was for a new reading taken at `start`, and none from there to
 // `last` was a warning or `unknown`.
@@ -60,15 +73,17 @@ spec fn has_recovered(history: [Told]) -> Bool {
 
 pub fn Subscription.new(level: Level, lead_time: LeadTime) -> Subscription {
   claim result.level == level and result.lead_time == lead_time
-  claim result.last_told is none and result.warned_at is none
+  claim result.last_told is none and result.recovery is :not_needed
 
   Subscription { level, lead_time }
 }
 
 // Whether an earlier warning still stands in the way of the all-clear.
 spec fn Subscription.is_too_soon(self, known: Outlook) -> Bool {
-  @warned_at is some(warned_at)
-    and not (known.rate is not none and known.reading.at - warned_at >= all_clear_delay)
+  @recovery is not :not_needed
+    and not (@recovery is :begun(start)
+      and known.rate is not none
+      and known.reading.at - start >= all_clear_delay)
 }
 
 // Whether this is a true thing to tell the worker. A warning is true exactly when the crossing is
@@ -121,10 +136,14 @@ pub spec fn Subscription.follows(
     and @lead_time == before.lead_time
     and @last_told == sent.status
     and (before.last_told != sent.status or (is_new_reading and sent.status is not :clear))
-    and @warned_at == match sent.status {
-      :low | :falling => some(now)
-      :easing | :unknown => before.warned_at
-      :clear => none
+    and match sent.status {
+      :low | :falling => @recovery is :not_begun
+      :unknown => @recovery
+        == if before.recovery is :not_needed { before.recovery } else { :not_begun }
+      :easing if is_new_reading and before.recovery is :not_begun =>
+        @recovery is :begun(start) and outlook?.reading.at == start
+      :easing => @recovery == before.recovery
+      :clear => @recovery is :not_needed
     }
     and @history
       == before.history
@@ -141,11 +160,11 @@ pub fn Subscription.status(self, outlook: Outlook?, now: MonotonicTime) -> Statu
   if known.time_to_cross(@level, now) is some(left) and left <= @lead_time { return :falling }
 
   // The delay runs to the reading and not to now, so that only a new reading can end a warning.
-  warned_at = @warned_at else return :clear
-  if known.rate is none or known.reading.at - warned_at < all_clear_delay {
-    :easing
-  } else {
-    :clear
+  match @recovery {
+    :not_needed => :clear
+    :begun(start) if known.rate is not none and known.reading.at - start >= all_clear_delay =>
+      :clear
+    :not_begun | :begun(_) => :easing
   }
 }
 
@@ -166,8 +185,15 @@ pub fn Subscription.update(
   @last_told = status
   @history =
     proof_only(@history + [Told { status, reading_at: outlook?.reading.at, is_new_reading }])
-  if status.is_warning { @warned_at = now }
-  if status is :clear { @warned_at = none }
+  match status {
+    :low | :falling => @recovery = :not_begun
+    :unknown => if @recovery is :begun(_) { @recovery = :not_begun }
+    :easing => if is_new_reading and @recovery is :not_begun and outlook is some(known) {
+      @recovery = :begun(known.reading.at)
+    }
+    :clear => @recovery = :not_needed
+  }
+
   figures = outlook.map(known => Figures {
     oxygen: known.reading.oxygen,
     age: now - known.reading.at,
