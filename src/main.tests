@@ -3,6 +3,7 @@
 import random
 import tasks
 import server/scenarios { checkpoint, close, send_sigterm, wait, write_bytes, write_bytes_until }
+import ./units { Oxygen }
 
 with scenarios
 
@@ -249,6 +250,54 @@ test "a probe that reads every ten minutes needs two good readings for an all-cl
     night.expect_reading(0m, "2.90", "low")
     night.expect_reading(10m, "8.00", "easing")
     night.expect_reading(20m, "8.00", "clear")
+  })
+}
+
+test "a pond is unsure until it has a trend, at first and after a switch" {
+  with_server(() => {
+    night = Night.begin()
+    for minute in 0..=2 {
+      expect night.report(1m * minute, "oxygen 6")
+        == "unsure north oxygen=6.00 age=0 trend=none crossing=none\n"
+    }
+
+    night.expect_reading(3m, "6.00", "clear")
+    expect night.report(3m + 10s, "aerator 1 on")
+      == "unsure north oxygen=6.00 age=10 trend=none crossing=none\n"
+    night.expect_each_minute(4m, 6m, "6.00", "unsure")
+    night.expect_reading(7m, "6.00", "clear")
+    expect night.report(7m + 10s, "aerator 1 on") == ""
+  })
+}
+
+test "a worker can watch a pond fall while frequent switches keep it from having a trend" {
+  with_server(() => {
+    night = Night.begin()
+    for minute in 0..=10 {
+      night.expect_reading(1m * minute, Oxygen.units(410 - 11 * minute).text(), "unsure")
+      if minute % 2 == 0 {
+        state = if minute % 4 == 0 { "on" } else { "off" }
+        expect night.report(1m * minute + 30s, "aerator 1 {state}") == ""
+      }
+    }
+
+    night.expect_reading(11m, "2.89", "low")
+  })
+}
+
+test "a warned worker who reconnects just after a switch isn't told that the pond is clear" {
+  with_server(() => {
+    night = Night.begin()
+    for minute, oxygen in ["4.20", "4.15", "4.10"] {
+      night.expect_reading(1m * minute, oxygen, "unsure")
+    }
+
+    night.expect_reading(3m, "4.05", "falling")
+    expect night.report(3m + 10s, "aerator 1 off")
+      == "easing north oxygen=4.05 age=10 trend=none crossing=none\n"
+    night.wait_until(3m + 20s)
+    expect send("new phone", "worker {token_of("ann")}\nsubscribe north 3 25\n")
+      == "ok\nok\nunsure north oxygen=4.05 age=20 trend=none crossing=none\n"
   })
 }
 
