@@ -61,7 +61,10 @@ fn Model.status(self, worker: Worker, trend: F64?, is_reading: Bool) -> Text {
     return "falling"
   }
 
-  if not worker.awaits_all_clear { return "clear" }
+  if not worker.awaits_all_clear {
+    return if trend is none { "unsure" } else { "clear" }
+  }
+
   has_ten_minutes = worker.good_readings.any(second => second <= @second - 600)
   if is_reading and has_ten_minutes and trend is not none { "clear" } else { "easing" }
 }

@@ -30,6 +30,11 @@ pub type Pond {
     }
   }
 
+  // Nobody's last word is `clear` while the pond has no trend.
+  claim every _, subscription in @subscriptions {
+    if subscription.last_told == :clear { @trend.rate is not none }
+  }
+
   claim every method { @silence_limit == old @silence_limit }
 
 pub fn Pond.new(silence_limit: SilenceLimit) -> Pond { Pond { silence_limit } }
