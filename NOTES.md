@@ -1,13 +1,12 @@
 # Notes
 
 ## Open questions about the spec
-- **Should frequent switches be able to keep a pond from having a trend?** They can, since each starts it afresh. With a switch every two minutes, from timers or from any one worker's reports, a pond that falls from 4.1 to 3.0 mg/L warns nobody whose level is 3. They're told nothing until it's low. We could tell them that there's no trend, or accept switches only from the probe.
 - **Should a probe's pace be limited?** It isn't, since every low reading has to be forwarded. So a probe that sends thousands of low readings at once holds up other ponds' warnings on a slow phone, and past 10,000 the phone is dropped as `too_slow`. That's an exception to rule 7. We could refuse readings past some pace, or forward only the newest that's waiting.
 - **Who may connect?** The spec doesn't say. A forged reading could hide a real fall, so probes and workers sign in with tokens.
 - **Can a pond have several probes?** We assume one, but nothing enforces it: a pond may have several tokens and eight connections. Mixed readings would bend the trend, and a live probe would hide a dead one. Give a second probe a pond name of its own. We could allow just one connection, but two probes would then keep cutting each other off.
 - **How long is "silent"?** Five minutes without a valid reading, unless the farm sets another time.
 - **Which readings does the trend cover?** Those of the last 30 minutes. They have to span three minutes first, or sensor noise would send workers out. So for three minutes after an aerator switches or the broker starts, only a reading below the level brings a warning.
-- **Should anything outlast a connection or a restart?** We assume not. A worker who subscribes again is told at once how the pond stands. So one whose phone reconnects on the road, just after a switch or a restart, is told `clear` with `trend=none`, though they were under a warning.
+- **Should anything outlast a connection or a restart?** We assume not. A worker who subscribes again is told at once how the pond stands. So one whose phone reconnects on the road, just after a switch or a restart, is told `unsure`, though they were under a warning.
 
 ## Rules that must always hold
 1. If a reading is below my level, I get it at once, whatever the trend says.
@@ -18,6 +17,7 @@
 6. I'm never given the all-clear while the pond is low, or due to be within my lead time.
 7. Nobody else's slow phone or bad input delays my warnings, and only a pond's own probe can publish its readings.
 8. After a warning, I'm never told `clear` until the pond has given ten minutes of good readings, with no warning or `unknown` among them.
+9. I'm never told `clear`, or left with it as my last word, while the pond has no trend.
 
 ## Other rules that a user would notice
 - A reading is timed when it arrives. A probe that has been offline should send its current reading, and not a backlog.
@@ -29,6 +29,6 @@
 - Any worker may subscribe to any pond, and report any aerator.
 - Only a valid reading shows that a probe is alive. An aerator report or a fault code doesn't, and closing the connection doesn't make the pond unknown any sooner.
 - Nothing is projected for an unknown pond. A warning that stood before the silence still needs its all-clear after it.
-- Subscribing again starts over: an earlier warning is forgotten, so the answer may be `clear` where it would have been `easing`.
+- Subscribing again starts over: an earlier warning is forgotten, so the answer may be `clear` or `unsure` where it would have been `easing`.
 - A worker's reply comes after the notices that were already waiting, and before any that the command causes.
 - Once a shutdown has begun, a reading is answered `bye shutdown` and not `ok`, and isn't forwarded. The probe should send its current reading when the broker is back.

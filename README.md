@@ -30,7 +30,9 @@ The worker sees this, give or take the last digits:
     ok
     ok
     unknown north
-    clear north oxygen=4.20 age=0 trend=none crossing=none
+    unsure north oxygen=4.20 age=0 trend=none crossing=none
+    unsure north oxygen=4.15 age=0 trend=none crossing=none
+    unsure north oxygen=4.10 age=0 trend=none crossing=none
     falling north oxygen=4.05 age=0 trend=-2.951 crossing=1280
 
 ## The protocol
@@ -54,10 +56,11 @@ A worker is sent a notice on subscribing, whenever their status changes, and for
 | `low` | A warning: the reading is below your level. |
 | `falling` | A warning: the projected crossing is within your lead time. |
 | `easing` | Neither is so now, but an earlier warning awaits its all-clear. |
-| `clear` | No warning stands. With `trend=none`, that only says that the reading isn't below your level. |
+| `unsure` | No warning stands, and the reading isn't below your level, but there's no trend, so watch the numbers. It isn't a warning, and `clear` follows as soon as there's a trend and no warning is due. |
+| `clear` | No warning stands, and there's a trend that doesn't reach your level within your lead time. |
 | `unknown` | The probe is silent. The line ends after the pond's name. |
 
-`age` is how old the reading is. `trend` is `none` until the readings span three minutes. `crossing` is the time left until your level, or `none` if the pond isn't heading there.
+`age` is how old the reading is. The trend covers the last 30 minutes since a switch, and `trend` is `none` until those readings span three minutes. So switches that come more often than that keep a pond from having one, and then only a low reading brings a warning. `crossing` is the time left until your level, or `none` if the pond isn't heading there.
 
 After a warning, the all-clear needs ten minutes of good readings, which are those that bring you no warning. The ten minutes start at the first good reading. Another warning or an `unknown` starts them over at the next, and a switch doesn't. `clear` comes with the first good reading that's ten minutes or more after the start and leaves the pond with a trend. A probe that stays wrong for ten minutes, such as one that's left out of the water, can still bring an all-clear.
 
@@ -68,9 +71,10 @@ Most of the proofs run from a command reaching the broker's state, or a check of
 
 **What a worker is told.** This is proved for every reading, aerator report, new subscription and check:
 - A reading below a subscriber's level makes a `low` notice for them with that reading, whatever the trend.
-- Afterward, a subscriber's latest notice is a warning exactly when the probe is live and the pond is below their level, or projected to reach it within their lead time. So they aren't told `clear` or `easing` then.
+- Afterward, a subscriber's latest notice is a warning exactly when the probe is live and the pond is below their level, or projected to reach it within their lead time. So they aren't told `clear`, `unsure` or `easing` then.
 - Their latest notice is `unknown` exactly when the probe is silent.
 - At the same level, nobody is under a warning unless everyone with a longer lead time is too. So a longer lead time never brings a later first warning.
+- Nobody's latest notice is `clear` while the pond has no trend. It's `unsure` exactly when the probe is live, there's no trend, and no warning is due or awaits its all-clear.
 - No subscription is sent `clear` until each of its warnings has been followed by readings that span ten minutes, with no warning or `unknown` among them.
 - After a warning, the all-clear comes exactly when there's a trend, no warning is due, and the latest reading is ten minutes or more after the first good one since the last warning or `unknown`. A switch never turns a warning into an all-clear, and never starts the ten minutes over.
 - A notice other than `unknown` has the latest reading, its age, the trend and the time to that worker's own level.

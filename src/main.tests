@@ -58,19 +58,20 @@ test "every reading below a worker's level is forwarded, and no other pond's" {
     connect_probe("south")
     publish("north", "5")
     expect subscribe("ann", "north 3 20")
-      == "clear north oxygen=5.00 age=0 trend=none crossing=none\n"
+      == "unsure north oxygen=5.00 age=0 trend=none crossing=none\n"
     _ = subscribe("bob", "north 2 20")
 
     publish("north", "3")
     publish("south", "1")
-    expect receive("ann") == ""
+    expect receive("ann") == "unsure north oxygen=3.00 age=0 trend=none crossing=none\n"
 
     for _ in 0..2 {
       publish("north", "2.999")
       expect receive("ann") == "low north oxygen=2.99 age=0 trend=none crossing=0\n"
     }
 
-    expect receive("bob") == ""
+    expect starts_of_lines(receive("bob"))
+      == ["3.00", "2.99", "2.99"].map(oxygen => "unsure north oxygen={oxygen}")
   })
 }
 
@@ -139,7 +140,7 @@ test "a probe that sends no valid reading for five minutes is unknown, connected
 
     if hangs_up { connect_probe("north") }
     publish("north", "6")
-    expect receive("ann") == "clear north oxygen=6.00 age=0 trend=none crossing=none\n"
+    expect receive("ann") == "unsure north oxygen=6.00 age=0 trend=none crossing=none\n"
   })
 }
 
@@ -156,7 +157,7 @@ test "a farm can set how long a probe may be silent, and the probe stays connect
 
     wait(59m - 1m * minutes)
     publish("north", "6")
-    expect receive("ann") == "clear north oxygen=6.00 age=0 trend=none crossing=none\n"
+    expect receive("ann") == "unsure north oxygen=6.00 age=0 trend=none crossing=none\n"
     wait(61m)
     expect receive("north") == "bye idle\n"
   })
@@ -310,7 +311,7 @@ test "a worker who subscribes, or comes back, is told how the pond stands" {
     wait(10s)
     expect subscribe("ann", "north 3 20") == "low north oxygen=2.00 age=10 trend=none crossing=0\n"
     expect send("ann", "subscribe north 1 20\n")
-      == "ok\nclear north oxygen=2.00 age=10 trend=none crossing=none\n"
+      == "ok\nunsure north oxygen=2.00 age=10 trend=none crossing=none\n"
   })
 }
 
@@ -672,7 +673,7 @@ data Interest { phone: Text, pond: Text, level: Int, was_low: Bool = false }
 fn Interest.notice(edit self, oxygen: Int?) -> Text {
   reading = oxygen else return "unknown {@pond}"
   if reading < @level { @was_low = true }
-  status = if reading < @level { "low" } else if @was_low { "easing" } else { "clear" }
+  status = if reading < @level { "low" } else if @was_low { "easing" } else { "unsure" }
   "{status} {@pond} oxygen={reading}.00"
 }
 
@@ -716,15 +717,12 @@ test "each phone gets just its own notices, in order, as workers come and go" (s
         else => for _ in 0..=rng.below(3) {
           // Nobody reads between these, and each goes to either pond.
           (source, oxygen) = (ponds[rng.below(ponds.size)], 1 + rng.below(5))
-          is_first = not latest.has(source)
           publish(source, "{oxygen}")
           latest[source] = oxygen
           for edit interest in interests {
             if interest.pond != source { continue }
             notice = interest.notice(oxygen)
-
-            // A clear pond is quiet, except as it stops being unknown.
-            if is_first or interest.was_low { due.get_or_insert(interest.phone, []).push(notice) }
+            due.get_or_insert(interest.phone, []).push(notice)
           }
         }
       }

@@ -114,7 +114,8 @@ pub fn Pond.publish(edit self, oxygen: Oxygen, now: MonotonicTime) -> Notices {
   reading = Reading { oxygen, at: now }
   @latest = reading
   @trend.add(reading)
-  notify(edit @subscriptions, @outlook(now), is_new_reading: true, now)
+  outlook = outlook_of(@latest, @trend, @silence_limit, now)
+  notify(edit @subscriptions, outlook, is_new_reading: true, now)
 }
 
 // A switch starts the trend afresh. A report that repeats the last one isn't a switch, or a
@@ -136,7 +137,8 @@ pub fn Pond.report_aerator(edit self, report: AeratorReport, now: MonotonicTime)
     @trend = Trend()
   }
 
-  @check(now)
+  outlook = outlook_of(@latest, @trend, @silence_limit, now)
+  notify(edit @subscriptions, outlook, is_new_reading: false, now)
 }
 
 // This replaces any subscription that the session already has here.
@@ -208,9 +210,15 @@ pub fn Pond.outlook(self, now: MonotonicTime) -> Outlook? {
   claim (result is none) == (@latest is not some(latest) or now - latest.at > @silence_limit)
   claim if result is some(known) { @latest == known.reading and known.rate == @trend.rate }
 
-  reading = try @latest
-  if now - reading.at > @silence_limit { return none }
-  Outlook { reading, rate: @trend.rate }
+  outlook_of(@latest, @trend, @silence_limit, now)
+}
+
+// This takes the fields and not the pond, whose claims don't hold between a change to its trend
+// and the notices that follow.
+fn outlook_of(latest: Reading?, trend: Trend, limit: SilenceLimit, now: MonotonicTime) -> Outlook? {
+  reading = try latest
+  if now - reading.at > limit { return none }
+  Outlook { reading, rate: trend.rate }
 }
 
 // All subscribers are judged together, on the same facts at the same time.

@@ -14,7 +14,8 @@ fn falling_pond() -> Pond {
   _ = pond.publish(4.6, at(0m))
   _ = pond.subscribe(ann, 3, 70m, at(0m))
   _ = pond.subscribe(bob, 3, 68m, at(0m))
-  expect pond.publish(4.5, at(5m)).is_empty()
+  notices = pond.publish(4.5, at(5m))
+  expect told(notices, ann) == :clear and told(notices, bob) == :clear
   pond
 }
 
@@ -72,7 +73,8 @@ fn switch(edit pond: Pond, number: AeratorNumber, is_on: Bool, elapsed: Duration
 test "a switch discards the trend, and the crossing that was projected from it" {
   var pond = falling_pond()
   _ = pond.publish(4.44, at(8m))
-  expect switch(edit pond, 1, is_on: each(true, false), 9m).is_empty()
+  notices = switch(edit pond, 1, is_on: each(true, false), 9m)
+  expect told(notices, ann) == :unsure and told(notices, bob) == :unsure
   expect pond.check(at(12m)).is_empty()
 
   _ = pond.publish(4.5, at(12m))
@@ -100,7 +102,7 @@ test "a switch isn't an all-clear, which waits for a new trend however long that
   expect told(switch(edit pond, 1, is_on: true, 11m), ann) == :easing
   expect told(pond.publish(5, at(12m)), ann) == :easing
   expect told(pond.publish(5, at(17m)), ann) == :easing
-  expect switch(edit pond, 1, is_on: false, 18m).is_empty()
+  expect told(switch(edit pond, 1, is_on: false, 18m), ann) is none
   expect told(pond.publish(5, at(22m)), ann) == :easing
   expect told(pond.publish(5, at(25m)), ann) == :clear
 }
@@ -141,7 +143,24 @@ test "a silent probe is reported once, and so is its return" {
   silent = pond.check(at(11m + 1us))
   expect silent[ann] == Notice { status: :unknown, figures: none } and told(silent, bob) == :unknown
   expect pond.check(at(5h)).is_empty()
-  expect told(pond.publish(9, at(6h)), ann) == :clear
+  expect told(pond.publish(9, at(6h)), ann) == :unsure
+}
+
+test "a pond that returns from a silence is clear only if it still has a trend" {
+  var pond = falling_pond()
+  _ = pond.publish(9, at(6m))
+  expect told(pond.check(at(12m)), ann) == :unknown
+  (back_at, status) = each((35m, Status.clear), (37m, Status.unsure))
+  expect told(pond.publish(9, at(back_at)), ann) == status
+}
+
+test "a clear pond becomes unsure when a reading finds the others too old for a trend" {
+  var pond = Pond(30m)
+  _ = pond.subscribe(ann, 3, 20m, at(0m))
+  _ = pond.publish(6, at(0m))
+  expect told(pond.publish(6, at(3m)), ann) == :clear
+  expect pond.publish(6, at(3m + 20s)).is_empty()  // The trend leaves this one out.
+  expect told(pond.publish(6, at(33m + 10s)), ann) == :unsure
 }
 
 test "silence doesn't end a warning" {

@@ -11,6 +11,7 @@ pub table Status | is_warning: Bool {
   low            | true   // The reading is below the level.
   falling        | true   // The projected crossing is within the lead time.
   easing         | false  // Neither is so, but it's too soon after a warning to be sure.
+  unsure         | false  // No warning stands, but there's no trend to show that none is near.
   clear          | false
 }
 
@@ -87,7 +88,7 @@ spec fn Subscription.is_too_soon(self, known: Outlook) -> Bool {
 }
 
 // Whether this is a true thing to tell the worker. A warning is true exactly when the crossing is
-// within their lead time, so `easing` and `clear` never are then.
+// within their lead time, so `easing`, `unsure` and `clear` never are then.
 pub spec fn Subscription.is_true(
   self,
   status: Status,
@@ -99,6 +100,7 @@ pub spec fn Subscription.is_true(
     and (status is :low) == (known.reading.oxygen < @level)
     and status.is_warning == known.crosses_within(@level, @lead_time, now)
     and (status.is_warning or (status is :easing) == @is_too_soon(known))
+    and (status.is_warning or status is :easing or (status is :unsure) == (known.rate is none))
 }
 
 pub spec fn Subscription.is_informed(self, outlook: Outlook?, now: MonotonicTime) -> Bool {
@@ -143,7 +145,7 @@ pub spec fn Subscription.follows(
       :easing if is_new_reading and before.recovery is :not_begun =>
         @recovery is :begun(start) and outlook?.reading.at == start
       :easing => @recovery == before.recovery
-      :clear => @recovery is :not_needed
+      :unsure | :clear => @recovery is :not_needed
     }
     and @history
       == before.history
@@ -161,7 +163,7 @@ pub fn Subscription.status(self, outlook: Outlook?, now: MonotonicTime) -> Statu
 
   // The delay runs to the reading and not to now, so that only a new reading can end a warning.
   match @recovery {
-    :not_needed => :clear
+    :not_needed => if known.rate is none { :unsure } else { :clear }
     :begun(start) if known.rate is not none and known.reading.at - start >= all_clear_delay =>
       :clear
     :not_begun | :begun(_) => :easing
@@ -191,6 +193,7 @@ pub fn Subscription.update(
     :easing => if is_new_reading and @recovery is :not_begun and outlook is some(known) {
       @recovery = :begun(known.reading.at)
     }
+    :unsure => {}
     :clear => @recovery = :not_needed
   }
 

@@ -77,11 +77,13 @@ fn main() {
     sockets.push(socket)
   }
 
-  began = Clock.monotonic()
-  for edit probe in probes { probe.send("oxygen 2.5\n") }
-  for edit probe in probes { expect_line(edit probe, "ok") }
-  expect_all(edit workers, "low", ponds)
-  Log.line("{pond_count * worker_count} low notices took {Clock.monotonic() - began}")
+  for (oxygen, status) in [("6", "unsure"), ("2.5", "low")] {
+    began = Clock.monotonic()
+    for edit probe in probes { probe.send("oxygen {oxygen}\n") }
+    for edit probe in probes { expect_line(edit probe, "ok") }
+    expect_all(edit workers, status, ponds)
+    Log.line("{pond_count * worker_count} {status} notices took {Clock.monotonic() - began}")
+  }
 
   expect_all(edit workers, "unknown", ponds)
 
