@@ -254,6 +254,19 @@ test "a probe that reads every ten minutes needs two good readings for an all-cl
   })
 }
 
+test "subscribing again neither brings the all-clear early nor starts its ten minutes over" {
+  with_server(() => {
+    night = Night.begin()
+    night.expect_reading(0m, "2.90", "low")
+    night.expect_each_minute(1m, 4m, "8.00", "easing")
+    terms = each("3 25", "3 10", "3.5 25")
+    expect starts_of_lines(send("ann", "subscribe north {terms}\n"))
+      == ["ok", "easing north oxygen=8.00"]
+    night.expect_each_minute(5m, 10m, "8.00", "easing")
+    night.expect_reading(11m, "8.00", "clear")
+  })
+}
+
 test "a pond is unsure until it has a trend, at first and after a switch" {
   with_server(() => {
     night = Night.begin()
