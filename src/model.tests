@@ -106,7 +106,8 @@ fn Model.compare(edit self, real: Pond, notices: Notices, is_reading: Bool) {
   }
 }
 
-// A night of wandering oxygen, with bursts, gaps, wild readings and switches.
+// A night of wandering oxygen, with bursts, gaps, wild readings, switches and repeated
+// subscriptions.
 test "a pond agrees with a plain model through a random night" (seed: u64) {
   var rng = random.new(seed), real = Pond(5m), model = Model { workers: [] }
   start = Clock.monotonic()
@@ -132,7 +133,14 @@ test "a pond agrees with a plain model through a random night" (seed: u64) {
         notices = real.report_aerator(report, now)
         model.compare(real, notices, is_reading: false)
       }
-      1..=10 => {
+      1 => {
+        i = rng.below(model.workers.size)
+        worker = model.workers[i]
+        model.workers[i].told = ""
+        notices = real.subscribe(SessionId(i), worker.level, worker.lead_time, now)
+        model.compare(real, notices, is_reading: false)
+      }
+      2..=11 => {
         notices = if real.has_news(now) { real.check(now) } else { Notices() }
         model.compare(real, notices, is_reading: false)
       }

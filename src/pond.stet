@@ -166,6 +166,12 @@ pub fn Pond.subscribe(
     }
   }
 
+  // A worker's earlier warnings still count toward what they may be told, unless they lower their
+  // level.
+  claim if (old @subscriptions).get(session) is some(earlier) and level >= earlier.level {
+    @subscriptions.get(session) is some(later) and earlier.history.is_prefix_of(later.history)
+  }
+
   claim @keeps_readings(old self)
   claim @is_everyone_informed(now)
 
