@@ -1,6 +1,7 @@
 # Notes
 
 ## Open questions about the spec
+- **Does a warning still stand when a worker subscribes again on the same connection?** We assume so, because of rule 8: a phone that repeats its subscription, or shortens its lead time on the road, mustn't get an early `clear`. But a worker who unsubscribes or lowers their level has called the warning off, and may be told `clear` at once. We could keep the warning then too, at the cost of ten minutes of `easing` for someone who had only mistyped their level.
 - **Should a probe's pace be limited?** It isn't, since every low reading has to be forwarded. So a probe that sends thousands of low readings at once holds up other ponds' warnings on a slow phone, and past 10,000 the phone is dropped as `too_slow`. That's an exception to rule 7. We could refuse readings past some pace, or forward only the newest that's waiting.
 - **Who may connect?** The spec doesn't say. A forged reading could hide a real fall, so probes and workers sign in with tokens.
 - **Can a pond have several probes?** We assume one, but nothing enforces it: a pond may have several tokens and eight connections. Mixed readings would bend the trend, and a live probe would hide a dead one. Give a second probe a pond name of its own. We could allow just one connection, but two probes would then keep cutting each other off.
@@ -16,7 +17,7 @@
 5. The trend is the median of the pairwise slopes, and no reading from before an aerator switched counts toward it.
 6. I'm never given the all-clear while the pond is low, or due to be within my lead time.
 7. Nobody else's slow phone or bad input delays my warnings, and only a pond's own probe can publish its readings.
-8. After a warning, I'm never told `clear` until the pond has given ten minutes of good readings, with no warning or `unknown` among them.
+8. After a warning, I'm never told `clear` until the pond has given ten minutes of good readings, with no warning or `unknown` among them. A warning is forgotten only if I unsubscribe, lower my level or lose the connection.
 9. I'm never told `clear`, or left with it as my last word, while the pond has no trend.
 
 ## Other rules that a user would notice
@@ -29,6 +30,5 @@
 - Any worker may subscribe to any pond, and report any aerator.
 - Only a valid reading shows that a probe is alive. An aerator report or a fault code doesn't, and closing the connection doesn't make the pond unknown any sooner.
 - Nothing is projected for an unknown pond. A warning that stood before the silence still needs its all-clear after it.
-- Subscribing again starts over: an earlier warning is forgotten, so the answer may be `clear` or `unsure` where it would have been `easing`.
 - A worker's reply comes after the notices that were already waiting, and before any that the command causes.
 - Once a shutdown has begun, a reading is answered `bye shutdown` and not `ok`, and isn't forwarded. The probe should send its current reading when the broker is back.

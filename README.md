@@ -42,7 +42,7 @@ Clients send lines of up to 512 bytes. Each is answered with `ok`, with `error R
 |-|-|-|
 | probe | `oxygen 4.25` | A reading in mg/L, from -5 to 100. Places after the second are dropped. |
 | probe | `aerator 1 on` | An aerator, numbered from 0 to 999, is now `on` or `off`. |
-| worker | `subscribe north 3.5 25` | A pond, a level from 0.01 to 100 mg/L, and a lead time from 0 to 1440 whole minutes. It replaces the connection's earlier subscription to that pond. |
+| worker | `subscribe north 3.5 25` | A pond, a level from 0.01 to 100 mg/L, and a lead time from 0 to 1440 whole minutes. It replaces the connection's earlier subscription to that pond. A warning from that one still awaits its all-clear, unless the new level is lower. |
 | worker | `unsubscribe north` | |
 | worker | `aerator north 1 on` | The same report, for an aerator that's switched by hand. |
 | worker | `ping` | Does nothing. Send it every minute or so, because a dead connection is as quiet as a healthy pond. |
@@ -75,7 +75,7 @@ Most of the proofs run from a command reaching the broker's state, or a check of
 - Their latest notice is `unknown` exactly when the probe is silent.
 - At the same level, nobody is under a warning unless everyone with a longer lead time is too. So a longer lead time never brings a later first warning.
 - Nobody's latest notice is `clear` while the pond has no trend. It's `unsure` exactly when the probe is live, there's no trend, and no warning is due or awaits its all-clear.
-- No subscription is sent `clear` until each of its warnings has been followed by readings that span ten minutes, with no warning or `unknown` among them.
+- No subscription is sent `clear` until each of its warnings has been followed by readings that span ten minutes, with no warning or `unknown` among them. That includes the warnings of one that it replaced, unless the new level is lower.
 - After a warning, the all-clear comes exactly when there's a trend, no warning is due, and the latest reading is ten minutes or more after the first good one since the last warning or `unknown`. A switch never turns a warning into an all-clear, and never starts the ten minutes over.
 - A notice other than `unknown` has the latest reading, its age, the trend and the time to that worker's own level.
 

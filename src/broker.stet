@@ -131,7 +131,8 @@ pub fn Broker.subscribe(
   claim @keeps_other_ponds(old self, pond_name)
   claim @keeps_readings(old self)
   claim if succeeds {
-    @has_told(old self, session, pond_name, Subscription(level, lead_time), false, now)
+    replaced = (old self).subscription(pond_name, session)
+    @has_told(old self, session, pond_name, Subscription(level, lead_time, replaced), false, now)
       and every id: SessionId {
         id == session
           or @has_told(old self, id, pond_name, (old self).subscription(pond_name, id), false, now)

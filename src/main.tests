@@ -721,6 +721,12 @@ test "each phone gets just its own notices, in order, as workers come and go" (s
         2 => expect send(phone, "aerator {pond} {rng.below(9)} on\n") == "ok\n"
         3..=5 => {
           var added = Interest { phone, pond, level: 2 + rng.below(3) }
+          added.was_low = interests.any(
+            earlier => earlier.phone == phone
+              and earlier.pond == pond
+              and earlier.level <= added.level
+              and earlier.was_low
+          )
           notice = added.notice(latest.get(pond))
           expect starts_of_lines(send(phone, "subscribe {pond} {added.level} 20\n"))
             == ["ok", notice]

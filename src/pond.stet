@@ -152,7 +152,7 @@ pub fn Pond.subscribe(
   claim result.has(session)
   claim @subscriptions.get(session) is some(added)
     and added.follows(
-      Subscription(level, lead_time),
+      Subscription(level, lead_time, (old @subscriptions).get(session)),
       result.get(session),
       @outlook(now),
       false,
@@ -176,7 +176,7 @@ pub fn Pond.subscribe(
   claim @is_everyone_informed(now)
 
   outlook = @outlook(now)
-  @subscriptions[session] = Subscription(level, lead_time)
+  @subscriptions[session] = Subscription(level, lead_time, @subscriptions.get(session))
   notify(edit @subscriptions, outlook, is_new_reading: false, now)
 }
 

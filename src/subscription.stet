@@ -72,11 +72,29 @@ spec fn has_recovered(history: [Told]) -> Bool {
   }
 }
 
-pub fn Subscription.new(level: Level, lead_time: LeadTime) -> Subscription {
-  claim result.level == level and result.lead_time == lead_time
-  claim result.last_told is none and result.recovery is :not_needed
+// A warning outlasts the subscription that this replaces, or a phone that repeated its terms would
+// get an early all-clear. A worker who lowers their level has called that warning off.
+pub fn Subscription.new(
+  level: Level,
+  lead_time: LeadTime,
+  replaced: Subscription?,
+) -> Subscription {
+  claim result.level == level and result.lead_time == lead_time and result.last_told is none
+  claim if replaced is some(earlier) and level >= earlier.level {
+    result.recovery == earlier.recovery and result.history == earlier.history
+  } else {
+    result.recovery is :not_needed
+  }
 
-  Subscription { level, lead_time }
+  match replaced {
+    some(earlier) if level >= earlier.level => Subscription {
+      ..earlier,
+      level,
+      lead_time,
+      last_told: none,
+    }
+    else => Subscription { level, lead_time }
+  }
 }
 
 // Whether an earlier warning still stands in the way of the all-clear.
