@@ -678,6 +678,35 @@ test "a token that's both a probe's and a worker's stops the broker from startin
   })
 }
 
+test "a pond that's listed twice stops the broker from starting" {
+  settings: List<Str> = [
+    "--listen",
+    "127.0.0.1:8090",
+    "PROBE_TOKENS=north:{token_of("one")},north:{token_of("two")}",
+    "WORKER_TOKENS={token_list(["ann"])}",
+  ]
+  scenarios.run(main, autostart: false, settings, () => {
+    since = checkpoint()
+    _ = scenarios.start([])
+    expect since.exit_codes() == [2]
+    expect not since.output().contains("listening")
+    expect since.was_logged("north") and since.was_logged("give each probe a pond name of its own")
+    expect since.places_reached(token_of(each("one", "two"))).is_empty()
+  })
+}
+
+test "a worker may have several tokens" {
+  settings: List<Str> = [
+    "--listen",
+    "127.0.0.1:8090",
+    "PROBE_TOKENS={token_list(["north"])}",
+    "WORKER_TOKENS=ann:{token_of("phone")},ann:{token_of("tablet")}",
+  ]
+  scenarios.run(main, settings: settings, () => {
+    for device in ["phone", "tablet"] { connect_worker(device) }
+  })
+}
+
 // What a phone has asked of a pond, in the plain model below.
 data Interest { phone: Text, pond: Text, level: Int, was_low: Bool = false }
 
