@@ -695,6 +695,37 @@ test "a pond that's listed twice stops the broker from starting" {
   })
 }
 
+// The library takes a list of tokens in either form, and JSON has several ways to spell a name.
+test "the broker starts just if no pond has two tokens, however they're listed" (seed: u64) {
+  var rng = random.new(seed)
+  names: List<Text> = ["north", "north-2", "North", "south"]
+  ponds = List.filled_by(1 + rng.below(4), _ => names[rng.below(names.size)])
+  is_json = each(false, true)
+  var entries = List<Text>()
+  for i, pond in ponds {
+    token = token_of("south:{i}")
+    spelling = if rng.below(2) == 0 { pond } else { pond.replace("o", `\u006f`) }
+    entries.push(if is_json { "\"{token},\": \"{spelling}\"" } else { "{pond}:{token}" })
+  }
+
+  list = if is_json { " \{{entries.join(", ")}}" } else { entries.join(",") }
+  probes = "PROBE_TOKENS={list}"
+  workers = "WORKER_TOKENS={token_list(["ann"])}"
+  settings: List<Str> = ["--listen", "127.0.0.1:8090", probes, workers]
+  scenarios.run(main, autostart: false, settings, () => {
+    since = checkpoint()
+    _ = scenarios.start([])
+    repeated = ponds.filter(pond => ponds.count(other => other == pond) > 1)
+    if repeated.is_empty() {
+      connect_worker("ann")
+    } else {
+      expect since.exit_codes() == [2]
+      expect repeated.any(pond => since.was_logged(" {pond} "))
+      expect since.places_reached("0123456789abcdef").is_empty()
+    }
+  })
+}
+
 test "a worker may have several tokens" {
   settings: List<Str> = [
     "--listen",
