@@ -4,7 +4,6 @@
 - **Does a warning still stand when a worker subscribes again on the same connection?** We assume so, because of rule 8: a phone that repeats its subscription, or shortens its lead time on the road, mustn't get an early `clear`. But a worker who unsubscribes or lowers their level has called the warning off, and may be told `clear` at once. We could keep the warning then too, at the cost of ten minutes of `easing` for someone who had only mistyped their level.
 - **Should a probe's pace be limited?** It isn't, since every low reading has to be forwarded. So a probe that sends thousands of low readings at once holds up other ponds' warnings on a slow phone, and past 10,000 the phone is dropped as `too_slow`. That's an exception to rule 7. We could refuse readings past some pace, or forward only the newest that's waiting.
 - **Who may connect?** The spec doesn't say. A forged reading could hide a real fall, so probes and workers sign in with tokens.
-- **Can a pond have several probes?** We assume one, but nothing enforces it: a pond may have several tokens and eight connections. Mixed readings would bend the trend, and a live probe would hide a dead one. Give a second probe a pond name of its own. We could allow just one connection, but two probes would then keep cutting each other off.
 - **How long is "silent"?** Five minutes without a valid reading, unless the farm sets another time.
 - **Which readings does the trend cover?** Those of the last 30 minutes. They have to span three minutes first, or sensor noise would send workers out. So for three minutes after an aerator switches or the broker starts, only a reading below the level brings a warning.
 - **Should anything outlast a connection or a restart?** We assume not. A worker who subscribes again is told at once how the pond stands. So one whose phone reconnects on the road, just after a switch or a restart, is told `unsure`, though they were under a warning.

@@ -7,6 +7,8 @@ Probes publish readings over TCP. A worker subscribes to a pond with a level and
 ## Running it
 Build it with `stet build`. Each probe's token is listed under its pond's name, and those are the farm's ponds. For real use, make each token from 16 random bytes. No token may be listed twice, even as a probe's and a worker's.
 
+A worker may have several tokens, but a pond has just one, since a live probe would hide a dead one. The broker exits with 2 if a pond is listed twice, so give each probe a pond name of its own. It can't tell two probes that share a token from one that reconnects: their readings are mixed, and nobody is told `unknown` while either is live.
+
     export PROBE_TOKENS=north:north-0123456789abcdef
     export WORKER_TOKENS=ann:ann-0123456789abcdef,bob:bob-0123456789abcdef
     tmp/main --listen 127.0.0.1:7300

@@ -2,7 +2,9 @@
 // README.md has its settings and its protocol.
 
 import cli
+import json
 import net
+import settings
 import tasks
 import server/config
 import server/listener
@@ -40,6 +42,15 @@ fn main() {
     )
   }
 
+  // With two probes under one name, a live one would hide a dead one.
+  probe_list = settings.secret("PROBE_TOKENS") else panic("its tokens have just been read")
+  if first_repeat(listed_names(probe_list.expose())) is some(name) {
+    fail config.exit_error(
+      2,
+      "PROBE_TOKENS: the pond {name} is listed twice, so give each probe a pond name of its own",
+    )
+  }
+
   with Shared = broker.new(pond_names, silence) {
     has_listened = listener.serve(
       address.host,
@@ -52,4 +63,24 @@ fn main() {
     )
     if not has_listened { tasks.quit(1) }
   }
+}
+
+// The name of each token in a list that `config.tokens_from_env` has accepted, which is a JSON
+// object or name:token pairs. `Tokens.names` won't do, since it leaves out repeats.
+fn listed_names(list: Str) -> List<Text> {
+  if not list.trim_start().starts_with("\{") {
+    return list.split(',').map(pair => "{pair.cut(':').0}")
+  }
+
+  names_by_token = json.decode<Map<Text, Text>>(list) catch _ { panic("the list was accepted") }
+  names_by_token.values()
+}
+
+fn first_repeat(names: [Text]) -> Text? {
+  var seen = Set<Text>()
+  for name in names {
+    if not seen.add(name) { return name }
+  }
+
+  none
 }
