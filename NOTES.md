@@ -2,11 +2,6 @@
 
 ## Open questions about the spec
 - **Does a warning still stand when a worker subscribes again on the same connection?** We assume so, because of rule 8: a phone that repeats its subscription, or shortens its lead time on the road, mustn't get an early `clear`. But a worker who unsubscribes or lowers their level has called the warning off, and may be told `clear` at once. We could keep the warning then too, at the cost of ten minutes of `easing` for someone who had only mistyped their level.
-- **Should a probe's pace be limited?** It isn't, since every low reading has to be forwarded. So a probe that sends thousands of low readings at once holds up other ponds' warnings on a slow phone, and past 10,000 the phone is dropped as `too_slow`. That's an exception to rule 7. We could refuse readings past some pace, or forward only the newest that's waiting.
-- **Who may connect?** The spec doesn't say. A forged reading could hide a real fall, so probes and workers sign in with tokens.
-- **How long is "silent"?** Five minutes without a valid reading, unless the farm sets another time.
-- **Which readings does the trend cover?** Those of the last 30 minutes. They have to span three minutes first, or sensor noise would send workers out. So for three minutes after an aerator switches or the broker starts, only a reading below the level brings a warning.
-- **Should anything outlast a connection or a restart?** We assume not. A worker who subscribes again is told at once how the pond stands. So one whose phone reconnects on the road, just after a switch or a restart, is told `unsure`, though they were under a warning.
 
 ## Rules that must always hold
 1. If a reading is below my level, I get it at once, whatever the trend says.
@@ -15,7 +10,7 @@
 4. If a probe is silent, I'm told that the pond is unknown, and never that it's fine.
 5. The trend is the median of the pairwise slopes, and no reading from before an aerator switched counts toward it.
 6. I'm never given the all-clear while the pond is low, or due to be within my lead time.
-7. Nobody else's slow phone or bad input delays my warnings, and only a pond's own probe can publish its readings.
+7. Nobody else's slow phone or bad input delays my warnings, and only a pond's own probe can publish its readings. The exception is a flood, since a probe's pace isn't limited: thousands of readings at once hold up other ponds' warnings on a slow phone, and past 10,000 waiting notices that phone is dropped as `too_slow` and misses what follows.
 8. After a warning, I'm never told `clear` until the pond has given ten minutes of good readings, with no warning or `unknown` among them. A warning is forgotten only if I unsubscribe, lower my level or lose the connection.
 9. I'm never told `clear`, or left with it as my last word, while the pond has no trend.
 

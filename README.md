@@ -13,7 +13,7 @@ A worker may have several tokens, but a pond has just one, since a live probe wo
     export WORKER_TOKENS=ann:ann-0123456789abcdef,bob:bob-0123456789abcdef
     tmp/main --listen 127.0.0.1:7300
 
-`--silence 20m` sets how long a probe may go without a reading. It's 5 minutes by default, and 30 at most. Nothing is saved or encrypted, so use a private network or a tunnel.
+`--silence 20m` sets how long a probe may go without a reading. It's 5 minutes by default, and 30 at most. Nothing is saved, so after a restart no pond has a trend for three minutes. Nothing is encrypted, so use a private network or a tunnel.
 
 To try it, play a worker who is 25 minutes from the north pond and wants it kept at 3 mg/L. In another bash:
 
@@ -66,7 +66,9 @@ A worker is sent a notice on subscribing, whenever their status changes, and for
 
 After a warning, the all-clear needs ten minutes of good readings, which are those that bring you no warning. The ten minutes start at the first good reading. Another warning or an `unknown` starts them over at the next, and a switch doesn't. `clear` comes with the first good reading that's ten minutes or more after the start and leaves the pond with a trend. A probe that stays wrong for ten minutes, such as one that's left out of the water, can still bring an all-clear.
 
-An `error` is `bad_command`, `bad_oxygen`, `bad_level`, `bad_lead_time`, `bad_aerator` or `no_such_pond`, and changes nothing. A `bye` is `sign_in_first`, `bad_token`, `try_later`, `line_too_long`, `idle` (a probe sent nothing for an hour, or a client took a minute to start signing in, or over one line), `full`, `shutdown`, `too_slow` (10,000 notices were waiting) or `replaced` (it was the oldest of a probe's or a worker's nine connections). Keep reading, even as a probe: a connection whose output is stuck is cut off with no `bye` after a minute, or a second after it's replaced. A worker's waiting notices come before their `bye`. Subscriptions end with their connection, so reconnect and subscribe again.
+An `error` is `bad_command`, `bad_oxygen`, `bad_level`, `bad_lead_time`, `bad_aerator` or `no_such_pond`, and changes nothing. A `bye` is `sign_in_first`, `bad_token`, `try_later`, `line_too_long`, `idle` (a probe sent nothing for an hour, or a client took a minute to start signing in, or over one line), `full`, `shutdown`, `too_slow` (10,000 notices were waiting) or `replaced` (it was the oldest of a probe's or a worker's nine connections). Keep reading, even as a probe: a connection whose output is stuck is cut off with no `bye` after a minute, or a second after it's replaced. A worker's waiting notices come before their `bye`. Subscriptions end with their connection, so reconnect and subscribe again. You're then told how the pond stands, and an earlier warning is forgotten, so the answer may be `unsure` or `clear` where it would have been `easing`.
+
+A probe's pace isn't limited, since every low reading has to be forwarded. So a probe that sends thousands of readings at once, from a pond that isn't `clear`, holds up other ponds' warnings on a slow phone. Once 10,000 notices are waiting, that phone is dropped as `too_slow`, and misses any warning until it subscribes again.
 
 ## What's proved, and what's tested
 Most of the proofs run from a command reaching the broker's state, or a check of the ponds, to the outbox where a worker's notices wait for their connection.
@@ -99,7 +101,7 @@ Most of the proofs run from a command reaching the broker's state, or a check of
 **Where the proofs stop.** They trust Stet's libraries to commit each change and to verify tokens. A notice's crossing is proved only for a clock that doesn't go backward. The claims share their time limits and the outbox's size with the code, so those numbers are held by tests. Two things are checked at run time: that a connection's session is open, and that a probe's token names a pond.
 
 **These are only tested,** mostly by running the real program on a simulated network and clock:
-- Parsing, the text of a notice, and the settings.
+- Parsing, the text of a notice, and the settings, including that a pond is listed only once.
 - That the check runs every second, and that each reading and command is given the right time.
 - Waking a worker's connection and writing its pickup to the socket, including past a worker who has stopped reading or is sending bad input. What each connection receives is compared with a plain model as workers come and go.
 - That a connection's end closes its own session, which connection is replaced, and that it's then closed, so that one token can't use up the broker's connections.
