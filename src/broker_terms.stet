@@ -108,4 +108,12 @@ proof fn stays_caught_up(
   require after.keeps_other_ponds(before, name), after.keeps_readings(before)
   require after.has_told(before, id, name, before.subscription(name, id), false, now)
   claim after.has_caught_up(first, id, other, now)
+
+  earliest = first.sessions.get(id) else return
+  earlier = before.sessions.get(id) else return
+  later = after.sessions.get(id) else return
+  prove later.waiting[earliest.waiting.size..]
+    == earlier.waiting[earliest.waiting.size..] + later.waiting[earlier.waiting.size..]
+  prove later.news_since(earliest, other)
+    == earlier.news_since(earliest, other) + later.news_since(earlier, other)
 }
