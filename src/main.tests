@@ -491,6 +491,7 @@ test "a worker's ninth connection replaces their oldest" {
 type Neglect = silent | partway_through_a_line | not_reading
 
 test "one token holds eight connections at most, however it left the older ones" (seed: u64) {
+  set_time_limit(120s)
   with_server(() => {
     (sign_in, command) =
       each(("probe {token_of("south")}\n", "oxygen 6\n"), ("worker {token_of("bob")}\n", "ping\n"))
