@@ -1,7 +1,7 @@
 # Notes
 
 ## Open questions about the spec
-- **Does a warning still stand when a worker subscribes again on the same connection?** We assume so, because of rule 8: a phone that repeats its subscription, or shortens its lead time on the road, mustn't get an early `clear`. But a worker who unsubscribes or lowers their level has called the warning off, and may be told `clear` at once. We could keep the warning then too, at the cost of ten minutes of `easing` for someone who had only mistyped their level.
+None.
 
 ## Rules that must always hold
 1. If a reading is below my level, I get it at once, whatever the trend says.
@@ -11,8 +11,11 @@
 5. The trend is the median of the pairwise slopes, and no reading from before an aerator switched counts toward it.
 6. I'm never given the all-clear while the pond is low, or due to be within my lead time.
 7. Nobody else's slow phone or bad input delays my warnings, and only a pond's own probe can publish its readings. The exception is a flood, since a probe's pace isn't limited: thousands of readings at once hold up other ponds' warnings on a slow phone, and past 10,000 waiting notices that phone is dropped as `too_slow` and misses what follows.
-8. After a warning, I'm never told `clear` until the pond has given ten minutes of good readings, with no warning or `unknown` among them. A warning is forgotten only if I unsubscribe, lower my level or lose the connection.
+8. After a warning, I'm never told `clear` until the pond has given ten minutes of good readings, with no warning or `unknown` among them. A new subscription inherits my warnings for the pond from all my subscriptions, lost or connected, except those with a higher level, and the least progress counts. So a warning is forgotten only if I unsubscribe or lower my level.
 9. I'm never told `clear`, or left with it as my last word, while the pond has no trend.
+10. If a pond is low, falling or unknown for anyone, its call is five minutes old, and nobody is going or there, every follower is told `unanswered`.
+11. Losing my connection never ends my warning or my trip, or brings my all-clear sooner.
+12. Nobody's trips or following ever change, hold back or cost me a notice.
 
 ## Other rules that a user would notice
 - A reading is timed when it arrives. A probe that has been offline should send its current reading, and not a backlog.
@@ -26,3 +29,7 @@
 - Nothing is projected for an unknown pond. A warning that stood before the silence still needs its all-clear after it.
 - A worker's reply comes after the notices that were already waiting, and before any that the command causes.
 - Once a shutdown has begun, a reading is answered `bye shutdown` and not `ok`, and isn't forwarded. The probe should send its current reading when the broker is back.
+- Whether a subscription is alarmed goes by its latest notice. Trips, following, unsubscribing and hanging up don't judge the pond afresh, so what time alone brings waits for the next check.
+- A connection that the broker ends, as `too_slow` or `replaced` or for any other reason, leaves lost subscriptions just as one that drops does.
+- Unsubscribing ends the worker's lost subscriptions to the pond, but not one on another connection that's still open. If that connection then ends, its subscription may be lost in turn.
+- A cover line's `eta` is the time that was left when the line was caused, however long it then waits for a slow follower.
