@@ -7,7 +7,7 @@ import shared_state { SharedState, Table, Tx, Visitor }
 import tasks
 import ./pond { Notices, Pond, SessionId, SilenceLimit }
 import ./session { Client, Mail, Pickup, Session, max_outbox_size }
-import ./subscription { Notice, Subscription }
+import ./subscription { Notice, Subscription, WorkerId }
 import ./units { AeratorReport, LeadTime, Level, Oxygen, Reading }
 
 // This keeps one probe or worker from using up the connections that everyone shares.
@@ -23,6 +23,7 @@ pub data NoSuchPond {}
 
 pub type Broker {
   ponds: Table<Text, Pond> = Table(),
+  worker_ids: Table<Text, WorkerId> = Table(),
   sessions: Table<SessionId, Session> = Table(),
   next_session: SessionId = 0,
 }
@@ -39,12 +40,18 @@ pub type Broker {
 
 fn Broker.visit_tables(edit self, edit visitor: Visitor) {
   @ponds.visit(edit visitor)
+  @worker_ids.visit(edit visitor)
   @sessions.visit_with_rows(edit visitor, Session.visit_tables)
 }
 
-pub fn new(pond_names: [Text], silence_limit: SilenceLimit) -> SharedState<Broker> {
+pub fn new(
+  pond_names: [Text],
+  worker_names: [Text],
+  silence_limit: SilenceLimit,
+) -> SharedState<Broker> {
   var broker = Broker {}
   for name in pond_names { broker.ponds.put(name, Pond(silence_limit)) }
+  for i, name in worker_names { broker.worker_ids.put(name, WorkerId(i)) }
   shared_state.new(broker, Broker.visit_tables)
 }
 
@@ -131,17 +138,26 @@ pub fn Broker.subscribe(
   claim @keeps_other_ponds(old self, pond_name)
   claim @keeps_readings(old self)
   claim if succeeds {
-    replaced = (old self).subscription(pond_name, session)
-    @has_told(old self, session, pond_name, Subscription(level, lead_time, replaced), false, now)
-      and every id: SessionId {
-        id == session
-          or @has_told(old self, id, pond_name, (old self).subscription(pond_name, id), false, now)
-      }
+    worker = (old self).worker_id(session)
+    forerunner = (old @ponds).at(pond_name).forerunner(worker, level)
+    added = Subscription(worker, level, lead_time, forerunner)
+    @has_told(old self, session, pond_name, added, false, now) and every id: SessionId {
+      id == session
+        or @has_told(old self, id, pond_name, (old self).subscription(pond_name, id), false, now)
+    }
   }
 
+  worker = @worker_id(session)
   edit pond = @ponds.get_to_edit(pond_name) else fail NoSuchPond {}
-  notices = pond.subscribe(session, level, lead_time, now)
+  notices = pond.subscribe(session, worker, level, lead_time, now)
   @post(edit tx, pond_name, notices)
+}
+
+fn Broker.worker_id(self, id: SessionId) -> WorkerId { @worker_ids.at(@worker_name(id)) }
+
+fn Broker.worker_name(self, id: SessionId) -> Text {
+  :worker(name) = @sessions.at(id).client else panic("a probe can't send a worker's commands")
+  name
 }
 
 pub fn Broker.unsubscribe(edit self, pond_name: Str, session: SessionId) {

@@ -1,6 +1,6 @@
 const pond_names: List<Text> = ["north", "south"]
 
-with Shared = new(pond_names, 5m)
+with Shared = new(pond_names, ["ann", "bob"], 5m)
 
 fn subscribe_everywhere(worker: Str) -> SessionId {
   now = Clock.monotonic()

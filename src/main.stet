@@ -51,7 +51,7 @@ fn main() {
     )
   }
 
-  with Shared = broker.new(pond_names, silence) {
+  with Shared = broker.new(pond_names, credentials.workers.names(), silence) {
     has_listened = listener.serve(
       address.host,
       address.port,

@@ -299,7 +299,7 @@ test "a worker can watch a pond fall while frequent switches keep it from having
   })
 }
 
-test "a warned worker who reconnects just after a switch isn't told that the pond is clear" {
+test "a warned worker who reconnects just after a switch still awaits the all-clear" {
   with_server(() => {
     night = Night.begin()
     for minute, oxygen in ["4.20", "4.15", "4.10"] {
@@ -311,7 +311,9 @@ test "a warned worker who reconnects just after a switch isn't told that the pon
       == "easing north oxygen=4.05 age=10 trend=none crossing=none\n"
     night.wait_until(3m + 20s)
     expect send("new phone", "worker {token_of("ann")}\nsubscribe north 3 25\n")
-      == "ok\nok\nunsure north oxygen=4.05 age=20 trend=none crossing=none\n"
+      == "ok\nok\neasing north oxygen=4.05 age=20 trend=none crossing=none\n"
+    expect subscribe("bob", "north 3 25")
+      == "unsure north oxygen=4.05 age=20 trend=none crossing=none\n"
   })
 }
 
@@ -751,6 +753,8 @@ fn Interest.notice(edit self, oxygen: Int?) -> Text {
   "{status} {@pond} oxygen={reading}.00"
 }
 
+fn worker_of(phone: Str) -> Str { phone.cut(' ').0 }
+
 fn starts_of_lines(text: Str) -> List<Text> {
   text.lines().map(line => "{line.cut_text(" age=").0}")
 }
@@ -760,7 +764,7 @@ test "each phone gets just its own notices, in order, as workers come and go" (s
   with_server(() => {
     ponds: List<Text> = ["north", "south"]
     phones: List<Text> = ["ann 1", "ann 2", "bob 1"]
-    sign_ins = phones.map(phone => "worker {token_of(phone.cut(' ').0)}\n")
+    sign_ins = phones.map(phone => "worker {token_of(worker_of(phone))}\n")
     for pond in ponds { connect_probe(pond) }
     for i, phone in phones { expect send(phone, sign_ins[i]) == "ok\n" }
 
@@ -783,7 +787,7 @@ test "each phone gets just its own notices, in order, as workers come and go" (s
         3..=5 => {
           var added = Interest { phone, pond, level: 2 + rng.below(3) }
           added.was_low = interests.any(
-            earlier => earlier.phone == phone
+            earlier => worker_of(earlier.phone) == worker_of(phone)
               and earlier.pond == pond
               and earlier.level <= added.level
               and earlier.was_low

@@ -2,6 +2,7 @@
 // whole history, works in floating point, and calls none of the real code.
 import random
 import ./pond { Notices, Pond, SessionId }
+import ./subscription { WorkerId }
 import ./units { AeratorReport, LeadTime, Level, Oxygen }
 
 data Point { second: Int, oxygen: F64 }
@@ -115,7 +116,7 @@ test "a pond agrees with a plain model through a random night" (seed: u64) {
     level = Level.units(300 + 50 * (i % 2))
     lead_time = 1m * rng.below(120)
     model.workers.push(Worker { level, lead_time })
-    notices = real.subscribe(SessionId(i), level, lead_time, start)
+    notices = real.subscribe(SessionId(i), WorkerId(i), level, lead_time, start)
     model.compare(real, notices, is_reading: false)
   }
 
@@ -137,7 +138,7 @@ test "a pond agrees with a plain model through a random night" (seed: u64) {
         i = rng.below(model.workers.size)
         worker = model.workers[i]
         model.workers[i].told = ""
-        notices = real.subscribe(SessionId(i), worker.level, worker.lead_time, now)
+        notices = real.subscribe(SessionId(i), WorkerId(i), worker.level, worker.lead_time, now)
         model.compare(real, notices, is_reading: false)
       }
       2..=11 => {

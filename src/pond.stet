@@ -1,6 +1,6 @@
 // One pond and its subscribers. Each event returns the notices that it causes.
 import ./outlook { Outlook }
-import ./subscription { Notice, Subscription }
+import ./subscription { Notice, Subscription, WorkerId }
 import ./trend { Trend }
 import ./units { AeratorNumber, AeratorReport, LeadTime, Level, Oxygen, Reading }
 
@@ -145,6 +145,7 @@ pub fn Pond.report_aerator(edit self, report: AeratorReport, now: MonotonicTime)
 pub fn Pond.subscribe(
   edit self,
   session: SessionId,
+  worker: WorkerId,
   level: Level,
   lead_time: LeadTime,
   now: MonotonicTime,
@@ -152,7 +153,7 @@ pub fn Pond.subscribe(
   claim result.has(session)
   claim @subscriptions.get(session) is some(added)
     and added.follows(
-      Subscription(level, lead_time, (old @subscriptions).get(session)),
+      Subscription(worker, level, lead_time, (old self).forerunner(worker, level)),
       result.get(session),
       @outlook(now),
       false,
@@ -167,17 +168,44 @@ pub fn Pond.subscribe(
   }
 
   // A worker's earlier warnings still count toward what they may be told, unless they lower their
-  // level.
-  claim if (old @subscriptions).get(session) is some(earlier) and level >= earlier.level {
-    @subscriptions.get(session) is some(later) and earlier.history.is_prefix_of(later.history)
+  // level. So the all-clear comes no sooner than it would have for any earlier subscription.
+  claim every _, earlier in old @subscriptions {
+    if earlier.worker == worker and earlier.level <= level {
+      @subscriptions.get(session) is some(later) and later.waits_for(earlier, @outlook(now))
+    }
   }
 
   claim @keeps_readings(old self)
   claim @is_everyone_informed(now)
 
   outlook = @outlook(now)
-  @subscriptions[session] = Subscription(level, lead_time, @subscriptions.get(session))
+  @subscriptions[session] = Subscription(worker, level, lead_time, @forerunner(worker, level))
   notify(edit @subscriptions, outlook, is_new_reading: false, now)
+}
+
+// Of the subscriptions whose warnings a new one inherits, this is the furthest from its all-clear.
+pub fn Pond.forerunner(self, worker: WorkerId, level: Level) -> Subscription? {
+  claim if result is some(found) {
+    found.worker == worker
+      and found.level <= level
+      and any _, earlier in @subscriptions { earlier == found }
+  }
+
+  claim every _, earlier in @subscriptions {
+    if earlier.worker == worker and earlier.level <= level {
+      result is some(found) and not earlier.recovery.is_behind(found.recovery)
+    }
+  }
+
+  var furthest: Subscription? = none
+  for _, earlier in @subscriptions {
+    if not earlier.hands_down_to(worker, level) { continue }
+    if furthest is not some(found) or earlier.recovery.is_behind(found.recovery) {
+      furthest = earlier
+    }
+  }
+
+  furthest
 }
 
 pub fn Pond.unsubscribe(edit self, session: SessionId) {

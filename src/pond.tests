@@ -2,6 +2,8 @@ import ./subscription { Status }
 
 const ann: SessionId = 1
 const bob: SessionId = 2
+const ann_id: WorkerId = 1
+const bob_id: WorkerId = 2
 
 fn at(elapsed: Duration) -> MonotonicTime { MonotonicTime.distant_past() + elapsed }
 
@@ -12,8 +14,8 @@ fn told(notices: Notices, session: SessionId) -> Status? { notices.get(session)?
 fn falling_pond() -> Pond {
   var pond = Pond(5m)
   _ = pond.publish(4.6, at(0m))
-  _ = pond.subscribe(ann, 3, 70m, at(0m))
-  _ = pond.subscribe(bob, 3, 68m, at(0m))
+  _ = pond.subscribe(ann, ann_id, 3, 70m, at(0m))
+  _ = pond.subscribe(bob, bob_id, 3, 68m, at(0m))
   notices = pond.publish(4.5, at(5m))
   expect told(notices, ann) == :clear and told(notices, bob) == :clear
   pond
@@ -43,7 +45,7 @@ test "a warning that falls due between readings doesn't wait for the next, and i
 
 test "a low reading is forwarded while the trend is rising" {
   var pond = Pond(5m)
-  _ = pond.subscribe(ann, 3, 0s, at(0m))
+  _ = pond.subscribe(ann, ann_id, 3, 0s, at(0m))
   for minute in 0..10 {
     _ = pond.publish(Oxygen.units(400 + 10 * minute), at(1m * minute))
   }
@@ -55,7 +57,7 @@ test "a low reading is forwarded while the trend is rising" {
 
 test "the readings go on until they've been good for ten minutes, and end with an all-clear" {
   var pond = Pond(5m)
-  _ = pond.subscribe(ann, 3, 20m, at(0m))
+  _ = pond.subscribe(ann, ann_id, 3, 20m, at(0m))
   expect told(pond.publish(2.9, at(0m)), ann) == :low
   for minute in 1..10 {
     expect told(pond.publish(3.1, at(1m * minute)), ann) == :easing
@@ -121,7 +123,7 @@ test "the ten minutes start at a good reading, and not at a switch that ends the
 
 test "another warning starts the ten minutes over" {
   var pond = Pond(5m)
-  _ = pond.subscribe(ann, 3, 20m, at(0m))
+  _ = pond.subscribe(ann, ann_id, 3, 20m, at(0m))
   for minute in 0..=19 {
     (oxygen, status) = if minute is 0 | 9 {
       (Oxygen(2.9), Status.low)
@@ -156,7 +158,7 @@ test "a pond that returns from a silence is clear only if it still has a trend" 
 
 test "a clear pond becomes unsure when a reading finds the others too old for a trend" {
   var pond = Pond(30m)
-  _ = pond.subscribe(ann, 3, 20m, at(0m))
+  _ = pond.subscribe(ann, ann_id, 3, 20m, at(0m))
   _ = pond.publish(6, at(0m))
   expect told(pond.publish(6, at(3m)), ann) == :clear
   expect pond.publish(6, at(3m + 20s)).is_empty()  // The trend leaves this one out.
@@ -168,4 +170,33 @@ test "silence doesn't end a warning" {
   expect told(pond.publish(4.4, at(10m)), ann) == :falling
   expect told(pond.check(at(16m)), ann) == :unknown
   expect told(pond.publish(9, at(6h)), ann) == :easing
+}
+
+test "a new subscription inherits the least progress of the worker's own, up to its level" {
+  var pond = Pond(5m)
+  for i, level in [2, 3, 4] {
+    _ = pond.subscribe(SessionId(10 + i), ann_id, Level.units(100 * level), 0m, at(0m))
+  }
+
+  // The good readings start at minute 1 for a level of 2, at minute 2 for 3, and at minute 3 for 4.
+  _ = pond.subscribe(bob, bob_id, 3, 0m, at(0m))
+  for minute in 0..=4 {
+    _ = pond.publish(Oxygen.units(150 + 100 * minute), at(1m * minute))
+  }
+
+  (worker, level, clear_at) = each(
+    (ann_id, Level(1.99), 4),
+    (ann_id, Level(2), 11),
+    (ann_id, Level(3.99), 12),
+    (ann_id, Level(4), 13),
+    (bob_id, Level(4), 12),
+    (WorkerId(3), Level(4), 4),
+  )
+  var notices = pond.subscribe(ann, worker, level, 0m, at(4m))
+  for minute in 5..=clear_at {
+    expect told(notices, ann) == :easing
+    notices = pond.publish(5.5, at(1m * minute))
+  }
+
+  expect told(notices, ann) == :clear
 }

@@ -6,6 +6,10 @@ import ./units { LeadTime, Level, Oxygen, Rate }
 // probe that's out of the water, could turn a worker back halfway to the pond.
 const all_clear_delay = 10m
 
+// Stands for a worker's name. Every change to a pond copies its subscriptions, and that's several
+// times slower if each holds a text.
+pub type WorkerId = distinct Int
+
 pub table Status | is_warning: Bool {
   unknown        | false  // The probe is silent, or has yet to be heard from.
   low            | true   // The reading is below the level.
@@ -24,10 +28,20 @@ pub type Recovery =
   | not_begun             // There's been no good reading since the last warning or `unknown`.
   | begun(MonotonicTime)  // The first good reading since then was taken at this time.
 
+// Whether this has made less progress toward the all-clear than `other` has.
+pub fn Recovery.is_behind(self, other: Recovery) -> Bool {
+  match self {
+    :not_needed => false
+    :not_begun => other is not :not_begun
+    :begun(start) => other is :not_needed or (other is :begun(earlier) and earlier < start)
+  }
+}
+
 // A notice that was sent, and when the reading in it was taken.
 pub data Told { status: Status, reading_at: MonotonicTime?, is_new_reading: Bool }
 
 pub type Subscription {
+  pub readonly worker: WorkerId,
   pub readonly level: Level,
   pub readonly lead_time: LeadTime,
   pub readonly last_told: Status? = none,
@@ -72,29 +86,30 @@ spec fn has_recovered(history: [Told]) -> Bool {
   }
 }
 
-// A warning outlasts the subscription that this replaces, or a phone that repeated its terms would
-// get an early all-clear. A worker who lowers their level has called that warning off.
+// A new subscription takes over its forerunner's warnings, and its progress toward the all-clear.
 pub fn Subscription.new(
+  worker: WorkerId,
   level: Level,
   lead_time: LeadTime,
-  replaced: Subscription?,
+  forerunner: Subscription?,
 ) -> Subscription {
-  claim result.level == level and result.lead_time == lead_time and result.last_told is none
-  claim if replaced is some(earlier) and level >= earlier.level {
-    result.recovery == earlier.recovery and result.history == earlier.history
-  } else {
-    result.recovery is :not_needed
+  claim result.worker == worker and result.level == level and result.lead_time == lead_time
+  claim result.last_told is none
+  claim match forerunner {
+    some(earlier) => result.recovery == earlier.recovery and result.history == earlier.history
+    none => result.recovery is :not_needed
   }
 
-  match replaced {
-    some(earlier) if level >= earlier.level => Subscription {
-      ..earlier,
-      level,
-      lead_time,
-      last_told: none,
-    }
-    else => Subscription { level, lead_time }
+  match forerunner {
+    some(earlier) => Subscription { ..earlier, worker, level, lead_time, last_told: none }
+    none => Subscription { worker, level, lead_time }
   }
+}
+
+// A worker's warnings outlast a subscription, or a phone that repeated its terms would get an early
+// all-clear. A worker who lowers their level has called off the warnings for the higher one.
+pub fn Subscription.hands_down_to(self, worker: WorkerId, level: Level) -> Bool {
+  @worker == worker and @level <= level
 }
 
 // Whether an earlier warning still stands in the way of the all-clear.
@@ -103,6 +118,19 @@ spec fn Subscription.is_too_soon(self, known: Outlook) -> Bool {
     and not (@recovery is :begun(start)
       and known.rate is not none
       and known.reading.at - start >= all_clear_delay)
+}
+
+// Whether this is no nearer its all-clear than `earlier` is, or else that one's is due.
+pub spec fn Subscription.waits_for(self, earlier: Subscription, outlook: Outlook?) -> Bool {
+  match earlier.recovery {
+    :not_needed => true
+    :not_begun => @recovery is :not_begun
+    :begun(first) => match @recovery {
+      :not_needed => outlook is some(known) and not earlier.is_too_soon(known)
+      :not_begun => true
+      :begun(start) => start >= first
+    }
+  }
 }
 
 // Whether this is a true thing to tell the worker. A warning is true exactly when the crossing is
@@ -152,7 +180,8 @@ pub spec fn Subscription.follows(
   now: MonotonicTime,
 ) -> Bool {
   sent = notice else return self == before and (@last_told == :clear or not is_new_reading)
-  @level == before.level
+  @worker == before.worker
+    and @level == before.level
     and @lead_time == before.lead_time
     and @last_told == sent.status
     and (before.last_told != sent.status or (is_new_reading and sent.status is not :clear))
