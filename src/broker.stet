@@ -170,8 +170,9 @@ pub fn Broker.unsubscribe(edit self, pond_name: Str, session: SessionId) {
       == if id == session { none } else { (old self).subscription(pond_name, id) }
   }
 
+  worker = @worker_id(session)
   edit pond = @ponds.get_to_edit(pond_name) else fail NoSuchPond {}
-  pond.unsubscribe(session)
+  pond.unsubscribe(session, worker)
 }
 
 pub fn Broker.check_ponds(edit self, edit tx: Tx, now: MonotonicTime) {
@@ -284,10 +285,10 @@ pub fn wait_until_replaced(id: SessionId) -> Bool {
 pub fn close_session(id: SessionId) {
   claim Broker.end_session(id: id) returned _
   claim before Broker.end_session(id: ended) { ended == id }
-  claim before Pond.unsubscribe(session: ended) { ended == id }
+  claim before Pond.disconnect(session: ended) { ended == id }
 
   for name in shared_state.read(Shared, broker => broker.ponds_of(id)) {
-    shared_state.change(Shared, (broker, _) => broker.ponds.at_to_edit(name).unsubscribe(id))
+    shared_state.change(Shared, (broker, _) => broker.ponds.at_to_edit(name).disconnect(id))
   }
 
   shared_state.change(Shared, (broker, _) => broker.end_session(id))
@@ -299,7 +300,7 @@ fn Broker.ponds_of(self, id: SessionId) -> List<Text> {
   @ponds.keys_where((_, pond) => pond.subscriptions.has(id))
 }
 
-// Any subscriptions that are left go with the session, since a notice for one would be a panic.
+// Any subscriptions that are left are disconnected too, since a notice for one would be a panic.
 fn Broker.end_session(edit self, id: SessionId) {
   claim not @sessions.has(id)
   claim every other: SessionId {
@@ -314,7 +315,7 @@ fn Broker.end_session(edit self, id: SessionId) {
     invariant @keeps_readings(old self) and @keeps_other_subscriptions(old self, id)
     invariant every other: Text { @subscription(other, id) is none or names[i..].has(other) }
 
-    @ponds.at_to_edit(name).unsubscribe(id)
+    @ponds.at_to_edit(name).disconnect(id)
   }
 
   @sessions.remove(id)

@@ -11,14 +11,17 @@ fn subscribe_everywhere(worker: Str) -> SessionId {
   })
 }
 
-test "closing a session leaves nothing of it behind, and leaves the others alone" {
+test "closing a session leaves only its lost subscriptions behind, and leaves the others alone" {
   closed = subscribe_everywhere("ann")
   kept = subscribe_everywhere(each("ann", "bob"))
   close_session(closed)
 
   broker = shared_state.read(Shared, broker => copy broker)
   expect broker.sessions.keys() == [kept]
-  for name in pond_names { expect broker.ponds.at(name).subscriptions.keys() == [kept] }
+  for name in pond_names {
+    pond = broker.ponds.at(name)
+    expect pond.subscriptions.keys() == [kept] and pond.lost.keys() == [closed]
+  }
 }
 
 // A dead phone's session lingers after it's replaced, for as long as its task is stuck in a write.

@@ -267,6 +267,23 @@ test "subscribing again neither brings the all-clear early nor starts its ten mi
   })
 }
 
+test "losing a connection neither brings the all-clear early nor starts its ten minutes over" {
+  with_server(() => {
+    night = Night.begin()
+    night.expect_reading(0m, "2.90", "low")
+    close("ann")
+    for minute in 1..=6 {
+      night.wait_until(1m * minute)
+      publish("north", "8")
+    }
+
+    night.wait_until(6m + 10s)
+    expect starts_of_lines(subscribe("ann", "north 3 25")) == ["easing north oxygen=8.00"]
+    night.expect_each_minute(7m, 10m, "8.00", "easing")
+    night.expect_reading(11m, "8.00", "clear")
+  })
+}
+
 test "a pond is unsure until it has a trend, at first and after a switch" {
   with_server(() => {
     night = Night.begin()
@@ -309,6 +326,7 @@ test "a warned worker who reconnects just after a switch still awaits the all-cl
     night.expect_reading(3m, "4.05", "falling")
     expect night.report(3m + 10s, "aerator 1 off")
       == "easing north oxygen=4.05 age=10 trend=none crossing=none\n"
+    if each(false, true) { close("ann") }
     night.wait_until(3m + 20s)
     expect send("new phone", "worker {token_of("ann")}\nsubscribe north 3 25\n")
       == "ok\nok\neasing north oxygen=4.05 age=20 trend=none crossing=none\n"
@@ -742,7 +760,12 @@ test "a worker may have several tokens" {
 }
 
 // What a phone has asked of a pond, in the plain model below.
-data Interest { phone: Text, pond: Text, level: Int, was_low: Bool = false }
+data Interest { phone: Text, pond: Text, level: Int, was_low: Bool = false, is_lost: Bool = false }
+
+// Whether a `subscribe` or an `unsubscribe` for the pond, from this phone, ends it.
+fn Interest.is_ended_by(self, phone: Str, pond: Str) -> Bool {
+  @pond == pond and if @is_lost { worker_of(@phone) == worker_of(phone) } else { @phone == phone }
+}
 
 // The start of the notice that's due. The scene is too short for a trend, a silence or an
 // all-clear.
@@ -777,11 +800,13 @@ test "each phone gets just its own notices, in order, as workers come and go" (s
         0 => {
           close(phone)
           expect send(phone, sign_ins[actor]) == "ok\n"
-          interests.retain(interest => interest.phone != phone)
+          for edit interest in interests {
+            if interest.phone == phone { interest.is_lost = true }
+          }
         }
         1 => {
           expect send(phone, "unsubscribe {pond}\n") == "ok\n"
-          interests.retain(interest => interest.phone != phone or interest.pond != pond)
+          interests.retain(interest => not interest.is_ended_by(phone, pond))
         }
         2 => expect send(phone, "aerator {pond} {rng.below(9)} on\n") == "ok\n"
         3..=5 => {
@@ -795,7 +820,7 @@ test "each phone gets just its own notices, in order, as workers come and go" (s
           notice = added.notice(latest.get(pond))
           expect starts_of_lines(send(phone, "subscribe {pond} {added.level} 20\n"))
             == ["ok", notice]
-          interests.retain(interest => interest.phone != phone or interest.pond != pond)
+          interests.retain(interest => not interest.is_ended_by(phone, pond))
           interests.push(added)
         }
         else => for _ in 0..=rng.below(3) {
@@ -806,11 +831,14 @@ test "each phone gets just its own notices, in order, as workers come and go" (s
           for edit interest in interests {
             if interest.pond != source { continue }
             notice = interest.notice(oxygen)
-            due.get_or_insert(interest.phone, []).push(notice)
+            if not interest.is_lost { due.get_or_insert(interest.phone, []).push(notice) }
           }
         }
       }
 
+      interests.retain(
+        interest => not interest.is_lost or interest.was_low or not latest.has(interest.pond)
+      )
       for name in phones {
         expect starts_of_lines(receive(name)) == (due.get(name) else [])
       }

@@ -20,6 +20,7 @@ pub type Pond {
   pub readonly trend: Trend = Trend(),
   pub readonly aerators: Map<AeratorNumber, Bool> = Map(),  // whether each was last reported on
   pub readonly subscriptions: Subscriptions = Map(),
+  pub readonly lost: Subscriptions = Map(),  // those whose sessions ended while they were alarmed
 }
   // At the same level, nobody is under a warning unless all who have a longer lead time are too.
   claim every _, near in @subscriptions {
@@ -35,6 +36,7 @@ pub type Pond {
     if subscription.last_told == :clear { @trend.rate is not none }
   }
 
+  claim every _, subscription in @lost { subscription.is_alarmed() }
   claim every method { @silence_limit == old @silence_limit }
 
 pub fn Pond.new(silence_limit: SilenceLimit) -> Pond { Pond { silence_limit } }
@@ -43,9 +45,18 @@ spec fn is_warned(subscription: Subscription) -> Bool {
   subscription.last_told is some(status) and status.is_warning
 }
 
-// Whether the last thing that each subscriber was told is true now.
+// Whether this is one of the pond's subscriptions, lost or connected.
+pub spec fn Pond.holds(self, subscription: Subscription) -> Bool {
+  any session: SessionId {
+    @subscriptions.get(session) == subscription or @lost.get(session) == subscription
+  }
+}
+
+// Whether the last thing that each subscriber was told, or would have been if they weren't lost, is
+// true now.
 pub spec fn Pond.is_everyone_informed(self, now: MonotonicTime) -> Bool {
-  every _, subscription in @subscriptions { subscription.is_informed(@outlook(now), now) }
+  (every _, subscription in @subscriptions { subscription.is_informed(@outlook(now), now) })
+    and every _, subscription in @lost { subscription.is_informed(@outlook(now), now) }
 }
 
 // Whether everyone in `before` is still subscribed, and `notices` has all that they've been told
@@ -115,6 +126,7 @@ pub fn Pond.publish(edit self, oxygen: Oxygen, now: MonotonicTime) -> Notices {
   @latest = reading
   @trend.add(reading)
   outlook = outlook_of(@latest, @trend, @silence_limit, now)
+  judge_lost(edit @lost, outlook, is_new_reading: true, now)
   notify(edit @subscriptions, outlook, is_new_reading: true, now)
 }
 
@@ -138,10 +150,11 @@ pub fn Pond.report_aerator(edit self, report: AeratorReport, now: MonotonicTime)
   }
 
   outlook = outlook_of(@latest, @trend, @silence_limit, now)
+  judge_lost(edit @lost, outlook, is_new_reading: false, now)
   notify(edit @subscriptions, outlook, is_new_reading: false, now)
 }
 
-// This replaces any subscription that the session already has here.
+// This replaces any subscription that the session already has here, and the worker's lost ones.
 pub fn Pond.subscribe(
   edit self,
   session: SessionId,
@@ -169,8 +182,8 @@ pub fn Pond.subscribe(
 
   // A worker's earlier warnings still count toward what they may be told, unless they lower their
   // level. So the all-clear comes no sooner than it would have for any earlier subscription.
-  claim every _, earlier in old @subscriptions {
-    if earlier.worker == worker and earlier.level <= level {
+  claim every earlier: Subscription {
+    if (old self).holds(earlier) and earlier.worker == worker and earlier.level <= level {
       @subscriptions.get(session) is some(later) and later.waits_for(earlier, @outlook(now))
     }
   }
@@ -180,25 +193,34 @@ pub fn Pond.subscribe(
 
   outlook = @outlook(now)
   @subscriptions[session] = Subscription(worker, level, lead_time, @forerunner(worker, level))
+  @lost.retain((_, subscription) => subscription.worker != worker)
+  judge_lost(edit @lost, outlook, is_new_reading: false, now)
   notify(edit @subscriptions, outlook, is_new_reading: false, now)
 }
 
 // Of the subscriptions whose warnings a new one inherits, this is the furthest from its all-clear.
 pub fn Pond.forerunner(self, worker: WorkerId, level: Level) -> Subscription? {
   claim if result is some(found) {
-    found.worker == worker
-      and found.level <= level
-      and any _, earlier in @subscriptions { earlier == found }
+    @holds(found) and found.worker == worker and found.level <= level
   }
 
-  claim every _, earlier in @subscriptions {
-    if earlier.worker == worker and earlier.level <= level {
+  claim every earlier: Subscription {
+    if @holds(earlier) and earlier.worker == worker and earlier.level <= level {
       result is some(found) and not earlier.recovery.is_behind(found.recovery)
     }
   }
 
-  var furthest: Subscription? = none
-  for _, earlier in @subscriptions {
+  furthest_behind(@lost, worker, level, furthest_behind(@subscriptions, worker, level, none))
+}
+
+fn furthest_behind(
+  subscriptions: Subscriptions,
+  worker: WorkerId,
+  level: Level,
+  so_far: Subscription?,
+) -> Subscription? {
+  var furthest = so_far
+  for _, earlier in subscriptions {
     if not earlier.hands_down_to(worker, level) { continue }
     if furthest is not some(found) or earlier.recovery.is_behind(found.recovery) {
       furthest = earlier
@@ -208,7 +230,8 @@ pub fn Pond.forerunner(self, worker: WorkerId, level: Level) -> Subscription? {
   furthest
 }
 
-pub fn Pond.unsubscribe(edit self, session: SessionId) {
+// This ends the worker's lost subscriptions too.
+pub fn Pond.unsubscribe(edit self, session: SessionId, worker: WorkerId) {
   claim not @subscriptions.has(session)
   claim every other: SessionId {
     other == session or @subscriptions.get(other) == (old @subscriptions).get(other)
@@ -217,6 +240,21 @@ pub fn Pond.unsubscribe(edit self, session: SessionId) {
   claim @keeps_readings(old self)
 
   @subscriptions.swap_remove(session)
+  @lost.retain((_, subscription) => subscription.worker != worker)
+}
+
+// The session has ended. If its subscription is alarmed, that's now lost, and otherwise forgotten.
+pub fn Pond.disconnect(edit self, session: SessionId) {
+  claim not @subscriptions.has(session)
+  claim every other: SessionId {
+    other == session or @subscriptions.get(other) == (old @subscriptions).get(other)
+  }
+
+  claim @keeps_readings(old self)
+
+  if @subscriptions.swap_remove(session) is some(ended) and ended.is_alarmed() {
+    @lost[session] = ended
+  }
 }
 
 // This is called between readings, since time alone can bring a crossing within someone's lead
@@ -226,7 +264,9 @@ pub fn Pond.check(edit self, now: MonotonicTime) -> Notices {
   claim @is_everyone_informed(now)
   claim accounts_for(result, old @subscriptions, @subscriptions, @outlook(now), false, now)
 
-  notify(edit @subscriptions, @outlook(now), is_new_reading: false, now)
+  outlook = @outlook(now)
+  judge_lost(edit @lost, outlook, is_new_reading: false, now)
+  notify(edit @subscriptions, outlook, is_new_reading: false, now)
 }
 
 // Whether `check` has anything to say.
@@ -234,9 +274,12 @@ pub fn Pond.has_news(self, now: MonotonicTime) -> Bool {
   claim result != @is_everyone_informed(now)
 
   outlook = @outlook(now)
-  @subscriptions.any(
-    (_, subscription) => subscription.last_told != subscription.status(outlook, now)
-  )
+  @any_subscription(subscription => subscription.last_told != subscription.status(outlook, now))
+}
+
+fn Pond.any_subscription(self, test: fn(Subscription) -> Bool) -> Bool {
+  @subscriptions.any((_, subscription) => test(subscription))
+    or @lost.any((_, subscription) => test(subscription))
 }
 
 // It's none while the probe is silent, so nothing can be projected from a stale reading.
@@ -253,6 +296,17 @@ fn outlook_of(latest: Reading?, trend: Trend, limit: SilenceLimit, now: Monotoni
   reading = try latest
   if now - reading.at > limit { return none }
   Outlook { reading, rate: trend.rate }
+}
+
+// A lost subscription is judged like any other, but its notices go nowhere.
+fn judge_lost(
+  edit lost: Subscriptions,
+  outlook: Outlook?,
+  is_new_reading: Bool,
+  now: MonotonicTime,
+) {
+  _ = notify(edit lost, outlook, is_new_reading, now)
+  lost.retain((_, subscription) => subscription.is_alarmed())
 }
 
 // All subscribers are judged together, on the same facts at the same time.

@@ -200,3 +200,49 @@ test "a new subscription inherits the least progress of the worker's own, up to 
 
   expect told(notices, ann) == :clear
 }
+
+test "a lost subscription is judged but sent nothing, until it would be clear" {
+  var pond = Pond(5m)
+  _ = pond.subscribe(ann, ann_id, 3, 20m, at(0m))
+  _ = pond.publish(2.9, at(0m))
+  pond.disconnect(ann)
+  expect pond.has_news(at(6m)) and pond.check(at(6m)).is_empty()
+  expect pond.lost[ann].last_told == :unknown
+
+  for minute in 7..17 {
+    expect pond.publish(8, at(1m * minute)).is_empty()
+    expect pond.lost[ann].last_told == :easing
+  }
+
+  expect pond.publish(8, at(17m)).is_empty() and pond.lost.is_empty()
+}
+
+test "a subscription with no warning is lost only for as long as the pond is unknown" {
+  var pond = Pond(5m)
+  _ = pond.subscribe(ann, ann_id, 3, 20m, at(0m))
+  _ = pond.subscribe(bob, bob_id, 3, 20m, at(0m))
+  pond.disconnect(ann)
+  expect pond.lost.keys() == [ann]
+
+  expect pond.publish(6, at(1m)).keys() == [bob]
+  pond.disconnect(bob)
+  expect pond.lost.is_empty() and pond.subscriptions.is_empty()
+}
+
+test "subscribing or unsubscribing ends all of a worker's lost subscriptions, and nobody else's" {
+  var pond = Pond(5m)
+  (tablet, new_phone) = (SessionId(3), SessionId(4))
+  _ = pond.subscribe(ann, ann_id, 3, 20m, at(0m))
+  _ = pond.subscribe(tablet, ann_id, 4, 20m, at(0m))
+  _ = pond.subscribe(bob, bob_id, 3, 20m, at(0m))
+  for session in [ann, tablet, bob] { pond.disconnect(session) }
+  expect pond.lost.size == 3
+
+  if each(true, false) {
+    _ = pond.subscribe(new_phone, ann_id, 2, 20m, at(0m))
+  } else {
+    pond.unsubscribe(new_phone, ann_id)
+  }
+
+  expect pond.lost.keys() == [bob]
+}

@@ -10,13 +10,13 @@ const all_clear_delay = 10m
 // times slower if each holds a text.
 pub type WorkerId = distinct Int
 
-pub table Status | is_warning: Bool {
-  unknown        | false  // The probe is silent, or has yet to be heard from.
-  low            | true   // The reading is below the level.
-  falling        | true   // The projected crossing is within the lead time.
-  easing         | false  // Neither is so, but it's too soon after a warning to be sure.
-  unsure         | false  // No warning stands, but there's no trend to show that none is near.
-  clear          | false
+pub table Status | is_warning: Bool | is_alarmed: Bool {
+  unknown        | false            | true  // The probe is silent, or has yet to be heard from.
+  low            | true             | true  // The reading is below the level.
+  falling        | true             | true  // The projected crossing is within the lead time.
+  easing         | false            | true  // Neither is so, but it's too soon after a warning to be sure.
+  unsure         | false            | false  // No warning stands, but there's no trend to show that none is near.
+  clear          | false            | false
 }
 
 pub data Figures { oxygen: Oxygen, age: Duration, rate: Rate?, time_to_cross: Duration? }
@@ -111,6 +111,8 @@ pub fn Subscription.new(
 pub fn Subscription.hands_down_to(self, worker: WorkerId, level: Level) -> Bool {
   @worker == worker and @level <= level
 }
+
+pub fn Subscription.is_alarmed(self) -> Bool { @last_told is some(status) and status.is_alarmed }
 
 // Whether an earlier warning still stands in the way of the all-clear.
 spec fn Subscription.is_too_soon(self, known: Outlook) -> Bool {

@@ -75,7 +75,7 @@ fn verify(edit connection: Connection, token: Str, tokens: config.Tokens) -> Tex
   none
 }
 
-// However a connection ends, even in a panic, dropping this ends its session and subscriptions.
+// However a connection ends, even in a panic, dropping this ends its session.
 unique type OpenSession { id: SessionId } cleanup close_session(id)
 
 // In a shutdown the state is about to go, and tidying it would hold up the other goodbyes.
