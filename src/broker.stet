@@ -1,12 +1,14 @@
-// The state that all connections share: the ponds, and the mail that waits for each worker. A
-// change runs on a draft, so if it fails or panics, the state stays as it was and the other
-// connections carry on.
+// The state that all connections share: the ponds, their cover, and the mail that waits for each
+// worker. A change runs on a draft, so if it fails or panics, the state stays as it was and the
+// other connections carry on.
 part broker_terms
 
 import shared_state { SharedState, Table, Tx, Visitor }
 import tasks
+import ./board { Board }
+import ./follower { CoverLine }
 import ./pond { Notices, Pond, SessionId, SilenceLimit }
-import ./session { Client, Mail, Pickup, Session, max_outbox_size }
+import ./session { Client, Mail, Pickup, Session, mail_signal, max_outbox_size }
 import ./subscription { Notice, Subscription, WorkerId }
 import ./units { AeratorReport, LeadTime, Level, Oxygen, Reading }
 
@@ -14,7 +16,6 @@ import ./units { AeratorReport, LeadTime, Level, Oxygen, Reading }
 const max_sessions_per_client = 8
 
 const check_interval = 1s
-const mail_arrived = tasks.Notify.new()
 const session_replaced = tasks.Notify.new()
 
 pub shared port Shared = SharedState<Broker>
@@ -23,6 +24,7 @@ pub data NoSuchPond {}
 
 pub type Broker {
   ponds: Table<Text, Pond> = Table(),
+  board: Board = Board([]),
   worker_ids: Table<Text, WorkerId> = Table(),
   sessions: Table<SessionId, Session> = Table(),
   next_session: SessionId = 0,
@@ -40,6 +42,7 @@ pub type Broker {
 
 fn Broker.visit_tables(edit self, edit visitor: Visitor) {
   @ponds.visit(edit visitor)
+  @board.visit_tables(edit visitor)
   @worker_ids.visit(edit visitor)
   @sessions.visit_with_rows(edit visitor, Session.visit_tables)
 }
@@ -49,7 +52,7 @@ pub fn new(
   worker_names: [Text],
   silence_limit: SilenceLimit,
 ) -> SharedState<Broker> {
-  var broker = Broker {}
+  var broker = Broker { board: Board(pond_names) }
   for name in pond_names { broker.ponds.put(name, Pond(silence_limit)) }
   for i, name in worker_names { broker.worker_ids.put(name, WorkerId(i)) }
   shared_state.new(broker, Broker.visit_tables)
@@ -97,6 +100,7 @@ pub fn Broker.publish(edit self, edit tx: Tx, pond_name: Str, oxygen: Oxygen, no
 
   edit pond = @ponds.get_to_edit(pond_name) else fail NoSuchPond {}
   notices = pond.publish(oxygen, now)
+  @board.update(edit tx, pond_name, pond.alert(), now)
   @post(edit tx, pond_name, notices)
 }
 
@@ -121,6 +125,7 @@ pub fn Broker.report_aerator(
 
   edit pond = @ponds.get_to_edit(pond_name) else fail NoSuchPond {}
   notices = pond.report_aerator(report, now)
+  @board.update(edit tx, pond_name, pond.alert(), now)
   @post(edit tx, pond_name, notices)
 }
 
@@ -150,6 +155,7 @@ pub fn Broker.subscribe(
   worker = @worker_id(session)
   edit pond = @ponds.get_to_edit(pond_name) else fail NoSuchPond {}
   notices = pond.subscribe(session, worker, level, lead_time, now)
+  @board.update(edit tx, pond_name, pond.alert(), now)
   @post(edit tx, pond_name, notices)
 }
 
@@ -160,7 +166,13 @@ fn Broker.worker_name(self, id: SessionId) -> Text {
   name
 }
 
-pub fn Broker.unsubscribe(edit self, pond_name: Str, session: SessionId) {
+pub fn Broker.unsubscribe(
+  edit self,
+  edit tx: Tx,
+  pond_name: Str,
+  session: SessionId,
+  now: MonotonicTime,
+) {
   claim fails == not (old @ponds).has(pond_name)
   claim @keeps_other_ponds(old self, pond_name)
   claim @keeps_readings(old self)
@@ -173,6 +185,22 @@ pub fn Broker.unsubscribe(edit self, pond_name: Str, session: SessionId) {
   worker = @worker_id(session)
   edit pond = @ponds.get_to_edit(pond_name) else fail NoSuchPond {}
   pond.unsubscribe(session, worker)
+  @board.update(edit tx, pond_name, pond.alert(), now)
+}
+
+pub fn Broker.follow(edit self, pond_name: Text?, session: SessionId) {
+  @board.follow(session, @ponds_meant(pond_name))
+}
+
+pub fn Broker.unfollow(edit self, pond_name: Text?, session: SessionId) {
+  @board.unfollow(session, @ponds_meant(pond_name))
+}
+
+// A command that names no pond applies to them all.
+fn Broker.ponds_meant(self, pond_name: Text?) -> List<Text> {
+  name = pond_name else return @ponds.keys()
+  if not @ponds.has(name) { fail NoSuchPond {} }
+  [name]
 }
 
 pub fn Broker.check_ponds(edit self, edit tx: Tx, now: MonotonicTime) {
@@ -209,6 +237,8 @@ pub fn Broker.check_ponds(edit self, edit tx: Tx, now: MonotonicTime) {
       stays_caught_up(old self, before, self, name, other, id, now)
     }
   }
+
+  @board.check(edit tx, now)
 }
 
 fn Broker.ponds_with_news(self, now: MonotonicTime) -> List<Text> {
@@ -230,7 +260,9 @@ fn Broker.check_pond(edit self, edit tx: Tx, pond_name: Str, now: MonotonicTime)
     @has_told(old self, id, pond_name, (old self).subscription(pond_name, id), false, now)
   }
 
-  notices = @ponds.at_to_edit(pond_name).check(now)
+  edit pond = @ponds.at_to_edit(pond_name)
+  notices = pond.check(now)
+  @board.update(edit tx, pond_name, pond.alert(), now)
   @post(edit tx, pond_name, notices)
 }
 
@@ -287,11 +319,18 @@ pub fn close_session(id: SessionId) {
   claim before Broker.end_session(id: ended) { ended == id }
   claim before Pond.disconnect(session: ended) { ended == id }
 
+  now = Clock.monotonic()
   for name in shared_state.read(Shared, broker => broker.ponds_of(id)) {
-    shared_state.change(Shared, (broker, _) => broker.ponds.at_to_edit(name).disconnect(id))
+    shared_state.change(Shared, (broker, tx) => broker.disconnect(edit tx, name, id, now))
   }
 
-  shared_state.change(Shared, (broker, _) => broker.end_session(id))
+  shared_state.change(Shared, (broker, tx) => broker.end_session(edit tx, id, now))
+}
+
+fn Broker.disconnect(edit self, edit tx: Tx, pond_name: Str, id: SessionId, now: MonotonicTime) {
+  edit pond = @ponds.at_to_edit(pond_name)
+  pond.disconnect(id)
+  @board.update(edit tx, pond_name, pond.alert(), now)
 }
 
 fn Broker.ponds_of(self, id: SessionId) -> List<Text> {
@@ -301,7 +340,7 @@ fn Broker.ponds_of(self, id: SessionId) -> List<Text> {
 }
 
 // Any subscriptions that are left are disconnected too, since a notice for one would be a panic.
-fn Broker.end_session(edit self, id: SessionId) {
+fn Broker.end_session(edit self, edit tx: Tx, id: SessionId, now: MonotonicTime) {
   claim not @sessions.has(id)
   claim every other: SessionId {
     other == id or identical(@sessions.get(other), (old @sessions).get(other))
@@ -315,14 +354,12 @@ fn Broker.end_session(edit self, id: SessionId) {
     invariant @keeps_readings(old self) and @keeps_other_subscriptions(old self, id)
     invariant every other: Text { @subscription(other, id) is none or names[i..].has(other) }
 
-    @ponds.at_to_edit(name).disconnect(id)
+    @disconnect(edit tx, name, id, now)
   }
 
+  @board.remove_follower(id)
   @sessions.remove(id)
 }
-
-// What a session's task waits on for `has_mail` to become true.
-pub fn mail_signal(id: SessionId) -> tasks.Notify { mail_arrived.derive(Int(id)) }
 
 pub fn Broker.has_mail(self, id: SessionId) -> Bool { @sessions.at(id).has_mail() }
 
@@ -339,6 +376,12 @@ pub fn Broker.take_mail(edit self, id: SessionId) -> Pickup {
   claim identical(@ponds, old @ponds)
 
   @sessions.at_to_edit(id).take_mail()
+}
+
+pub fn Broker.has_cover_lines(self, id: SessionId) -> Bool { @board.has_lines(id) }
+
+pub fn Broker.take_cover_lines(edit self, id: SessionId) -> List<CoverLine> {
+  @board.take_lines(id)
 }
 
 fn Broker.post(edit self, edit tx: Tx, pond_name: Str, notices: Notices) {

@@ -7,6 +7,7 @@ fn subscribe_everywhere(worker: Str) -> SessionId {
   shared_state.change(Shared, (broker, tx) => {
     id = broker.open_session(edit tx, :worker(worker))
     for name in pond_names { broker.subscribe(edit tx, name, id, 3, 20m, now) }
+    broker.follow(none, id)
     id
   })
 }
@@ -17,7 +18,7 @@ test "closing a session leaves only its lost subscriptions behind, and leaves th
   close_session(closed)
 
   broker = shared_state.read(Shared, broker => copy broker)
-  expect broker.sessions.keys() == [kept]
+  expect broker.sessions.keys() == [kept] and broker.board.followers.keys() == [kept]
   for name in pond_names {
     pond = broker.ponds.at(name)
     expect pond.subscriptions.keys() == [kept] and pond.lost.keys() == [closed]

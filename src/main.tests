@@ -15,7 +15,7 @@ fn with_server(scenario: fn()) { with_flags([], scenario) }
 
 fn with_flags(flags: [Str], scenario: fn()) {
   probes = "PROBE_TOKENS={token_list(["north", "south"])}"
-  workers = "WORKER_TOKENS={token_list(["ann", "bob", "cy"])}"
+  workers = "WORKER_TOKENS={token_list(["ann", "bob", "cat", "cy"])}"
   var settings: List<Str> = ["--listen", "127.0.0.1:8090", probes, workers]
   settings.extend(flags)
   scenarios.run(main, settings: settings, scenario)
@@ -843,5 +843,114 @@ test "each phone gets just its own notices, in order, as workers come and go" (s
         expect starts_of_lines(receive(name)) == (due.get(name) else [])
       }
     }
+  })
+}
+
+// A scene in which Cat follows the north pond, once it has had its first reading and Ann has
+// subscribed to it. The probe gives the reading in `each_minute`, if any, on every minute.
+type Shift { start: Moment, each_minute: Text?, next_minute: Int = 1 }
+
+fn Shift.begin(oxygen: Str, each_minute: Text?, cover: Str) -> Shift {
+  connect_probe("north")
+  for name in ["ann", "bob", "cat"] { connect_worker(name) }
+  start = scene_time()
+  publish("north", oxygen)
+  expect send("ann", "subscribe north 3 25\n").starts_with("ok\n")
+  expect send("cat", "follow north\n") == "ok\ncover north {cover}\n"
+  Shift { start, each_minute }
+}
+
+fn Shift.wait_until(edit self, elapsed: Duration) {
+  while 1m * @next_minute <= elapsed {
+    wait(@start + 1m * @next_minute - scene_time())
+    if @each_minute is some(oxygen) { publish("north", oxygen) }
+    @next_minute += 1
+  }
+
+  wait(max(@start + elapsed - scene_time(), 0s))
+}
+
+// The line has to be the only one since the last, and to come in the two seconds after `elapsed`.
+// Those allow for the check's second, and for the time that the scene's own steps take.
+fn Shift.expect_cover(edit self, elapsed: Duration, cover: Str) {
+  @wait_until(elapsed - 200ms)
+  expect receive("cat") == ""
+  @wait_until(elapsed + 2s)
+  expect receive("cat") == "cover north {cover}\n"
+}
+
+// Someone sends a line, and this is all that Cat has been told since the last, if anything.
+fn Shift.act(edit self, elapsed: Duration, name: Str, line: Str, cover: Str) {
+  @wait_until(elapsed)
+  expect receive("cat") == ""
+  expect send(name, "{line}\n").lines().has("ok")
+  expect receive("cat") == if cover == "" { "" } else { "cover north {cover}\n" }
+}
+
+test "a follower is told which ponds are watched, until they unfollow" {
+  with_server(() => {
+    connect_probe("north")
+    connect_worker("cat")
+    expect send("cat", "follow\n") == "ok\ncover north unwatched\ncover south unwatched\n"
+    publish("north", "6")
+    _ = subscribe("ann", "north 3 25")
+    expect receive("cat") == "cover north watched\n"
+
+    expect send("cat", "unfollow south\n") == "ok\n"
+    expect subscribe("bob", "south 3 25") == "unknown south\n"
+    expect receive("cat") == ""
+    close("ann")
+    expect receive("cat") == "cover north unwatched\n"
+
+    expect send("cat", "follow north\nfollow east\nunfollow east\nunfollow\n")
+      == "ok\ncover north unwatched\nerror no_such_pond\nerror no_such_pond\nok\n"
+    _ = subscribe("ann", "north 3 25")
+    expect receive("cat") == ""
+  })
+}
+
+test "a lost subscription keeps its call open until the all-clear, or a lower level" {
+  with_server(() => {
+    var shift = Shift.begin("2.9", each_minute: "8", "waiting")
+    shift.wait_until(30s)
+    close("ann")
+    shift.wait_until(6m + 10s)
+    expect receive("cat") == ""
+    match each("stays away", "comes back", "lowers her level") {
+      "stays away" => shift.expect_cover(11m, "unwatched")
+      "comes back" => {
+        expect subscribe("ann", "north 3 25").starts_with("easing north ")
+        shift.expect_cover(11m, "watched")
+        expect starts_of_lines(receive("ann"))
+          == List<Text>.filled(4, "easing north oxygen=8.00") + ["clear north oxygen=8.00"]
+      }
+      else => {
+        expect subscribe("ann", "north 2.5 25").starts_with("clear north ")
+        expect receive("cat") == "cover north watched\n"
+      }
+    }
+  })
+}
+
+test "a worker who reconnects doesn't start the call's five minutes over" {
+  with_server(() => {
+    var shift = Shift.begin("2.9", each_minute: "2.9", "waiting")
+    close("ann")
+    shift.wait_until(4m + 10s)
+    expect subscribe("ann", "north 3 25").starts_with("low north ")
+    shift.expect_cover(5m, "unanswered")
+  })
+}
+
+test "a cover line follows the notice with the same cause" {
+  with_server(() => {
+    connect_probe("north")
+    connect_worker("ann")
+    expect send("ann", "follow north\nsubscribe north 3 25\n")
+      == "ok\ncover north unwatched\nok\nunknown north\ncover north waiting\n"
+    publish("north", "6")
+    expect starts_of_lines(receive("ann")) == ["unsure north oxygen=6.00", "cover north watched"]
+    wait(5m + 2s)
+    expect receive("ann") == "unknown north\ncover north waiting\n"
   })
 }

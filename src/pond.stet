@@ -3,6 +3,7 @@ import ./outlook { Outlook }
 import ./subscription { Notice, Subscription, WorkerId }
 import ./trend { Trend }
 import ./units { AeratorNumber, AeratorReport, LeadTime, Level, Oxygen, Reading }
+import ./watch { Alert }
 
 // Names one connection that has signed in.
 pub type SessionId = distinct Int
@@ -275,6 +276,15 @@ pub fn Pond.has_news(self, now: MonotonicTime) -> Bool {
 
   outlook = @outlook(now)
   @any_subscription(subscription => subscription.last_told != subscription.status(outlook, now))
+}
+
+pub fn Pond.alert(self) -> Alert {
+  if @any_subscription(subscription => subscription.last_told is some(:low | :falling | :unknown)) {
+    return :urgent
+  }
+
+  if @any_subscription(subscription => subscription.is_alarmed()) { return :easing }
+  if @subscriptions.is_empty() { :unwatched } else { :watched }
 }
 
 fn Pond.any_subscription(self, test: fn(Subscription) -> Bool) -> Bool {

@@ -1,4 +1,5 @@
 // The text of the protocol. README.md describes it for those who write clients.
+import ./follower { CoverLine }
 import ./subscription { Notice }
 import ./units { AeratorNumber, AeratorReport, Concentration, LeadTime, Level, Oxygen }
 
@@ -12,6 +13,8 @@ pub type WorkerCommand =
   | subscribe(pond: Text, level: Level, lead_time: LeadTime)
   | unsubscribe(pond: Text)
   | aerator(pond: Text, AeratorReport)
+  | follow(pond: Text?)
+  | unfollow(pond: Text?)
   | ping
 
 // Why a line was refused. The client is told the case's name.
@@ -49,6 +52,10 @@ pub fn parse_worker_command(line: [u8]) -> WorkerCommand {
     ["unsubscribe", pond] => :unsubscribe(pond)
     ["aerator", pond, number, state] =>
       :aerator(pond, parse_aerator(number, state) else fail Refusal.bad_aerator)
+    ["follow"] => :follow(none)
+    ["follow", pond] => :follow(pond)
+    ["unfollow"] => :unfollow(none)
+    ["unfollow", pond] => :unfollow(pond)
     ["ping"] => :ping
     else => fail Refusal.bad_command
   }
@@ -80,3 +87,5 @@ pub fn notice_line(pond: Str, notice: Notice) -> Text {
   crossing = figures.time_to_cross.map(left => "{left.seconds()}") else "none"
   "{heading} oxygen={figures.oxygen} age={figures.age.seconds()} trend={trend} crossing={crossing}\n"
 }
+
+pub fn cover_line(line: CoverLine) -> Text { "cover {line.pond_name} {line.cover.name}\n" }

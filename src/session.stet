@@ -1,8 +1,14 @@
 // One connection that has signed in, and the mail that waits for it. A probe never gets any.
 import shared_state { Queue, Visitor }
+import tasks
+import ./pond { SessionId }
 import ./subscription { Notice }
 
 pub const max_outbox_size = 10_000
+const mail_arrived = tasks.Notify.new()
+
+// What a session's task waits on for a notice, a cover line or its dismissal.
+pub fn mail_signal(id: SessionId) -> tasks.Notify { mail_arrived.derive(Int(id)) }
 
 // Whose token a connection gave.
 pub type Client = probe(pond_name: Text) | worker(name: Text)

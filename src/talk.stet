@@ -8,7 +8,7 @@ import server/listener { Connection }
 import ./broker { Broker, Shared }
 import ./pond { SessionId }
 import ./protocol { max_line_size }
-import ./session { Client, Pickup }
+import ./session { Client, Pickup, mail_signal }
 
 const probe_idle_timeout = 1h
 
@@ -114,13 +114,13 @@ fn serve(edit connection: Connection, client: Client) {
   )
 }
 
-// Returns none if the session has mail first, or is dismissed.
+// Returns none if the session has mail or cover lines first, or is dismissed.
 fn read_line_or_mail(edit connection: Connection, id: SessionId) -> List<u8>? {
   connection.mark_idle()
   connection.read_line_or(
     max_line_size,
-    broker.mail_signal(id),
-    () => shared_state.read(Shared, state => state.has_mail(id)),
+    mail_signal(id),
+    () => shared_state.read(Shared, state => state.has_mail(id) or state.has_cover_lines(id)),
   )
 }
 
@@ -182,7 +182,7 @@ fn serve_worker(edit connection: Connection, id: SessionId) {
   connection.idle_timeout = forever  // A worker may only listen. TCP keepalive drops a dead one.
   loop {
     request = read_line_or_mail(edit connection, id) catch reason {
-      connection.send(notice_lines(take_mail(id)))
+      connection.send(notice_lines(take_mail(id)) + take_cover_lines(id))
       connection.mark_idle()
       fail reason
     }
@@ -190,7 +190,7 @@ fn serve_worker(edit connection: Connection, id: SessionId) {
     // Nothing waits between taking the mail and running the command. So a reply comes after every
     // earlier notice, and before any that the command causes.
     pickup = take_mail(id)
-    var output = notice_lines(pickup)
+    var output = notice_lines(pickup) + take_cover_lines(id)
     if pickup.dismissal is some(reason) { return connection.send("{output}bye {reason.name}\n") }
 
     if request is some(line) {
@@ -207,6 +207,13 @@ fn take_mail(id: SessionId) -> Pickup {
 
 fn notice_lines(pickup: Pickup) -> Text {
   pickup.mail.map(mail => protocol.notice_line(mail.pond_name, mail.notice)).join("")
+}
+
+// These are written after the notices, so that a line follows any notice with the same cause.
+fn take_cover_lines(id: SessionId) -> Text {
+  if not shared_state.read(Shared, state => state.has_cover_lines(id)) { return "" }
+  lines = shared_state.change(Shared, (state, _) => state.take_cover_lines(id))
+  lines.map(line => protocol.cover_line(line)).join("")
 }
 
 fn answer_worker(session: SessionId, line: [u8]) -> Text {
@@ -233,8 +240,10 @@ fn answer_worker(session: SessionId, line: [u8]) -> Text {
     :subscribe(pond_name, level, lead_time) => {
       state.subscribe(edit tx, pond_name, session, level, lead_time, now)
     }
-    :unsubscribe(pond_name) => state.unsubscribe(pond_name, session)
+    :unsubscribe(pond_name) => state.unsubscribe(edit tx, pond_name, session, now)
     :aerator(pond_name, report) => state.report_aerator(edit tx, pond_name, report, now)
+    :follow(pond_name) => state.follow(pond_name, session)
+    :unfollow(pond_name) => state.unfollow(pond_name, session)
     :ping => {}
   }) catch broker.NoSuchPond(_) {
     fail protocol.Refusal.no_such_pond
