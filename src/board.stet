@@ -4,6 +4,7 @@ import shared_state { Table, Tx, Visitor }
 import ./follower { CoverLine, Follower }
 import ./pond { SessionId }
 import ./session { mail_signal }
+import ./trip { TripReport }
 import ./watch { Alert, Cover, Watch }
 
 pub type Followers = Table<SessionId, Follower>
@@ -31,7 +32,20 @@ pub fn Board.update(edit self, edit tx: Tx, pond_name: Str, alert: Alert, now: M
 
   edit watch = @watches.at_to_edit(pond_name)
   watch.update(alert, now)
-  announce(edit @followers, edit tx, CoverLine { pond_name, cover: watch.cover })
+  announce(edit @followers, edit tx, CoverLine { pond_name, cover: watch.cover, at: now })
+}
+
+pub fn Board.report_trip(
+  edit self,
+  edit tx: Tx,
+  pond_name: Str,
+  worker: Str,
+  report: TripReport,
+  now: MonotonicTime,
+) {
+  edit watch = @watches.at_to_edit(pond_name)
+  watch.report_trip(worker, report, now)
+  announce(edit @followers, edit tx, CoverLine { pond_name, cover: watch.cover, at: now })
 }
 
 // Sends the lines that time alone has changed.
@@ -42,10 +56,10 @@ pub fn Board.check(edit self, edit tx: Tx, now: MonotonicTime) {
 }
 
 // This brings each pond's current line, even if it was followed already.
-pub fn Board.follow(edit self, id: SessionId, pond_names: [Text]) {
+pub fn Board.follow(edit self, id: SessionId, pond_names: [Text], now: MonotonicTime) {
   edit follower = @followers.get_or_insert(id, Follower())
   for name in pond_names {
-    follower.send(CoverLine { pond_name: name, cover: @watches.at(name).cover })
+    follower.send(CoverLine { pond_name: name, cover: @watches.at(name).cover, at: now })
   }
 }
 

@@ -10,6 +10,7 @@ import ./follower { CoverLine }
 import ./pond { Notices, Pond, SessionId, SilenceLimit }
 import ./session { Client, Mail, Pickup, Session, mail_signal, max_outbox_size }
 import ./subscription { Notice, Subscription, WorkerId }
+import ./trip { TripReport }
 import ./units { AeratorReport, LeadTime, Level, Oxygen, Reading }
 
 // This keeps one probe or worker from using up the connections that everyone shares.
@@ -188,8 +189,21 @@ pub fn Broker.unsubscribe(
   @board.update(edit tx, pond_name, pond.alert(), now)
 }
 
-pub fn Broker.follow(edit self, pond_name: Text?, session: SessionId) {
-  @board.follow(session, @ponds_meant(pond_name))
+// This doesn't check the pond, which could bring someone a notice that they wouldn't have had.
+pub fn Broker.report_trip(
+  edit self,
+  edit tx: Tx,
+  pond_name: Str,
+  session: SessionId,
+  report: TripReport,
+  now: MonotonicTime,
+) {
+  if not @ponds.has(pond_name) { fail NoSuchPond {} }
+  @board.report_trip(edit tx, pond_name, @worker_name(session), report, now)
+}
+
+pub fn Broker.follow(edit self, pond_name: Text?, session: SessionId, now: MonotonicTime) {
+  @board.follow(session, @ponds_meant(pond_name), now)
 }
 
 pub fn Broker.unfollow(edit self, pond_name: Text?, session: SessionId) {

@@ -7,7 +7,7 @@ fn subscribe_everywhere(worker: Str) -> SessionId {
   shared_state.change(Shared, (broker, tx) => {
     id = broker.open_session(edit tx, :worker(worker))
     for name in pond_names { broker.subscribe(edit tx, name, id, 3, 20m, now) }
-    broker.follow(none, id)
+    broker.follow(none, id, now)
     id
   })
 }

@@ -7,7 +7,7 @@ import ./watch { Cover }
 // One that keeps up can have a few, since other connections may act before its task has a turn.
 const max_backlog = 16
 
-pub data CoverLine { pond_name: Text, cover: Cover }
+pub data CoverLine { pond_name: Text, cover: Cover, at: MonotonicTime }
 
 pub type Follower {
   pub readonly last_told: Table<Text, Cover> = Table(),          // for each pond that's followed

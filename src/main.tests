@@ -7,7 +7,7 @@ import ./units { Oxygen }
 
 with scenarios
 
-fn token_of(name: Str) -> Text { "{name}-0123456789abcdef" }
+fn token_of(name: Str) -> Text { "{name.replace(" ", "-")}-0123456789abcdef" }
 
 fn token_list(names: [Str]) -> Text { names.map(name => "{name}:{token_of(name)}").join(",") }
 
@@ -15,7 +15,7 @@ fn with_server(scenario: fn()) { with_flags([], scenario) }
 
 fn with_flags(flags: [Str], scenario: fn()) {
   probes = "PROBE_TOKENS={token_list(["north", "south"])}"
-  workers = "WORKER_TOKENS={token_list(["ann", "bob", "cat", "cy"])}"
+  workers = "WORKER_TOKENS={token_list(["ann", "bob", "cat", "cy", "Dee Lee"])}"
   var settings: List<Str> = ["--listen", "127.0.0.1:8090", probes, workers]
   settings.extend(flags)
   scenarios.run(main, settings: settings, scenario)
@@ -881,8 +881,9 @@ fn Shift.expect_cover(edit self, elapsed: Duration, cover: Str) {
 
 // Someone sends a line, and this is all that Cat has been told since the last, if anything.
 fn Shift.act(edit self, elapsed: Duration, name: Str, line: Str, cover: Str) {
-  @wait_until(elapsed)
+  @wait_until(elapsed - 200ms)
   expect receive("cat") == ""
+  @wait_until(elapsed)
   expect send(name, "{line}\n").lines().has("ok")
   expect receive("cat") == if cover == "" { "" } else { "cover north {cover}\n" }
 }
@@ -896,8 +897,21 @@ test "a follower is told which ponds are watched, until they unfollow" {
     _ = subscribe("ann", "north 3 25")
     expect receive("cat") == "cover north watched\n"
 
+    connect_worker("bob")
+    for (line, reply) in [
+      ("going north 10", "error no_call"),
+      ("arrived north", "error no_call"),
+      ("going east 10", "error no_such_pond"),
+      ("going east 121", "error bad_minutes"),
+      ("going north", "error bad_command"),
+      ("leaving north", "ok"),
+      ("leaving east", "error no_such_pond"),
+    ] {
+      expect send("bob", "{line}\n") == "{reply}\n"
+    }
+
     expect send("cat", "unfollow south\n") == "ok\n"
-    expect subscribe("bob", "south 3 25") == "unknown south\n"
+    expect send("bob", "subscribe south 3 25\n") == "ok\nunknown south\n"
     expect receive("cat") == ""
     close("ann")
     expect receive("cat") == "cover north unwatched\n"
@@ -952,5 +966,91 @@ test "a cover line follows the notice with the same cause" {
     expect starts_of_lines(receive("ann")) == ["unsure north oxygen=6.00", "cover north watched"]
     wait(5m + 2s)
     expect receive("ann") == "unknown north\ncover north waiting\n"
+  })
+}
+
+test "the cover names whoever is due first, and a worker who never arrives can't hide the call" {
+  with_server(() => {
+    var shift = Shift.begin("2.9", each_minute: "2.9", "waiting")
+    shift.expect_cover(5m, "unanswered")
+    _ = receive("ann")
+    shift.act(6m + 10s, "ann", "going north 20", "coming eta=1200 by=ann")
+    shift.act(7m + 10s, "bob", "going north 10", "coming eta=600 by=bob")
+    shift.act(8m + 10s, "bob", "leaving north", "coming eta=1080 by=ann")
+    shift.expect_cover(31m + 10s, "unanswered")
+    expect starts_of_lines(receive("ann")) == List<Text>.filled(25, "low north oxygen=2.90")
+  })
+}
+
+test "a trip and a call both outlast their worker's connection" {
+  with_server(() => {
+    var shift = Shift.begin("2.9", each_minute: "2.9", "waiting")
+    shift.act(1m + 10s, "ann", "going north 20", "coming eta=1200 by=ann")
+    shift.wait_until(2m + 10s)
+    close("ann")
+    shift.wait_until(20m)
+    connect_worker("ann")
+    shift.act(20m + 10s, "ann", "arrived north", "attended by=ann")
+    shift.expect_cover(50m + 10s, "unanswered")
+    shift.act(51m + 10s, "ann", "unsubscribe north", "unwatched")
+  })
+}
+
+test "a silent probe opens a call, and a call's end ends its trips" {
+  with_server(() => {
+    var shift = Shift.begin("6", each_minute: none, "watched")
+    shift.expect_cover(5m, "waiting")
+    shift.expect_cover(10m, "unanswered")
+    shift.act(11m, "bob", "going north 60", "coming eta=3600 by=bob")
+    shift.act(12m, "north", "oxygen 6", "watched")
+    shift.act(13m, "north", "oxygen 2.9", "waiting")
+  })
+}
+
+test "a warned worker who reconnects keeps the same call open" {
+  with_server(() => {
+    var shift = Shift.begin("4.20", each_minute: none, "watched")
+    shift.act(1m, "north", "oxygen 4.15", "")
+    shift.act(2m, "north", "oxygen 4.10", "")
+    shift.act(3m, "north", "oxygen 4.05", "waiting")
+    shift.act(3m + 10s, "north", "aerator 1 off", "")
+    if each(false, true) { close("ann") }
+    shift.wait_until(3m + 20s)
+    expect send("new phone", "worker {token_of("ann")}\nsubscribe north 3 25\n")
+      == "ok\nok\neasing north oxygen=4.05 age=20 trend=none crossing=none\n"
+    expect receive("cat") == ""
+  })
+}
+
+test "several arrivals go to the first name in byte order, which may have spaces" {
+  with_server(() => {
+    connect_worker("Dee Lee")
+    var shift = Shift.begin("2.9", each_minute: "2.9", "waiting")
+    shift.act(1m + 10s, "bob", "arrived north", "attended by=bob")
+    shift.act(1m + 20s, "Dee Lee", "going north 0", "")
+    shift.act(1m + 30s, "Dee Lee", "arrived north", "attended by=Dee Lee")
+    shift.act(1m + 40s, "Dee Lee", "leaving north", "attended by=bob")
+    shift.act(1m + 50s, "bob", "leaving north", "waiting")
+    shift.expect_cover(5m, "unanswered")
+  })
+}
+
+test "a follower who keeps up gets every line, though workers act at the same time" {
+  with_server(() => {
+    _ = Shift.begin("2.9", each_minute: none, "waiting")
+    connect_worker("cy")
+    workers = ["bob", "cy"]
+    replies = simulate(
+      only: [],
+      () => tasks.map_index(2, i => send(workers[i], "going north {10 + i}\narrived north\n")),
+    )
+    expect replies.all(reply => reply == "ok\nok\n")
+    lines = receive("cat").lines().map(line => copy line)
+    expect lines[0].starts_with("cover north coming ")
+      and lines.last() == "cover north attended by=bob"
+
+    expect send("cy", "leaving north\n") == "ok\n"
+    expect send("bob", "leaving north\narrived north\n".repeat(100)) == "ok\n".repeat(200)
+    expect receive("cat") == "cover north waiting\ncover north attended by=bob\n".repeat(100)
   })
 }

@@ -1,7 +1,8 @@
 // The text of the protocol. README.md describes it for those who write clients.
 import ./follower { CoverLine }
 import ./subscription { Notice }
-import ./units { AeratorNumber, AeratorReport, Concentration, LeadTime, Level, Oxygen }
+import ./trip { TripReport }
+import ./units { AeratorNumber, AeratorReport, Concentration, LeadTime, Level, Oxygen, TravelTime }
 
 pub const max_line_size = 512
 pub const max_name_size = 64
@@ -13,12 +14,21 @@ pub type WorkerCommand =
   | subscribe(pond: Text, level: Level, lead_time: LeadTime)
   | unsubscribe(pond: Text)
   | aerator(pond: Text, AeratorReport)
+  | trip(pond: Text, TripReport)
   | follow(pond: Text?)
   | unfollow(pond: Text?)
   | ping
 
 // Why a line was refused. The client is told the case's name.
-pub type Refusal = bad_command | bad_oxygen | bad_level | bad_lead_time | bad_aerator | no_such_pond
+pub type Refusal =
+  | bad_command
+  | bad_oxygen
+  | bad_level
+  | bad_lead_time
+  | bad_aerator
+  | bad_minutes
+  | no_such_pond
+  | no_call
 
 // A pond's name has to be one word, since it appears in commands and notices.
 pub fn is_pond_name(name: Str) -> Bool {
@@ -52,6 +62,10 @@ pub fn parse_worker_command(line: [u8]) -> WorkerCommand {
     ["unsubscribe", pond] => :unsubscribe(pond)
     ["aerator", pond, number, state] =>
       :aerator(pond, parse_aerator(number, state) else fail Refusal.bad_aerator)
+    ["going", pond, minutes] =>
+      :trip(pond, :going(parse_travel_time(minutes) else fail Refusal.bad_minutes))
+    ["arrived", pond] => :trip(pond, :arrived)
+    ["leaving", pond] => :trip(pond, :leaving)
     ["follow"] => :follow(none)
     ["follow", pond] => :follow(pond)
     ["unfollow"] => :unfollow(none)
@@ -75,6 +89,8 @@ fn parse_level(text: Str) -> Level? { Level.of(try Concentration.read(text)) }
 
 fn parse_lead_time(minutes: Str) -> LeadTime? { LeadTime.of(1m * (try minutes.to_int())) }
 
+fn parse_travel_time(minutes: Str) -> TravelTime? { TravelTime.of(1m * (try minutes.to_int())) }
+
 fn parse_aerator(number: Str, state: Str) -> AeratorReport? {
   if state is not "on" | "off" { return none }
   AeratorReport { number: try AeratorNumber.of(try number.to_int()), is_on: state == "on" }
@@ -88,4 +104,15 @@ pub fn notice_line(pond: Str, notice: Notice) -> Text {
   "{heading} oxygen={figures.oxygen} age={figures.age.seconds()} trend={trend} crossing={crossing}\n"
 }
 
-pub fn cover_line(line: CoverLine) -> Text { "cover {line.pond_name} {line.cover.name}\n" }
+pub fn cover_line(line: CoverLine) -> Text {
+  state = match line.cover {
+    :attended(worker) => "attended by={worker}"
+    :coming(worker, due) => "coming eta={max(due - line.at, 0s).seconds()} by={worker}"
+    :unanswered => "unanswered"
+    :waiting => "waiting"
+    :watched => "watched"
+    :unwatched => "unwatched"
+  }
+
+  "cover {line.pond_name} {state}\n"
+}

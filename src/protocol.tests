@@ -44,3 +44,35 @@ test "an aerator's number and state are checked" {
 expect is_pond_name("north-2")
 expect not is_pond_name("north 2")
 expect not is_pond_name("")
+
+expect parse_worker_command("going north 0") == :trip("north", :going(0s))
+expect parse_worker_command("going north 120") == :trip("north", :going(2h))
+
+test "a trip's minutes are checked" {
+  minutes = each("-1", "121", "1.5", "10m", "9223372036854775807", "99999999999999999999")
+  expect parse_worker_command("going north {minutes}") fails :bad_minutes
+}
+
+test "trips and following take just the right number of words, and are only for workers" {
+  wrong = each(
+    "going",
+    "going north",
+    "going north 999 1",
+    "arrived",
+    "arrived north 1",
+    "leaving",
+    "leaving north 1",
+    "follow north south",
+    "unfollow north south",
+  )
+  expect parse_worker_command(wrong) fails :bad_command
+  right = each("going north 10", "arrived north", "leaving north", "follow", "unfollow north")
+  expect parse_probe_command(right) fails :bad_command
+}
+
+test "an eta is rounded down, and is 0 once it's overdue" {
+  at = Clock.monotonic()
+  (left, eta) = each((2h, 7200), (1m - 1us, 59), (0s, 0), (0s - 4m, 0))
+  expect cover_line(CoverLine { pond_name: "north", cover: :coming("Dee Lee", at + left), at })
+    == "cover north coming eta={eta} by=Dee Lee\n"
+}

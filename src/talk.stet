@@ -9,6 +9,7 @@ import ./broker { Broker, Shared }
 import ./pond { SessionId }
 import ./protocol { max_line_size }
 import ./session { Client, Pickup, mail_signal }
+import ./watch { NoCall }
 
 const probe_idle_timeout = 1h
 
@@ -242,11 +243,15 @@ fn answer_worker(session: SessionId, line: [u8]) -> Text {
     }
     :unsubscribe(pond_name) => state.unsubscribe(edit tx, pond_name, session, now)
     :aerator(pond_name, report) => state.report_aerator(edit tx, pond_name, report, now)
-    :follow(pond_name) => state.follow(pond_name, session)
+    :trip(pond_name, report) => state.report_trip(edit tx, pond_name, session, report, now)
+    :follow(pond_name) => state.follow(pond_name, session, now)
     :unfollow(pond_name) => state.unfollow(pond_name, session)
     :ping => {}
-  }) catch broker.NoSuchPond(_) {
-    fail protocol.Refusal.no_such_pond
+  }) catch failure {
+    fail match failure {
+      broker.NoSuchPond(_) => protocol.Refusal.no_such_pond
+      NoCall(_) => protocol.Refusal.no_call
+    }
   }
 
   "ok\n"
