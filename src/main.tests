@@ -1054,3 +1054,29 @@ test "a follower who keeps up gets every line, though workers act at the same ti
     expect receive("cat") == "cover north waiting\ncover north attended by=bob\n".repeat(100)
   })
 }
+
+// Cat follows north and subscribes to south, and stops reading while Bob keeps changing his mind.
+fn flood_cat(changes: Int) {
+  _ = Shift.begin("2.9", each_minute: none, "waiting")
+  connect_probe("south")
+  expect send("cat", "subscribe south 3 25\n") == "ok\nunknown south\n"
+  for _ in 0..changes / 1000 {
+    expect send("bob", "going north 10\nleaving north\n".repeat(1000)) == "ok\n".repeat(2000)
+  }
+
+  expect send("bob", "arrived north\n") == "ok\n"
+}
+
+test "a follower who stops reading isn't dropped, and gets her warning and the newest line" {
+  set_time_limit(120s)
+  with_server(() => {
+    flood_cat(20_000)
+    publish("south", "2")
+    reply = write_bytes_until("cat", "", 500ms, _ => false)
+    expect not reply.is_closed()
+    text = reply.bytes().utf8_lossy()
+    expect text.count("low south") == 1
+    expect text.lines().last_where(line => line.starts_with("cover "))
+      == "cover north attended by=bob"
+  })
+}
