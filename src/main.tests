@@ -1080,3 +1080,31 @@ test "a follower who stops reading isn't dropped, and gets her warning and the n
       == "cover north attended by=bob"
   })
 }
+
+test "a flood of trips neither piles up ahead of a follower's warning nor gets her cut off" {
+  set_time_limit(120s)
+  with_server(() => {
+    flood_cat(3000)
+    wait(2m)
+    publish("south", "2")
+    reply = write_bytes_until("cat", "", 500ms, _ => false)
+    expect not reply.is_closed()
+    text = reply.bytes().utf8_lossy()
+    (ahead, rest) = text.cut_text("low south")
+
+    // Her own system takes 32 KB, and the broker stops at 16 KB more.
+    expect ahead.size < (49 << 10)
+    expect rest is some(behind) and behind.ends_with("cover north attended by=bob\n")
+  })
+}
+
+test "cover lines that are held back still come before a reply or a goodbye" {
+  set_time_limit(120s)
+  with_server(() => {
+    flood_cat(1000)
+    (line, last) = each(("unfollow", "ok"), ("x".repeat(600)[..], "bye line_too_long"))
+    _ = write_bytes("cat", "{line}\n", 0s)
+    text = write_bytes_until("cat", "", 500ms, _ => false).bytes().utf8_lossy()
+    expect text.ends_with("cover north attended by=bob\n{last}\n")
+  })
+}

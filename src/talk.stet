@@ -16,6 +16,11 @@ const probe_idle_timeout = 1h
 // A replaced connection has this long to say goodbye. One that's stuck in a write is then cut off.
 const time_to_leave = 1s
 
+// Cover lines are held back while a connection has more than this on its way to the worker. Or else
+// a flood of trips would pile up ahead of their next warning, and could get them cut off as stuck.
+const max_unacked_bytes = 16 << 10
+const backlog_poll_interval = 100ms
+
 pub const options: listener.Options = listener.Options {
   read_timeout: 60s,
   request_read_timeout: 60s,
@@ -115,13 +120,17 @@ fn serve(edit connection: Connection, client: Client) {
   )
 }
 
-// Returns none if the session has mail or cover lines first, or is dismissed.
-fn read_line_or_mail(edit connection: Connection, id: SessionId) -> List<u8>? {
+// Returns none if the session has mail first, or is dismissed, or `has_other_news` is true.
+fn read_line_or_mail(
+  edit connection: Connection,
+  id: SessionId,
+  has_other_news: concurrent nonblocking fn() -> Bool,
+) -> List<u8>? {
   connection.mark_idle()
   connection.read_line_or(
     max_line_size,
     mail_signal(id),
-    () => shared_state.read(Shared, state => state.has_mail(id) or state.has_cover_lines(id)),
+    () => shared_state.read(Shared, state => state.has_mail(id)) or has_other_news(),
   )
 }
 
@@ -135,7 +144,7 @@ fn serve_probe(edit connection: Connection, id: SessionId, pond_name: Str) {
   }
 
   connection.idle_timeout = probe_idle_timeout
-  while read_line_or_mail(edit connection, id) is some(line) {
+  while read_line_or_mail(edit connection, id, () => false) is some(line) {
     if listener.is_draining() { fail listener.EndReason.draining }
     connection.send(answer_probe(pond_name, line) catch refusal { "error {refusal.name}\n" })
   }
@@ -182,7 +191,7 @@ fn serve_worker(edit connection: Connection, id: SessionId) {
 
   connection.idle_timeout = forever  // A worker may only listen. TCP keepalive drops a dead one.
   loop {
-    request = read_line_or_mail(edit connection, id) catch reason {
+    request = read_line_or_news(edit connection, id) catch reason {
       connection.send(notice_lines(take_mail(id)) + take_cover_lines(id))
       connection.mark_idle()
       fail reason
@@ -191,7 +200,14 @@ fn serve_worker(edit connection: Connection, id: SessionId) {
     // Nothing waits between taking the mail and running the command. So a reply comes after every
     // earlier notice, and before any that the command causes.
     pickup = take_mail(id)
-    var output = notice_lines(pickup) + take_cover_lines(id)
+    var output = notice_lines(pickup)
+
+    // Cover lines are never held past a reply or a goodbye.
+    is_push = request is none and pickup.dismissal is none
+    if not (is_push and is_holding_cover(connection.socket, id)) {
+      output.add(take_cover_lines(id))
+    }
+
     if pickup.dismissal is some(reason) { return connection.send("{output}bye {reason.name}\n") }
 
     if request is some(line) {
@@ -200,6 +216,28 @@ fn serve_worker(edit connection: Connection, id: SessionId) {
 
     connection.send(output)
   }
+}
+
+// Returns none if there's something to write first.
+fn read_line_or_news(edit connection: Connection, id: SessionId) -> List<u8>? {
+  socket = connection.socket
+  if not is_holding_cover(socket, id) {
+    return read_line_or_mail(edit connection, id, () => has_cover_lines(id))
+  }
+
+  // Nothing else would wake this task when the backlog has cleared.
+  tasks.cancel_when(
+    () => read_line_or_mail(edit connection, id, () => not is_holding_cover(socket, id)),
+    () => while tasks.sleep(backlog_poll_interval) is :woke { mail_signal(id).wake_all() },
+  )
+}
+
+fn has_cover_lines(id: SessionId) -> Bool {
+  shared_state.read(Shared, state => state.has_cover_lines(id))
+}
+
+fn is_holding_cover(socket: net.ConnId, id: SessionId) -> Bool {
+  has_cover_lines(id) and Net.unacked_bytes(socket) > max_unacked_bytes
 }
 
 fn take_mail(id: SessionId) -> Pickup {
@@ -212,7 +250,7 @@ fn notice_lines(pickup: Pickup) -> Text {
 
 // These are written after the notices, so that a line follows any notice with the same cause.
 fn take_cover_lines(id: SessionId) -> Text {
-  if not shared_state.read(Shared, state => state.has_cover_lines(id)) { return "" }
+  if not has_cover_lines(id) { return "" }
   lines = shared_state.change(Shared, (state, _) => state.take_cover_lines(id))
   lines.map(line => protocol.cover_line(line)).join("")
 }
