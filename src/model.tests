@@ -7,14 +7,24 @@ import ./units { AeratorReport, LeadTime, Level, Oxygen }
 
 data Point { second: Int, oxygen: F64 }
 
+// One subscription. Its place in the model's list is its session, and several may share a name.
 data Worker {
+  name: Int,
   level: Level,
   lead_time: LeadTime,
   told: Text = "",
   awaits_all_clear: Bool = false,
   good_readings: List<Int> = [],  // when each came, since the last warning or `unknown`
   first_warned: Int? = none,
+  link: Link = :connected,
 }
+
+type Link = connected | lost | ended
+
+// These come first in the list, and keep their connections and their terms all night.
+const steady_workers = 6
+
+fn is_alarmed(status: Str) -> Bool { status is not "clear" | "unsure" }
 
 type Model {
   second: Int = 0,
@@ -81,9 +91,11 @@ fn Model.compare(edit self, real: Pond, notices: Notices, is_reading: Bool) {
   for i in 0..@workers.size {
     status = @status(@workers[i], trend, is_reading)
     edit worker = @workers[i]
-    is_sent = status != worker.told or (is_reading and status != "clear")
+    if worker.link is :lost and not is_alarmed(status) { worker.link = :ended }
+    is_news = status != worker.told or (is_reading and status != "clear")
+    is_sent = is_news and worker.link is :connected
     expect (notices.get(SessionId(i))?.status.name else "") == if is_sent { status } else { "" }
-    if not is_sent { continue }
+    if not is_news { continue }
 
     worker.told = status
     if status is "low" | "falling" | "unknown" {
@@ -99,23 +111,97 @@ fn Model.compare(edit self, real: Pond, notices: Notices, is_reading: Bool) {
     }
   }
 
-  for near in @workers {
+  @compare_subscriptions(real)
+  steady = @workers.first_items(steady_workers)
+  for near in steady {
     first = near.first_warned else continue
-    for far in @workers.filter(far => far.level == near.level and far.lead_time > near.lead_time) {
+    for far in steady.filter(far => far.level == near.level and far.lead_time > near.lead_time) {
       expect far.first_warned is some(second) and second <= first
     }
   }
 }
 
-// A night of wandering oxygen, with bursts, gaps, wild readings, switches and repeated
-// subscriptions.
+fn Model.compare_subscriptions(self, real: Pond) {
+  for i, worker in @workers {
+    expect (real.lost.get(SessionId(i))?.last_told?.name else "")
+      == if worker.link is :lost { worker.told } else { "" }
+  }
+
+  statuses = @workers.filter(worker => worker.link is not :ended).map(worker => worker.told)
+  expect real.alert().needs_call == statuses.any(status => is_alarmed(status))
+  expect (real.alert() is :urgent)
+    == statuses.any(status => status is "low" | "falling" | "unknown")
+}
+
+fn Model.end_lost(edit self, name: Int) {
+  for edit worker in @workers {
+    if worker.name == name and worker.link is :lost { worker.link = :ended }
+  }
+}
+
+// One of two other workers subscribes, unsubscribes or hangs up, on an old connection or a new one.
+fn Model.roam(edit self, edit real: Pond, edit rng: random.Rng, now: MonotonicTime) {
+  name = steady_workers + rng.below(2)
+  var sessions: List<Int> = [@workers.size]
+  for i, worker in @workers {
+    if worker.name == name and worker.link is :connected { sessions.push(i) }
+  }
+
+  i = sessions[rng.below(sessions.size)]
+  var added = Worker {
+    name,
+    level: Level.units(300 + 50 * rng.below(3)),
+    lead_time: 1m * rng.below(120),
+  }
+
+  if i == @workers.size { @workers.push(Worker { ..added, link: :ended }) }
+  match rng.below(7) {
+    0 => {
+      @workers[i].link = :ended
+      @end_lost(name)
+      real.unsubscribe(SessionId(i), WorkerId(name))
+    }
+    1..=3 => {
+      edit worker = @workers[i]
+      worker.link = if worker.link is :connected and is_alarmed(worker.told) {
+        :lost
+      } else {
+        :ended
+      }
+
+      real.disconnect(SessionId(i))
+    }
+    else => {
+      warned = @workers.filter(
+        worker => worker.name == name
+          and worker.link is not :ended
+          and worker.level <= added.level
+          and worker.awaits_all_clear
+      )
+      if warned.min_by(worker => worker.good_readings.size) is some(least) {
+        added.awaits_all_clear = true
+        added.good_readings = least.good_readings
+      }
+
+      @end_lost(name)
+      @workers[i] = added
+      notices = real.subscribe(SessionId(i), WorkerId(name), added.level, added.lead_time, now)
+      @compare(real, notices, is_reading: false)
+    }
+  }
+
+  @compare_subscriptions(real)
+}
+
+// A night of wandering oxygen, with bursts, gaps, wild readings, switches, repeated subscriptions
+// and lost connections.
 test "a pond agrees with a plain model through a random night" (seed: u64) {
   var rng = random.new(seed), real = Pond(5m), model = Model { workers: [] }
   start = Clock.monotonic()
-  for i in 0..6 {
+  for i in 0..steady_workers {
     level = Level.units(300 + 50 * (i % 2))
     lead_time = 1m * rng.below(120)
-    model.workers.push(Worker { level, lead_time })
+    model.workers.push(Worker { name: i, level, lead_time })
     notices = real.subscribe(SessionId(i), WorkerId(i), level, lead_time, start)
     model.compare(real, notices, is_reading: false)
   }
@@ -126,6 +212,7 @@ test "a pond agrees with a plain model through a random night" (seed: u64) {
     model.second += if rng.below(100) == 0 { 1800 } else { gaps[rng.below(gaps.size)] }
     now = start + 1s * model.second
     if rng.below(20) == 0 { drift = rng.below(13) - 7 }
+    if rng.below(4) == 0 { model.roam(edit real, edit rng, now) }
     match rng.below(40) {
       0 => {
         report = AeratorReport { number: rng.below(2), is_on: rng.below(2) == 0 }
@@ -135,7 +222,7 @@ test "a pond agrees with a plain model through a random night" (seed: u64) {
         model.compare(real, notices, is_reading: false)
       }
       1 => {
-        i = rng.below(model.workers.size)
+        i = rng.below(steady_workers)
         worker = model.workers[i]
         model.workers[i].told = ""
         notices = real.subscribe(SessionId(i), WorkerId(i), worker.level, worker.lead_time, now)
