@@ -40,6 +40,35 @@ fn expect_all(edit workers: List<Connection>, status: Str, ponds: [Text]) {
   }
 }
 
+// The worker has to get this line for each pond, in the order given.
+fn expect_cover(edit worker: Connection, state: Str, ponds: [Text]) {
+  for pond in ponds { expect_line(edit worker, "cover {pond} {state}") }
+}
+
+// Everyone follows every pond, each of which has a call open, and the first worker goes to them
+// all.
+fn answer_calls(edit workers: List<Connection>, ponds: [Text]) {
+  in_order = ponds.sorted()
+  for edit worker in workers {
+    worker.send("follow\n")
+    expect_line(edit worker, "ok")
+    expect_cover(edit worker, "waiting", in_order)
+  }
+
+  began = Clock.monotonic()
+  for pond in in_order {
+    workers[0].send("going {pond} 20\n")
+    expect_line(edit workers[0], "ok")
+    expect_line(edit workers[0], "cover {pond} coming eta=1200 by=worker-0")
+  }
+
+  for edit worker in workers[1..] {
+    expect_cover(edit worker, "coming eta=1200 by=worker-0", in_order)
+  }
+
+  Log.line("{pond_count * worker_count} cover lines took {Clock.monotonic() - began}")
+}
+
 fn main() {
   program = Env.get("PROGRAM") else panic("PROGRAM isn't set")
   port = settings.port("PORT") else panic("PORT isn't set")
@@ -86,8 +115,10 @@ fn main() {
   }
 
   expect_all(edit workers, "unknown", ponds)
+  answer_calls(edit workers, ponds)
 
-  // The last worker hangs up, which ends a subscription at every pond. The rest see a shutdown.
+  // The last worker hangs up, which leaves a lost subscription at every pond. The rest see a
+  // shutdown.
   _ = workers.pop()
   _ = sockets.pop()
   probes[0].send("oxygen 6\n")
