@@ -1,6 +1,6 @@
 // One pond and its subscribers. Each event returns the notices that it causes.
 import ./outlook { Outlook }
-import ./subscription { Notice, Subscription, WorkerId }
+import ./subscription { Notice, Status, Subscription, WorkerId }
 import ./trend { Trend }
 import ./units { AeratorNumber, AeratorReport, LeadTime, Level, Oxygen, Reading }
 import ./watch { Alert }
@@ -53,6 +53,13 @@ pub spec fn Pond.holds(self, subscription: Subscription) -> Bool {
   }
 }
 
+// Whether any subscription, lost or connected, has such a status.
+pub spec fn Pond.has_status(self, test: fn(Status) -> Bool) -> Bool {
+  (any _, subscription in @subscriptions {
+    subscription.last_told is some(status) and test(status)
+  }) or any _, subscription in @lost { subscription.last_told is some(status) and test(status) }
+}
+
 // Whether the last thing that each subscriber was told, or would have been if they weren't lost, is
 // true now.
 pub spec fn Pond.is_everyone_informed(self, now: MonotonicTime) -> Bool {
@@ -76,6 +83,48 @@ spec fn accounts_for(
         and later.follows(earlier, notices.get(session), outlook, is_new_reading, now)
       none => not after.has(session) and not notices.has(session)
     }
+  }
+}
+
+// Whether a lost subscription has changed just as a connected one would have, or else has ended
+// because it would be `clear` or `unsure`.
+pub spec fn is_judged(
+  after: Subscription?,
+  before: Subscription?,
+  outlook: Outlook?,
+  is_new_reading: Bool,
+  now: MonotonicTime,
+) -> Bool {
+  earlier = before else return after is none
+  is_over = earlier.is_true(:clear, outlook, now) or earlier.is_true(:unsure, outlook, now)
+  later = after else return is_over
+  not is_over
+    and any notice: Notice? { later.follows(earlier, notice, outlook, is_new_reading, now) }
+}
+
+pub spec fn Pond.has_judged_lost(
+  self,
+  before: Pond,
+  is_new_reading: Bool,
+  now: MonotonicTime,
+) -> Bool {
+  every session: SessionId {
+    is_judged(@lost.get(session), before.lost.get(session), @outlook(now), is_new_reading, now)
+  }
+}
+
+// The session's lost subscription, unless it's this worker's.
+pub spec fn Pond.lost_unless(self, worker: WorkerId, session: SessionId) -> Subscription? {
+  if @lost.get(session)?.worker == worker { none } else { @lost.get(session) }
+}
+
+// Whether the session's subscription is now lost if it was alarmed, just as it stood, and the other
+// lost ones are as they were.
+pub spec fn Pond.has_lost(self, before: Pond, session: SessionId) -> Bool {
+  ended = before.subscriptions.get(session)
+  is_alarmed = ended?.last_told is some(:low | :falling | :easing | :unknown)
+  every other: SessionId {
+    @lost.get(other) == if other == session and is_alarmed { ended } else { before.lost.get(other) }
   }
 }
 
@@ -113,6 +162,7 @@ pub fn Pond.publish(edit self, oxygen: Oxygen, now: MonotonicTime) -> Notices {
   claim @has_taken(old self, Reading { oxygen, at: now })
   claim @is_everyone_informed(now)
   claim accounts_for(result, old @subscriptions, @subscriptions, @outlook(now), true, now)
+  claim @has_judged_lost(old self, true, now)
 
   // A reading below someone's level goes to them, whatever the trend and whatever came before.
   claim every session, subscription in old @subscriptions {
@@ -137,6 +187,7 @@ pub fn Pond.report_aerator(edit self, report: AeratorReport, now: MonotonicTime)
   claim @has_noted(old self, report)
   claim @is_everyone_informed(now)
   claim accounts_for(result, old @subscriptions, @subscriptions, @outlook(now), false, now)
+  claim @has_judged_lost(old self, false, now)
 
   // A switch takes the projection away, but that never turns back a worker who's on their way.
   claim every session, subscription in old @subscriptions {
@@ -181,6 +232,10 @@ pub fn Pond.subscribe(
     }
   }
 
+  claim every other: SessionId {
+    is_judged(@lost.get(other), (old self).lost_unless(worker, other), @outlook(now), false, now)
+  }
+
   // A worker's earlier warnings still count toward what they may be told, unless they lower their
   // level. So the all-clear comes no sooner than it would have for any earlier subscription.
   claim every earlier: Subscription {
@@ -220,6 +275,20 @@ fn furthest_behind(
   level: Level,
   so_far: Subscription?,
 ) -> Subscription? {
+  claim result == so_far
+    or (result is some(found)
+      and found.hands_down_to(worker, level)
+      and any _, earlier in subscriptions { earlier == found })
+  claim if so_far is some(earlier) {
+    result is some(found) and not earlier.recovery.is_behind(found.recovery)
+  }
+
+  claim every _, earlier in subscriptions {
+    if earlier.hands_down_to(worker, level) {
+      result is some(found) and not earlier.recovery.is_behind(found.recovery)
+    }
+  }
+
   var furthest = so_far
   for _, earlier in subscriptions {
     if not earlier.hands_down_to(worker, level) { continue }
@@ -238,6 +307,7 @@ pub fn Pond.unsubscribe(edit self, session: SessionId, worker: WorkerId) {
     other == session or @subscriptions.get(other) == (old @subscriptions).get(other)
   }
 
+  claim every other: SessionId { @lost.get(other) == (old self).lost_unless(worker, other) }
   claim @keeps_readings(old self)
 
   @subscriptions.swap_remove(session)
@@ -251,6 +321,7 @@ pub fn Pond.disconnect(edit self, session: SessionId) {
     other == session or @subscriptions.get(other) == (old @subscriptions).get(other)
   }
 
+  claim @has_lost(old self, session)
   claim @keeps_readings(old self)
 
   if @subscriptions.swap_remove(session) is some(ended) and ended.is_alarmed() {
@@ -264,6 +335,7 @@ pub fn Pond.check(edit self, now: MonotonicTime) -> Notices {
   claim @keeps_readings(old self)
   claim @is_everyone_informed(now)
   claim accounts_for(result, old @subscriptions, @subscriptions, @outlook(now), false, now)
+  claim @has_judged_lost(old self, false, now)
 
   outlook = @outlook(now)
   judge_lost(edit @lost, outlook, is_new_reading: false, now)
@@ -279,6 +351,10 @@ pub fn Pond.has_news(self, now: MonotonicTime) -> Bool {
 }
 
 pub fn Pond.alert(self) -> Alert {
+  claim (result is :urgent) == @has_status(status => status is :low | :falling | :unknown)
+  claim result.needs_call == @has_status(status => status is :low | :falling | :easing | :unknown)
+  claim (result is :unwatched) == (@subscriptions.is_empty() and @lost.is_empty())
+
   if @any_subscription(subscription => subscription.last_told is some(:low | :falling | :unknown)) {
     return :urgent
   }
@@ -315,6 +391,14 @@ fn judge_lost(
   is_new_reading: Bool,
   now: MonotonicTime,
 ) {
+  claim every _, subscription in lost {
+    subscription.is_alarmed() and subscription.is_informed(outlook, now)
+  }
+
+  claim every session: SessionId {
+    is_judged(lost.get(session), (old lost).get(session), outlook, is_new_reading, now)
+  }
+
   _ = notify(edit lost, outlook, is_new_reading, now)
   lost.retain((_, subscription) => subscription.is_alarmed())
 }
