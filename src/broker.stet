@@ -41,6 +41,9 @@ pub type Broker {
     if @sessions.has(id) { id < @next_session }
   }
 
+  // The board has every pond's alert. So a call is open just while a subscription is alarmed.
+  claim every name: Text { @board.watches.get(name)?.alert == @ponds.get(name)?.alert() }
+
 fn Broker.visit_tables(edit self, edit visitor: Visitor) {
   @ponds.visit(edit visitor)
   @board.visit_tables(edit visitor)
@@ -53,8 +56,9 @@ pub fn new(
   worker_names: [Text],
   silence_limit: SilenceLimit,
 ) -> SharedState<Broker> {
-  var broker = Broker { board: Board(pond_names) }
-  for name in pond_names { broker.ponds.put(name, Pond(silence_limit)) }
+  var ponds = Table<Text, Pond>()
+  for name in pond_names { ponds.put(name, Pond(silence_limit)) }
+  var broker = Broker { ponds, board: Board(pond_names) }
   for i, name in worker_names { broker.worker_ids.put(name, WorkerId(i)) }
   shared_state.new(broker, Broker.visit_tables)
 }

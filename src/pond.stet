@@ -40,7 +40,11 @@ pub type Pond {
   claim every _, subscription in @lost { subscription.is_alarmed() }
   claim every method { @silence_limit == old @silence_limit }
 
-pub fn Pond.new(silence_limit: SilenceLimit) -> Pond { Pond { silence_limit } }
+pub fn Pond.new(silence_limit: SilenceLimit) -> Pond {
+  claim result.subscriptions.is_empty() and result.lost.is_empty()
+
+  Pond { silence_limit }
+}
 
 spec fn is_warned(subscription: Subscription) -> Bool {
   subscription.last_told is some(status) and status.is_warning
