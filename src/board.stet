@@ -25,6 +25,10 @@ pub spec fn Board.last_told(self, id: SessionId, pond_name: Text) -> Cover? {
   @followers.get(id)?.last_told.get(pond_name)
 }
 
+pub spec fn Board.is_line_waiting(self, id: SessionId, pond_name: Text) -> Bool {
+  @followers.get(id) is some(follower) and follower.waiting.has(pond_name)
+}
+
 // Whether the watches are for the same ponds, with the same alerts and calls.
 pub spec fn Board.keeps_calls(self, before: Board) -> Bool {
   every name: Text {
@@ -82,6 +86,21 @@ pub spec fn Board.has_updated(
     and watch.continues(earlier, now)
 }
 
+// Whether the worker's trip at this pond is now as they've reported it, and nobody else's changed.
+pub spec fn Board.has_noted(
+  self,
+  before: Board,
+  pond_name: Text,
+  worker: Text,
+  report: TripReport,
+  now: MonotonicTime,
+) -> Bool {
+  @has_announced(before, pond_name, now)
+    and @watches.get(pond_name) is some(watch)
+    and before.watches.get(pond_name) is some(earlier)
+    and watch.has_noted(earlier, worker, report, now)
+}
+
 pub fn Board.new(pond_names: [Text]) -> Board {
   claim every name: Text {
     result.watches.get(name)?.alert
@@ -107,7 +126,7 @@ pub fn Board.visit_tables(edit self, edit visitor: Visitor) {
 pub fn Board.update(edit self, edit tx: Tx, pond_name: Str, alert: Alert, now: MonotonicTime) {
   proved require @watches.has(pond_name)
   claim never panics except [shared_state.Table.put]
-  claim @has_updated(old self, pond_name, alert, now)
+  claim @has_updated(old self, pond_name, alert, now) and @keeps_following(old self)
 
   // Most readings change nothing here, and an edit would copy the row.
   if @watches.at(pond_name).alert == alert and not @watches.at(pond_name).has_news(now) { return }
@@ -131,12 +150,7 @@ pub fn Board.report_trip(
     identical(@followers, old @followers) and @keeps_calls(old self)
   }
 
-  claim if succeeds {
-    @has_announced(old self, pond_name, now)
-      and @watches.get(pond_name) is some(later)
-      and (old @watches).get(pond_name) is some(earlier)
-      and later.has_noted(earlier, worker, report, now)
-  }
+  claim if succeeds { @has_noted(old self, pond_name, worker, report, now) }
 
   edit watch = @watches.at_to_edit(pond_name)
   watch.report_trip(worker, report, now)
@@ -172,7 +186,7 @@ pub fn Board.follow(edit self, id: SessionId, pond_names: [Text], now: Monotonic
 
   claim every name: Text {
     if pond_names.has(name) {
-      @followers.get(id)?.waiting.has(name) == true
+      @is_line_waiting(id, name)
     } else {
       @last_told(id, name) == (old self).last_told(id, name)
     }

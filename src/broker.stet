@@ -7,11 +7,12 @@ import shared_state { SharedState, Table, Tx, Visitor }
 import tasks
 import ./board { Board }
 import ./follower { CoverLine }
-import ./pond { Notices, Pond, SessionId, SilenceLimit }
+import ./pond { Notices, Pond, SessionId, SilenceLimit, is_judged }
 import ./session { Client, Mail, Pickup, Session, mail_signal, max_outbox_size }
 import ./subscription { Notice, Subscription, WorkerId }
-import ./trip { TripReport }
+import ./trip { TripReport, is_nobody_coming }
 import ./units { AeratorReport, LeadTime, Level, Oxygen, Reading }
+import ./watch { Call }
 
 // This keeps one probe or worker from using up the connections that everyone shares.
 const max_sessions_per_client = 8
@@ -77,9 +78,12 @@ pub fn Broker.publish(edit self, edit tx: Tx, pond_name: Str, oxygen: Oxygen, no
   claim fails == not (old @ponds).has(pond_name)
   claim @keeps_other_ponds(old self, pond_name)
   claim if (old @ponds).get(pond_name) is some(before) {
-    @ponds.get(pond_name) is some(pond) and pond.has_taken(before, Reading { oxygen, at: now })
+    @ponds.get(pond_name) is some(pond)
+      and pond.has_taken(before, Reading { oxygen, at: now })
+      and pond.has_judged_lost(before, true, now)
   }
 
+  claim if succeeds { @has_updated_cover(old self, pond_name, now) }
   claim if succeeds {
     every id: SessionId {
       @has_told(old self, id, pond_name, (old self).subscription(pond_name, id), true, now)
@@ -119,9 +123,12 @@ pub fn Broker.report_aerator(
   claim fails == not (old @ponds).has(pond_name)
   claim @keeps_other_ponds(old self, pond_name)
   claim if (old @ponds).get(pond_name) is some(before) {
-    @ponds.get(pond_name) is some(pond) and pond.has_noted(before, report)
+    @ponds.get(pond_name) is some(pond)
+      and pond.has_noted(before, report)
+      and pond.has_judged_lost(before, false, now)
   }
 
+  claim if succeeds { @has_updated_cover(old self, pond_name, now) }
   claim if succeeds {
     every id: SessionId {
       @has_told(old self, id, pond_name, (old self).subscription(pond_name, id), false, now)
@@ -147,6 +154,19 @@ pub fn Broker.subscribe(
   claim fails == not (old @ponds).has(pond_name)
   claim @keeps_other_ponds(old self, pond_name)
   claim @keeps_readings(old self)
+  claim if succeeds { @has_updated_cover(old self, pond_name, now) }
+  claim if (old @ponds).get(pond_name) is some(before) {
+    @ponds.get(pond_name) is some(pond) and every id: SessionId {
+      is_judged(
+        pond.lost.get(id),
+        before.lost_unless((old self).worker_id(session), id),
+        pond.outlook(now),
+        false,
+        now,
+      )
+    }
+  }
+
   claim if succeeds {
     worker = (old self).worker_id(session)
     forerunner = (old @ponds).at(pond_name).forerunner(worker, level)
@@ -182,6 +202,13 @@ pub fn Broker.unsubscribe(
   claim @keeps_other_ponds(old self, pond_name)
   claim @keeps_readings(old self)
   claim identical(@sessions, old @sessions)
+  claim if succeeds { @has_updated_cover(old self, pond_name, now) }
+  claim if (old @ponds).get(pond_name) is some(before) {
+    @ponds.get(pond_name) is some(pond) and every id: SessionId {
+      pond.lost.get(id) == before.lost_unless((old self).worker_id(session), id)
+    }
+  }
+
   claim every id: SessionId {
     @subscription(pond_name, id)
       == if id == session { none } else { (old self).subscription(pond_name, id) }
@@ -202,20 +229,56 @@ pub fn Broker.report_trip(
   report: TripReport,
   now: MonotonicTime,
 ) {
+  claim @keeps_notices(old self)
+  claim succeeds
+    == ((old @ponds).has(pond_name)
+      and (report is :leaving or (old self).call(pond_name) is not none))
+  claim if succeeds {
+    @board.has_noted(old @board, pond_name, (old self).worker_name(session), report, now)
+  }
+
   if not @ponds.has(pond_name) { fail NoSuchPond {} }
   @board.report_trip(edit tx, pond_name, @worker_name(session), report, now)
 }
 
 pub fn Broker.follow(edit self, pond_name: Text?, session: SessionId, now: MonotonicTime) {
+  claim @keeps_notices(old self)
+  claim fails == (pond_name is some(name) and not (old @ponds).has(name))
+  claim every name: Text {
+    if @ponds.has(name) and (pond_name is none or pond_name == name) {
+      @board.is_line_waiting(session, name)
+    } else {
+      @board.last_told(session, name) == (old @board).last_told(session, name)
+    }
+  }
+
   @board.follow(session, @ponds_meant(pond_name), now)
 }
 
 pub fn Broker.unfollow(edit self, pond_name: Text?, session: SessionId) {
+  claim @keeps_notices(old self)
+  claim fails == (pond_name is some(name) and not (old @ponds).has(name))
+  claim every name: Text {
+    @board.last_told(session, name)
+      == if pond_name is none or pond_name == name {
+        none
+      } else {
+        (old @board).last_told(session, name)
+      }
+  }
+
   @board.unfollow(session, @ponds_meant(pond_name))
 }
 
 // A command that names no pond applies to them all.
 fn Broker.ponds_meant(self, pond_name: Text?) -> List<Text> {
+  claim fails == (pond_name is some(name) and not @ponds.has(name))
+  claim if succeeds {
+    every name: Text {
+      result.has(name) == (@ponds.has(name) and (pond_name is none or pond_name == name))
+    }
+  }
+
   name = pond_name else return @ponds.keys()
   if not @ponds.has(name) { fail NoSuchPond {} }
   [name]
@@ -235,8 +298,56 @@ pub fn Broker.check_ponds(edit self, edit tx: Tx, now: MonotonicTime) {
     every id: SessionId { @has_caught_up(old self, id, name, now) }
   }
 
+  claim every name: Text { @has_checked(old self, name, now) }
+  claim every name: Text {
+    if @board.watches.get(name) is some(watch) { watch.is_current(now) }
+  }
+
+  claim @board.keeps_following(old @board)
+
+  // A pond that's in trouble for anyone is never left to itself without its followers being told.
+  claim every name: Text {
+    if @ponds.get(name) is some(pond)
+        and pond.has_status(status => status is :low | :falling | :unknown) {
+      @call(name) is some(call)
+        and if now - call.opened_at >= 5m and is_nobody_coming(call.trips, now) {
+          every id: SessionId { @board.last_told(id, name) is none | some(:unanswered) }
+        }
+    }
+  }
+
+  @check_subscriptions(edit tx, now)
+  spec checked = self
+  @board.check(edit tx, now)
+  prove every name: Text {
+    every id: SessionId {
+      @has_caught_up(old self, id, name, now) == checked.has_caught_up(old self, id, name, now)
+    }
+  }
+}
+
+fn Broker.check_subscriptions(edit self, edit tx: Tx, now: MonotonicTime) {
+  claim never panics except [shared_state.Table.put]
+  claim @keeps_readings(old self) and @keeps_mail(old self) and @board.keeps_following(old @board)
+  claim every name: Text {
+    if @ponds.get(name) is some(pond) {
+      pond.is_everyone_informed(now) and @has_checked(old self, name, now)
+    }
+  }
+
+  claim every name: Text {
+    every id: SessionId { @has_caught_up(old self, id, name, now) }
+  }
+
+  prove every name: Text { @is_untouched_or_checked(self, name, now) } by {
+    starts_untouched(self, name, now)
+  }
+
   names = @ponds_with_news(now)
   for i, name in names {
+    invariant @board.keeps_following(old @board)
+    invariant every other: Text { @is_untouched_or_checked(old self, other, now) }
+
     invariant @keeps_readings(old self)
     invariant every other: Text {
       if @ponds.get(other) is some(pond) { pond.is_everyone_informed(now) or names[i..].has(other) }
@@ -254,9 +365,11 @@ pub fn Broker.check_ponds(edit self, edit tx: Tx, now: MonotonicTime) {
     } by {
       stays_caught_up(old self, before, self, name, other, id, now)
     }
-  }
 
-  @board.check(edit tx, now)
+    prove every other: Text { @is_untouched_or_checked(old self, other, now) } by {
+      stays_checked(old self, before, self, name, other, now)
+    }
+  }
 }
 
 fn Broker.ponds_with_news(self, now: MonotonicTime) -> List<Text> {
@@ -271,7 +384,9 @@ fn Broker.ponds_with_news(self, now: MonotonicTime) -> List<Text> {
 fn Broker.check_pond(edit self, edit tx: Tx, pond_name: Str, now: MonotonicTime) {
   proved require @ponds.has(pond_name)
   claim never panics except [shared_state.Table.put]
-  claim @keeps_mail(old self)
+  claim @keeps_mail(old self) and @board.keeps_following(old @board)
+  claim @ponds.get(pond_name) is some(pond) and pond.is_everyone_informed(now)
+  claim @has_checked(old self, pond_name, now) and @has_updated_cover(old self, pond_name, now)
   claim @keeps_other_ponds(old self, pond_name)
   claim @keeps_readings(old self)
   claim every id: SessionId {
@@ -346,6 +461,11 @@ pub fn close_session(id: SessionId) {
 }
 
 fn Broker.disconnect(edit self, edit tx: Tx, pond_name: Str, id: SessionId, now: MonotonicTime) {
+  claim @has_lost(old self, pond_name, id) and @has_updated_cover(old self, pond_name, now)
+  claim @keeps_other_ponds(old self, pond_name) and identical(@sessions, old @sessions)
+  claim @keeps_readings(old self) and @keeps_other_subscriptions(old self, id)
+  claim @subscription(pond_name, id) is none
+
   edit pond = @ponds.at_to_edit(pond_name)
   pond.disconnect(id)
   @board.update(edit tx, pond_name, pond.alert(), now)
@@ -367,10 +487,20 @@ fn Broker.end_session(edit self, edit tx: Tx, id: SessionId, now: MonotonicTime)
   claim @keeps_readings(old self)
   claim @keeps_other_subscriptions(old self, id)
 
+  // Losing a connection never ends a warning, a call or a trip.
+  claim every name: Text { @has_lost(old self, name, id) }
+
   names = @ponds_of(id)
   for i, name in names {
     invariant @keeps_readings(old self) and @keeps_other_subscriptions(old self, id)
     invariant every other: Text { @subscription(other, id) is none or names[i..].has(other) }
+    invariant every other: Text {
+      if @subscription(other, id) is none {
+        @has_lost(old self, other, id)
+      } else {
+        @keeps_pond(old self, other)
+      }
+    }
 
     @disconnect(edit tx, name, id, now)
   }
@@ -399,6 +529,8 @@ pub fn Broker.take_mail(edit self, id: SessionId) -> Pickup {
 pub fn Broker.has_cover_lines(self, id: SessionId) -> Bool { @board.has_lines(id) }
 
 pub fn Broker.take_cover_lines(edit self, id: SessionId) -> List<CoverLine> {
+  claim @keeps_notices(old self)
+
   @board.take_lines(id)
 }
 

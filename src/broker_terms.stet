@@ -30,6 +30,49 @@ spec fn Broker.keeps_other_subscriptions(self, before: Broker, id: SessionId) ->
   }
 }
 
+spec fn Broker.call(self, pond_name: Str) -> Call? { @board.watches.get(pond_name)?.call }
+
+// Whether the pond's call has been opened, kept or ended as its subscriptions now need, and its
+// followers told of any change in its cover.
+spec fn Broker.has_updated_cover(
+  self,
+  before: Broker,
+  pond_name: Text,
+  now: MonotonicTime,
+) -> Bool {
+  @ponds.get(pond_name) is some(pond)
+    and @board.has_updated(before.board, pond_name, pond.alert(), now)
+}
+
+// Whether the pond's lost subscriptions have been judged, and a call that's still needed has kept
+// its age and its trips.
+spec fn Broker.has_checked(self, before: Broker, pond_name: Text, now: MonotonicTime) -> Bool {
+  earlier = before.ponds.get(pond_name) else return true
+  @ponds.get(pond_name) is some(pond)
+    and pond.has_judged_lost(earlier, false, now)
+    and @board.watches.get(pond_name) is some(watch)
+    and before.board.watches.get(pond_name) is some(was)
+    and watch.continues(was, now)
+}
+
+// Whether the pond's call is as it was, and the session's subscription is lost if it was alarmed.
+spec fn Broker.has_lost(self, before: Broker, pond_name: Text, id: SessionId) -> Bool {
+  earlier = before.ponds.get(pond_name) else return true
+  @ponds.get(pond_name) is some(pond)
+    and pond.has_lost(earlier, id)
+    and identical(@call(pond_name), before.call(pond_name))
+}
+
+spec fn Broker.keeps_pond(self, before: Broker, pond_name: Text) -> Bool {
+  identical(@ponds.get(pond_name), before.ponds.get(pond_name))
+    and identical(@board.watches.get(pond_name), before.board.watches.get(pond_name))
+}
+
+// Whether every pond, subscription and outbox is just as it was. Notices come from nothing else.
+spec fn Broker.keeps_notices(self, before: Broker) -> Bool {
+  identical(@ponds, before.ponds) and identical(@sessions, before.sessions)
+}
+
 // Whether the session was sent this notice under the pond's name, and nothing else.
 spec fn Broker.has_sent(
   self,
@@ -116,4 +159,83 @@ proof fn stays_caught_up(
     == earlier.waiting[earliest.waiting.size..] + later.waiting[earlier.waiting.size..]
   prove later.news_since(earliest, other)
     == earlier.news_since(earliest, other) + later.news_since(earlier, other)
+}
+
+spec fn Broker.is_untouched_or_checked(
+  self,
+  before: Broker,
+  pond_name: Text,
+  now: MonotonicTime,
+) -> Bool {
+  pond = @ponds.get(pond_name) else return not before.ponds.has(pond_name)
+  if pond.is_everyone_informed(now) {
+    @has_checked(before, pond_name, now)
+  } else {
+    @keeps_pond(before, pond_name)
+  }
+}
+
+// A pond that's checked a second time is left as it was.
+proof fn stays_checked(
+  first: Broker,
+  before: Broker,
+  after: Broker,
+  name: Text,
+  other: Text,
+  now: MonotonicTime,
+) {
+  require before.is_untouched_or_checked(first, other, now), before.ponds.has(name)
+  require after.keeps_other_ponds(before, name), after.keeps_readings(before)
+  require after.has_checked(before, name, now), after.has_updated_cover(before, name, now)
+  require after.ponds.get(name) is some(pond) and pond.is_everyone_informed(now)
+  require every id: SessionId {
+    after.has_told(before, id, name, before.subscription(name, id), false, now)
+  }
+
+  claim after.is_untouched_or_checked(first, other, now)
+
+  if other != name {
+    prove after.keeps_pond(before, other)
+    return
+  }
+
+  earlier = before.ponds.get(name) else return
+  later = after.ponds.get(name) else return
+  prove later.outlook(now) == earlier.outlook(now)
+  if not earlier.is_everyone_informed(now) { return }
+  prove every id: SessionId { later.lost.get(id) == earlier.lost.get(id) } by {
+    needs_no_judging(earlier, id, now)
+  }
+
+  prove every id: SessionId { later.subscriptions.get(id) == earlier.subscriptions.get(id) }
+  prove later.alert().needs_call == earlier.alert().needs_call
+  prove identical(after.call(name), before.call(name))
+}
+
+// Judging a lost subscription that's up to date leaves it as it is.
+proof fn needs_no_judging(pond: Pond, id: SessionId, now: MonotonicTime) {
+  require pond.is_everyone_informed(now)
+  claim is_judged(pond.lost.get(id), pond.lost.get(id), pond.outlook(now), false, now)
+  claim every later: Subscription? {
+    if is_judged(later, pond.lost.get(id), pond.outlook(now), false, now) {
+      later == pond.lost.get(id)
+    }
+  }
+
+  lost = pond.lost.get(id) else return
+  prove lost.follows(lost, none, pond.outlook(now), false, now)
+}
+
+proof fn starts_untouched(broker: Broker, name: Text, now: MonotonicTime) {
+  claim broker.is_untouched_or_checked(broker, name, now)
+
+  pond = broker.ponds.get(name) else return
+  if not pond.is_everyone_informed(now) { return }
+  prove pond.has_judged_lost(pond, false, now) by {
+    prove every id: SessionId {
+      is_judged(pond.lost.get(id), pond.lost.get(id), pond.outlook(now), false, now)
+    } by {
+      needs_no_judging(pond, id, now)
+    }
+  }
 }

@@ -103,6 +103,23 @@ fn serve(edit connection: Connection, client: Client) {
     any Broker.open_session returned own { own == id }
   }
 
+  // Nor can it speak for another worker's trip, or change what another follows.
+  claim before Broker.report_trip(session: id) {
+    any Broker.open_session returned own { own == id }
+  }
+
+  claim before Broker.follow(session: id) {
+    any Broker.open_session returned own { own == id }
+  }
+
+  claim before Broker.unfollow(session: id) {
+    any Broker.open_session returned own { own == id }
+  }
+
+  claim before Broker.take_cover_lines(id: id) {
+    any Broker.open_session returned own { own == id }
+  }
+
   session = OpenSession {
     id: shared_state.change(Shared, (state, tx) => state.open_session(edit tx, client)),
   }
@@ -269,6 +286,12 @@ fn answer_worker(session: SessionId, line: [u8]) -> Text {
 
   claim if succeeds and protocol.parse_worker_command(line) returns :aerator(pond, report) {
     any Broker.report_aerator(pond_name: name, report: given) returned _ {
+      name == pond and given == report
+    }
+  }
+
+  claim if succeeds and protocol.parse_worker_command(line) returns :trip(pond, report) {
+    any Broker.report_trip(pond_name: name, report: given) returned _ {
       name == pond and given == report
     }
   }
