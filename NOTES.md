@@ -1,7 +1,7 @@
 # Notes
 
 ## Open questions about the spec
-None.
+- **Should a lost subscription ever expire?** As the ticket has it, it doesn't. So if a worker sets a level that the pond never reaches, such as 30 for 3.0, and then goes off shift, that pond stays `unanswered` until they come back to subscribe or unsubscribe, or the broker restarts. Nobody else can end it, and a real call there would then bring followers no new line.
 
 ## Rules that must always hold
 1. If a reading is below my level, I get it at once, whatever the trend says.

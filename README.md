@@ -2,7 +2,7 @@
 
 A broker that warns fish farm workers of falling oxygen in time for them to reach the pond.
 
-Probes publish readings over TCP. A worker subscribes to a pond with a level and their travel time. The broker fits a trend from the median of pairwise slopes, starting afresh when an aerator switches, and sends each worker the readings once the projected crossing is within their own lead time.
+Probes publish readings over TCP. A worker subscribes to a pond with a level and their travel time. The broker fits a trend from the median of pairwise slopes, starting afresh when an aerator switches, and sends each worker the readings once the projected crossing is within their own lead time. Workers can say that they're going, and anyone can follow a pond to see who is, or that nobody is.
 
 ## Running it
 Build it with `stet build`. Each probe's token is listed under its pond's name, and those are the farm's ponds. For real use, make each token from 16 random bytes. No token may be listed twice, even as a probe's and a worker's.
@@ -13,7 +13,7 @@ A worker may have several tokens, but a pond has just one, since a live probe wo
     export WORKER_TOKENS=ann:ann-0123456789abcdef,bob:bob-0123456789abcdef
     tmp/main --listen 127.0.0.1:7300
 
-`--silence 20m` sets how long a probe may go without a reading. It's 5 minutes by default, and 30 at most. Nothing is saved, so after a restart no pond has a trend for three minutes. Nothing is encrypted, so use a private network or a tunnel.
+`--silence 20m` sets how long a probe may go without a reading. It's 5 minutes by default, and 30 at most. Nothing is saved, so a restart forgets every warning, call and trip, and no pond has a trend for three minutes. Nothing is encrypted, so use a private network or a tunnel.
 
 To try it, play a worker who is 25 minutes from the north pond and wants it kept at 3 mg/L. In another bash:
 
@@ -37,6 +37,18 @@ The worker sees this, give or take the last digits:
     unsure north oxygen=4.10 age=0 trend=none crossing=none
     falling north oxygen=4.05 age=0 trend=-2.951 crossing=1280
 
+Ann's warning has opened a call. Here is one from opening to end, as a third worker who follows the pond sees it. Ann has subscribed as above, and the probe keeps reading every minute.
+
+| Time | What happens | The follower gets |
+|-|-|-|
+| 0:30 | The follower sends `follow north`. | `ok`, and `cover north watched` |
+| 3:00 | Ann is told `falling`, and sleeps through it. | `cover north waiting` |
+| 8:00 | Nobody has answered. | `cover north unanswered` |
+| 8:10 | Bob sends `going north 10`. | `cover north coming eta=600 by=bob` |
+| 17:10 | Bob sends `arrived north`. | `cover north attended by=bob` |
+| 17:30 | Bob sends `aerator north 1 on`, and Ann is told `easing`. The readings are good from 18:00. | |
+| 28:00 | Ann is told `clear`, which ends the call and Bob's trip. | `cover north watched` |
+
 ## The protocol
 Clients send lines of up to 512 bytes. Each is answered with `ok`, with `error REASON`, or with `bye REASON` as the connection closes. The first line signs in, as `probe TOKEN` or `worker TOKEN`.
 
@@ -44,8 +56,13 @@ Clients send lines of up to 512 bytes. Each is answered with `ok`, with `error R
 |-|-|-|
 | probe | `oxygen 4.25` | A reading in mg/L, from -5 to 100. Places after the second are dropped. |
 | probe | `aerator 1 on` | An aerator, numbered from 0 to 999, is now `on` or `off`. |
-| worker | `subscribe north 3.5 25` | A pond, a level from 0.01 to 100 mg/L, and a lead time from 0 to 1440 whole minutes. It replaces the connection's earlier subscription to that pond. A warning from that one still awaits its all-clear, unless the new level is lower. |
-| worker | `unsubscribe north` | |
+| worker | `subscribe north 3.5 25` | A pond, a level from 0.01 to 100 mg/L, and a lead time from 0 to 1440 whole minutes. It replaces the connection's earlier subscription to that pond, and the worker's lost ones. |
+| worker | `unsubscribe north` | Ends the connection's subscription to that pond, and the worker's lost ones. |
+| worker | `going north 20` | The worker is due there in 0 to 120 whole minutes. This lapses five minutes after they're due. |
+| worker | `arrived north` | The worker is there, with or without a `going`. This lapses after 30 minutes. |
+| worker | `leaving north` | Ends the worker's trip, if they have one. |
+| worker | `follow north` | Asks for the pond's cover lines on this connection, or for every pond's if none is named. Following isn't subscribing. |
+| worker | `unfollow north` | Stops them, for every pond if none is named. |
 | worker | `aerator north 1 on` | The same report, for an aerator that's switched by hand. |
 | worker | `ping` | Does nothing. Send it every minute or so, because a dead connection is as quiet as a healthy pond. |
 
@@ -66,7 +83,32 @@ A worker is sent a notice on subscribing, whenever their status changes, and for
 
 After a warning, the all-clear needs ten minutes of good readings, which are those that bring you no warning. The ten minutes start at the first good reading. Another warning or an `unknown` starts them over at the next, and a switch doesn't. `clear` comes with the first good reading that's ten minutes or more after the start and leaves the pond with a trend. A probe that stays wrong for ten minutes, such as one that's left out of the water, can still bring an all-clear.
 
-An `error` is `bad_command`, `bad_oxygen`, `bad_level`, `bad_lead_time`, `bad_aerator` or `no_such_pond`, and changes nothing. A `bye` is `sign_in_first`, `bad_token`, `try_later`, `line_too_long`, `idle` (a probe sent nothing for an hour, or a client took a minute to start signing in, or over one line), `full`, `shutdown`, `too_slow` (10,000 notices were waiting) or `replaced` (it was the oldest of a probe's or a worker's nine connections). Keep reading, even as a probe: a connection whose output is stuck is cut off with no `bye` after a minute, or a second after it's replaced. A worker's waiting notices come before their `bye`. Subscriptions end with their connection, so reconnect and subscribe again. You're then told how the pond stands, and an earlier warning is forgotten, so the answer may be `unsure` or `clear` where it would have been `easing`.
+A new subscription inherits the worker's warnings for the pond from all their subscriptions, lost or connected, except those with a higher level. The least progress toward an all-clear counts.
+
+### Calls and cover
+A subscription is *alarmed* while it's `low`, `falling`, `easing` or `unknown`, and a pond has a *call* open while any subscription to it is alarmed. If an alarmed subscription's connection ends, it's *lost*: it's judged as before and keeps the call open, but is sent nothing. It ends when it would be `clear` or `unsure`, or when its worker subscribes to or unsubscribes from the pond on any connection.
+
+Any worker may answer a call, subscribed or not. They have one trip per pond, which `going` or `arrived` replaces, and both need an open call. A trip belongs to the worker and not the connection, and ends with the call.
+
+A pond's cover line is the first of these that applies:
+
+| Line | When |
+|-|-|
+| `cover POND attended by=NAME` | Someone has arrived. |
+| `cover POND coming eta=SECONDS by=NAME` | Someone is going. It names whoever is due first. `eta` is the time left, rounded down, and 0 if overdue. |
+| `cover POND unanswered` | The call is five minutes old or more, and some subscription, lost or connected, is `low`, `falling` or `unknown`. |
+| `cover POND waiting` | A call is open. |
+| `cover POND watched` | Someone is subscribed. |
+| `cover POND unwatched` | Nobody is. |
+
+NAME ends the line, and may have spaces. Ties, and several arrivals, go to the first name in byte order.
+
+Every `follow` brings the current lines, in byte order of the ponds' names. After that, a line is sent whenever the state, the name or the due time changes, and the check each second finds what time alone has changed. It follows any notice with the same cause.
+
+Cover lines never count toward `too_slow`. While over 16 KB is on its way to a follower, they're held back and notices pass them, until that clears or the follower sends a line. Once 16 are waiting for one pond, the next replaces them, so a slow follower may miss any but each pond's newest. Lines that have already been written, to that 16 KB or to the phone's own buffer, still have to be read before a later notice.
+
+### Errors and goodbyes
+An `error` is `bad_command`, `bad_oxygen`, `bad_level`, `bad_lead_time`, `bad_aerator`, `bad_minutes`, `no_such_pond` or `no_call`. It's the first of those that applies, and changes nothing. A `bye` is `sign_in_first`, `bad_token`, `try_later`, `line_too_long`, `idle` (a probe sent nothing for an hour, or a client took a minute to start signing in, or over one line), `full`, `shutdown`, `too_slow` (10,000 notices were waiting) or `replaced` (it was the oldest of a probe's or a worker's nine connections). Keep reading, even as a probe: a connection whose output is stuck is cut off with no `bye` after a minute, or a second after it's replaced. A worker's waiting notices come before their `bye`. Nothing is sent once a connection has ended, so reconnect, and subscribe and follow again. You're then told how the pond stands, and an earlier warning still awaits its all-clear.
 
 A probe's pace isn't limited, since every low reading has to be forwarded. So a probe that sends thousands of readings at once, from a pond that isn't `clear`, holds up other ponds' warnings on a slow phone. Once 10,000 notices are waiting, that phone is dropped as `too_slow`, and misses any warning until it subscribes again.
 
@@ -79,9 +121,20 @@ Most of the proofs run from a command reaching the broker's state, or a check of
 - Their latest notice is `unknown` exactly when the probe is silent.
 - At the same level, nobody is under a warning unless everyone with a longer lead time is too. So a longer lead time never brings a later first warning.
 - Nobody's latest notice is `clear` while the pond has no trend. It's `unsure` exactly when the probe is live, there's no trend, and no warning is due or awaits its all-clear.
-- No subscription is sent `clear` until each of its warnings has been followed by readings that span ten minutes, with no warning or `unknown` among them. That includes the warnings of one that it replaced, unless the new level is lower.
+- No subscription is sent `clear` until each of its warnings has been followed by readings that span ten minutes, with no warning or `unknown` among them.
+- A new subscription starts no nearer its all-clear than any of that worker's others for the pond, lost or connected, except those with a higher level. It inherits from nobody else.
 - After a warning, the all-clear comes exactly when there's a trend, no warning is due, and the latest reading is ten minutes or more after the first good one since the last warning or `unknown`. A switch never turns a warning into an all-clear, and never starts the ten minutes over.
 - A notice other than `unknown` has the latest reading, its age, the trend and the time to that worker's own level.
+
+**Lost connections, calls and cover.** This is proved:
+- Ending a session keeps each of its alarmed subscriptions as lost, just as it stood, and leaves every call and trip as it was.
+- Every reading, aerator report, new subscription and check judges a lost subscription as it would a connected one. It ends only when it would be `clear` or `unsure`, or its worker subscribes or unsubscribes.
+- A pond has a call open exactly while a subscription to it is alarmed. A new call has no trips, and one that's still needed keeps its age and its trips.
+- A trip command changes just that worker's trip at that pond. It's refused only if there's no such pond, or it's a `going` or an `arrived` and there's no call.
+- After every check, and every reading, aerator report, subscription or trip at a pond, that pond's cover is the first line of the table that applies.
+- Every follower's latest line for a pond is that pond's cover, and a pickup takes every line that's waiting. Each `follow` leaves a line waiting for each pond that it names, and no line waits for a pond that isn't followed.
+- So after every check, if a pond is low, falling or unknown for anyone, its call is five minutes old, and nobody is going or there, every follower's latest line is `unanswered`.
+- Trips, following and picking up cover lines change no pond, subscription or outbox.
 
 **The trend.** This is proved:
 - Every reading goes to its pond's trend. It's taken unless it comes within 30 seconds of the last one taken, and then the trend keeps just those of the last 30 minutes.
@@ -91,19 +144,20 @@ Most of the proofs run from a command reaching the broker's state, or a check of
 **Who gets what.** This is proved:
 - Each notice goes to the back of its subscriber's outbox, once, under its pond's name, and nobody else is sent it. It's left out only if that connection is dismissed, which posting does only when its own outbox is full. A pickup takes all that's waiting, in order.
 - A check covers every pond.
-- A command changes only the pond that it names, and is refused by the broker only if there's no such pond. Unsubscribing ends just that one subscription.
-- Every subscription has a session, and ending a session ends all of its subscriptions and nobody else's. Signing in never costs another probe or worker a session.
+- A command changes only the pond that it names, and is refused by the broker only if there's no such pond. Unsubscribing ends just that one subscription, and that worker's lost ones there.
+- Every subscription that isn't lost has a session, and ending a session disconnects all of its subscriptions and nobody else's. Signing in never costs another probe or worker a session.
 - Until a shutdown begins, each line that's read from a probe and parses as a reading is published, and only under the name that its token was verified as. Answering a probe's line publishes nothing else, and nothing is published in a shutdown.
-- A `subscribe`, `unsubscribe` or `aerator` that's answered `ok` has reached the broker as it was parsed.
-- A worker's connection picks up mail, subscribes and unsubscribes only for its own session. It picks up its mail after a read, even one that ends the connection.
+- A `subscribe`, `unsubscribe`, `aerator`, `going`, `arrived` or `leaving` that's answered `ok` has reached the broker as it was parsed.
+- A worker's connection picks up mail, subscribes, unsubscribes, follows and reports trips only for its own session. It picks up its mail after a read, even one that ends the connection.
 - Publishing a reading and checking the ponds never panic, short of running out of room. Fitting a trend always returns.
 
-**Where the proofs stop.** They trust Stet's libraries to commit each change and to verify tokens. A notice's crossing is proved only for a clock that doesn't go backward. The claims share their time limits and the outbox's size with the code, so those numbers are held by tests. Two things are checked at run time: that a connection's session is open, and that a probe's token names a pond.
+**Where the proofs stop.** They trust Stet's libraries to commit each change and to verify tokens. A notice's crossing is proved only for a clock that doesn't go backward. The claims share their time limits and the outbox's size with the code, so those numbers are held by tests. Three things are checked at run time: that a connection's session is open, that a probe's token names a pond, and that a worker's command comes from a listed worker.
 
 **These are only tested,** mostly by running the real program on a simulated network and clock:
-- Parsing, the text of a notice, and the settings, including that a pond is listed only once.
+- Parsing, the text of a notice or a cover line, including its `eta`, and the settings, including that a pond is listed only once and that workers with different names are told apart.
 - That the check runs every second, and that each reading and command is given the right time.
 - Waking a worker's connection and writing its pickup to the socket, including past a worker who has stopped reading or is sending bad input. What each connection receives is compared with a plain model as workers come and go.
+- The order of cover lines, that a follower who keeps up gets each just once, and that a flood of them neither piles up ahead of a warning nor gets a follower cut off.
 - That a connection's end closes its own session, which connection is replaced, and that it's then closed, so that one token can't use up the broker's connections.
-- That the claims mean what the spec does. A pond is compared with a separate plain model over random nights.
-- Size. The built program is run with 500 ponds and 400 workers who subscribe to them all. When every pond goes low together, the 200,000 notices arrive in about half a second.
+- That the claims mean what the spec does. A pond and the cover lines are each compared with a separate plain model over random nights.
+- Size. The built program is run with 500 ponds and 400 workers who subscribe to them all. When every pond goes low together, the 200,000 notices arrive in about half a second. They then all follow every pond, and one goes to each.

@@ -862,7 +862,9 @@ fn Shift.begin(oxygen: Str, each_minute: Text?, cover: Str) -> Shift {
 
 fn Shift.wait_until(edit self, elapsed: Duration) {
   while 1m * @next_minute <= elapsed {
-    wait(@start + 1m * @next_minute - scene_time())
+    // A scene's lines arrive a few milliseconds early or late. So the probe runs a little slow, or
+    // two readings that are meant to be ten minutes apart could fall just short of an all-clear.
+    wait(@start + (1m + 5ms) * @next_minute - scene_time())
     if @each_minute is some(oxygen) { publish("north", oxygen) }
     @next_minute += 1
   }
@@ -974,7 +976,7 @@ test "the cover names whoever is due first, and a worker who never arrives can't
     var shift = Shift.begin("2.9", each_minute: "2.9", "waiting")
     shift.expect_cover(5m, "unanswered")
     _ = receive("ann")
-    shift.act(6m + 10s, "ann", "going north 20", "coming eta=1200 by=ann")
+    shift.act(6m + 10.1s, "ann", "going north 20", "coming eta=1200 by=ann")
     shift.act(7m + 10s, "bob", "going north 10", "coming eta=600 by=bob")
     shift.act(8m + 10s, "bob", "leaving north", "coming eta=1080 by=ann")
     shift.expect_cover(31m + 10s, "unanswered")
@@ -1015,7 +1017,7 @@ test "a warned worker who reconnects keeps the same call open" {
     shift.act(3m, "north", "oxygen 4.05", "waiting")
     shift.act(3m + 10s, "north", "aerator 1 off", "")
     if each(false, true) { close("ann") }
-    shift.wait_until(3m + 20s)
+    shift.wait_until(3m + 20.5s)  // Ages and etas are rounded down, so this keeps off the edge.
     expect send("new phone", "worker {token_of("ann")}\nsubscribe north 3 25\n")
       == "ok\nok\neasing north oxygen=4.05 age=20 trend=none crossing=none\n"
     expect receive("cat") == ""
@@ -1106,5 +1108,28 @@ test "cover lines that are held back still come before a reply or a goodbye" {
     _ = write_bytes("cat", "{line}\n", 0s)
     text = write_bytes_until("cat", "", 500ms, _ => false).bytes().utf8_lossy()
     expect text.ends_with("cover north attended by=bob\n{last}\n")
+  })
+}
+
+test "a call runs from opening to end as README.md shows" {
+  with_server(() => {
+    var shift = Shift.begin("4.20", each_minute: none, "watched")
+    shift.act(1m, "north", "oxygen 4.15", "")
+    shift.act(2m, "north", "oxygen 4.10", "")
+    shift.act(3m, "north", "oxygen 4.05", "waiting")
+    for minute in 4..=17 {
+      shift.each_minute = Oxygen.units(420 - 5 * minute).text()
+      if minute == 8 {
+        shift.expect_cover(8m, "unanswered")
+        shift.act(8m + 10s, "bob", "going north 10", "coming eta=600 by=bob")
+      }
+
+      shift.wait_until(1m * minute)
+    }
+
+    shift.act(17m + 10s, "bob", "arrived north", "attended by=bob")
+    shift.act(17m + 30s, "bob", "aerator north 1 on", "")
+    shift.each_minute = "5"
+    shift.expect_cover(28m, "watched")
   })
 }
