@@ -130,7 +130,7 @@ Most of the proofs run from a command reaching the broker's state, or a check of
 - Ending a session keeps each of its alarmed subscriptions as lost, just as it stood, and leaves every call and trip as it was.
 - Every reading, aerator report, new subscription and check judges a lost subscription as it would a connected one. It ends only when it would be `clear` or `unsure`, or its worker subscribes or unsubscribes.
 - A pond has a call open exactly while a subscription to it is alarmed. A new call has no trips, and one that's still needed keeps its age and its trips.
-- A trip command changes just that worker's trip at that pond. It's refused only if there's no such pond, or it's a `going` or an `arrived` and there's no call.
+- A trip command changes just that worker's trip at that pond. It's refused by the broker only if there's no such pond, or it's a `going` or an `arrived` and there's no call.
 - After every check, and every reading, aerator report, subscription or trip at a pond, that pond's cover is the first line of the table that applies.
 - Every follower's latest line for a pond is that pond's cover, and a pickup takes every line that's waiting. Each `follow` leaves a line waiting for each pond that it names, and no line waits for a pond that isn't followed.
 - So after every check, if a pond is low, falling or unknown for anyone, its call is five minutes old, and nobody is going or there, every follower's latest line is `unanswered`.
@@ -144,7 +144,7 @@ Most of the proofs run from a command reaching the broker's state, or a check of
 **Who gets what.** This is proved:
 - Each notice goes to the back of its subscriber's outbox, once, under its pond's name, and nobody else is sent it. It's left out only if that connection is dismissed, which posting does only when its own outbox is full. A pickup takes all that's waiting, in order.
 - A check covers every pond.
-- A command changes only the pond that it names, and is refused by the broker only if there's no such pond. Unsubscribing ends just that one subscription, and that worker's lost ones there.
+- A reading, aerator report, `subscribe` or `unsubscribe` changes only the pond that it names, and is refused by the broker only if there's no such pond. Unsubscribing ends just that one subscription, and that worker's lost ones there.
 - Every subscription that isn't lost has a session, and ending a session disconnects all of its subscriptions and nobody else's. Signing in never costs another probe or worker a session.
 - Until a shutdown begins, each line that's read from a probe and parses as a reading is published, and only under the name that its token was verified as. Answering a probe's line publishes nothing else, and nothing is published in a shutdown.
 - A `subscribe`, `unsubscribe`, `aerator`, `going`, `arrived` or `leaving` that's answered `ok` has reached the broker as it was parsed.

@@ -101,6 +101,15 @@ pub spec fn Board.has_noted(
     and watch.has_noted(earlier, worker, report, now)
 }
 
+// Whether `lines` has all that were waiting for the session, and no call or following has changed.
+pub spec fn Board.has_handed_over(self, before: Board, id: SessionId, lines: [CoverLine]) -> Bool {
+  @keeps_calls(before) and @keeps_following(before) and every name: Text {
+    if before.followers.get(id)?.waiting.get(name) is some(waiting) {
+      every line in waiting { lines.has(line) }
+    }
+  }
+}
+
 pub fn Board.new(pond_names: [Text]) -> Board {
   claim every name: Text {
     result.watches.get(name)?.alert
@@ -227,6 +236,8 @@ pub fn Board.has_lines(self, id: SessionId) -> Bool {
 }
 
 pub fn Board.take_lines(edit self, id: SessionId) -> List<CoverLine> {
+  claim @has_handed_over(old self, id, result)
+
   edit follower = @followers.get_to_edit(id) else return []
   follower.take_lines()
 }

@@ -529,7 +529,7 @@ pub fn Broker.take_mail(edit self, id: SessionId) -> Pickup {
 pub fn Broker.has_cover_lines(self, id: SessionId) -> Bool { @board.has_lines(id) }
 
 pub fn Broker.take_cover_lines(edit self, id: SessionId) -> List<CoverLine> {
-  claim @keeps_notices(old self)
+  claim @keeps_notices(old self) and @board.has_handed_over(old @board, id, result)
 
   @board.take_lines(id)
 }
