@@ -1,10 +1,10 @@
 # Notes
 
 ## Open questions about the spec
-- **Should a lost subscription ever expire?** As the ticket has it, it doesn't. So if a worker sets a level that the pond never reaches, such as 30 for 3.0, and then goes off shift, that pond stays `unanswered` until they come back to subscribe or unsubscribe, or the broker restarts. Nobody else can end it, and a real call there would then bring followers no new line.
+- **Should `quiet` ever thin out `low` after `low`?** For now it doesn't. The ticket that added it doesn't list the routine repeats, and SPEC.md and rule 1 say that a reading below my level is always forwarded at once. So a quiet worker still gets every reading while the pond is below their level. Thinning those would need that rule changed.
 
 ## Rules that must always hold
-1. If a reading is below my level, I get it at once, whatever the trend says.
+1. If a reading is below my level, I get it at once, whatever the trend says, and however quiet I am.
 2. I'm warned as soon as the projected crossing is within my lead time, and not before.
 3. At the same level, someone with a longer drive never gets their first warning after I do.
 4. If a probe is silent, I'm told that the pond is unknown, and never that it's fine.
@@ -16,6 +16,9 @@
 10. If a pond is low, falling or unknown for anyone, its call is five minutes old, and nobody is going or there, every follower is told `unanswered`.
 11. Losing my connection never ends my warning or my trip, or brings my all-clear sooner.
 12. Nobody's trips or following ever change, hold back or cost me a notice.
+13. Being quiet never hides or delays a change in my status.
+14. Being quiet never brings my all-clear sooner or later.
+15. My being quiet changes nothing that any other connection is sent.
 
 ## Other rules that a user would notice
 - A reading is timed when it arrives. A probe that has been offline should send its current reading, and not a backlog.
@@ -33,3 +36,7 @@
 - A connection that the broker ends, as `too_slow` or `replaced` or for any other reason, leaves lost subscriptions just as one that drops does.
 - Unsubscribing ends the worker's lost subscriptions to the pond, but not one on another connection that's still open. If that connection then ends, its subscription may be lost in turn.
 - A cover line's `eta` is the time that was left when the line was caused, however long it then waits for a slow follower.
+- A lost subscription never expires, since a timer can't tell a typing slip from a dying pond.
+- `quiet MINUTES`, from 0 to 60, leaves out a routine repeat if the connection's last notice for that pond was caused less than MINUTES ago. A routine repeat is `falling`, `easing` or `unsure` after the same. The setting is the connection's own, and starts at 0.
+- A repeat that comes exactly MINUTES after the last notice is sent. One that's left out doesn't start the time over, and doesn't count toward `too_slow`.
+- `quiet` doesn't take back the notices that are already waiting, which come before its `ok`.
