@@ -88,6 +88,8 @@ A new subscription inherits the worker's warnings for the pond from all their su
 ### Calls and cover
 A subscription is *alarmed* while it's `low`, `falling`, `easing` or `unknown`, and a pond has a *call* open while any subscription to it is alarmed. If an alarmed subscription's connection ends, it's *lost*: it's judged as before and keeps the call open, but is sent nothing. It ends when it would be `clear` or `unsure`, or when its worker subscribes to or unsubscribes from the pond on any connection.
 
+A lost subscription never expires, since a timer can't tell a typing slip from a dying pond. So a mistaken one, such as a level of 30 for 3.0, keeps its call open. To end it, sign in with that worker's token and send `unsubscribe POND`.
+
 Any worker may answer a call, subscribed or not. They have one trip per pond, which `going` or `arrived` replaces, and both need an open call. A trip belongs to the worker and not the connection, and ends with the call.
 
 A pond's cover line is the first of these that applies:

@@ -948,6 +948,18 @@ test "a lost subscription keeps its call open until the all-clear, or a lower le
   })
 }
 
+test "a mistaken subscription stays lost until someone signs in as its worker and unsubscribes" {
+  with_server(() => {
+    var shift = Shift.begin("6", each_minute: "6", "watched")
+    shift.act(10s, "ann", "subscribe north 30 25", "waiting")
+    close("ann")
+    shift.expect_cover(5m + 10s, "unanswered")
+    shift.act(3h + 10s, "bob", "unsubscribe north", "")
+    expect send("office", "worker {token_of("ann")}\nunsubscribe north\n") == "ok\nok\n"
+    expect receive("cat") == "cover north unwatched\n"
+  })
+}
+
 test "a worker who reconnects doesn't start the call's five minutes over" {
   with_server(() => {
     var shift = Shift.begin("2.9", each_minute: "2.9", "waiting")
