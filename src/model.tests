@@ -97,6 +97,10 @@ fn Model.compare(edit self, real: Pond, notices: Notices, is_reading: Bool) {
     expect (notices.get(SessionId(i))?.status.name else "") == if is_sent { status } else { "" }
     if not is_news { continue }
 
+    if is_sent {
+      expect notices[SessionId(i)].is_routine == (status == worker.told and status != "low")
+    }
+
     worker.told = status
     if status is "low" | "falling" | "unknown" {
       worker.good_readings.clear()

@@ -55,6 +55,17 @@ test "a low reading is forwarded while the trend is rising" {
   expect notices[ann].figures?.rate == 6
 }
 
+test "a repeat is routine, unless it's a low reading or comes from subscribing" {
+  var pond = falling_pond()
+  expect not pond.publish(4.4, at(10m))[ann].is_routine
+  expect pond.publish(4.38, at(11m))[ann].is_routine
+  expect not pond.subscribe(ann, ann_id, 3, 70m, at(11m))[ann].is_routine
+  expect pond.publish(3, at(12m))[ann].is_routine
+  for minute in 13..=14 {
+    expect not pond.publish(2.99, at(1m * minute))[ann].is_routine
+  }
+}
+
 test "the readings go on until they've been good for ten minutes, and end with an all-clear" {
   var pond = Pond(5m)
   _ = pond.subscribe(ann, ann_id, 3, 20m, at(0m))

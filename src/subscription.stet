@@ -20,7 +20,12 @@ pub table Status | is_warning: Bool | is_alarmed: Bool {
 }
 
 pub data Figures { oxygen: Oxygen, age: Duration, rate: Rate?, time_to_cross: Duration? }
-pub data Notice { status: Status, figures: Figures? }  // An unknown pond has no figures.
+
+pub data Notice {
+  status: Status,
+  figures: Figures?,         // An unknown pond has none.
+  is_routine: Bool = false,  // It's a repeat that a quiet worker can do without.
+}
 
 // How far a worker is from the all-clear. A good reading is one that brings them no warning.
 pub type Recovery =
@@ -171,8 +176,8 @@ pub spec fn describes(
 }
 
 // Whether `notice` accounts for the step from `before` to this: a subscription changes only by a
-// notice, which is true in every part, and isn't a repeat. A new reading is sent
-// unless the pond was clear and still is.
+// notice, which is true in every part, and has a new status or a new reading. A new reading brings
+// one unless the pond was clear and still is.
 pub spec fn Subscription.follows(
   self,
   before: Subscription,
@@ -187,6 +192,8 @@ pub spec fn Subscription.follows(
     and @lead_time == before.lead_time
     and @last_told == sent.status
     and (before.last_told != sent.status or (is_new_reading and sent.status is not :clear))
+    and sent.is_routine
+      == (before.last_told == sent.status and sent.status is :falling | :easing | :unsure)
     and match sent.status {
       :low | :falling => @recovery is :not_begun
       :unknown => @recovery
@@ -233,6 +240,8 @@ pub fn Subscription.update(
   status = @status(outlook, now)
   if @last_told == status and (status is :clear or not is_new_reading) { return none }
 
+  // A reading below the level is always forwarded, so it's never routine.
+  is_routine = @last_told == status and status is not :low
   @last_told = status
   @history =
     proof_only(@history + [Told { status, reading_at: outlook?.reading.at, is_new_reading }])
@@ -253,5 +262,5 @@ pub fn Subscription.update(
     time_to_cross: known.time_to_cross(@level, now),
   })
 
-  Notice { status, figures }
+  Notice { status, figures, is_routine }
 }
