@@ -36,6 +36,5 @@
 - A connection that the broker ends, as `too_slow` or `replaced` or for any other reason, leaves lost subscriptions just as one that drops does.
 - Unsubscribing ends the worker's lost subscriptions to the pond, but not one on another connection that's still open. If that connection then ends, its subscription may be lost in turn.
 - A cover line's `eta` is the time that was left when the line was caused, however long it then waits for a slow follower.
-- `quiet MINUTES`, from 0 to 60, leaves out a routine repeat if the connection's last notice for that pond was caused less than MINUTES ago. A routine repeat is `falling`, `easing` or `unsure` after the same. The setting is the connection's own, and starts at 0.
-- A repeat that comes exactly MINUTES after the last notice is sent. One that's left out doesn't start the time over, and doesn't count toward `too_slow`.
+- A repeat that `quiet` leaves out doesn't count toward `too_slow`.
 - `quiet` doesn't take back the notices that are already waiting, which come before its `ok`.

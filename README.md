@@ -63,10 +63,11 @@ Clients send lines of up to 512 bytes. Each is answered with `ok`, with `error R
 | worker | `leaving north` | Ends the worker's trip, if they have one. |
 | worker | `follow north` | Asks for the pond's cover lines on this connection, or for every pond's if none is named. Following isn't subscribing. |
 | worker | `unfollow north` | Stops them, for every pond if none is named. |
+| worker | `quiet 5` | Thins out this connection's routine repeats, to one a pond in that many whole minutes, from 0 to 60. |
 | worker | `aerator north 1 on` | The same report, for an aerator that's switched by hand. |
 | worker | `ping` | Does nothing. Send it every minute or so, because a dead connection is as quiet as a healthy pond. |
 
-A worker is sent a notice on subscribing, whenever their status changes, and for every reading unless the pond is `clear`. Ponds are also checked every second, so a warning doesn't wait for the next reading.
+A worker is sent a notice on subscribing, whenever their status changes, and for every reading unless the pond is `clear` or they've [quieted](#quieting-a-phone) it. Ponds are also checked every second, so a warning doesn't wait for the next reading.
 
     STATUS POND oxygen=MG_PER_L age=SECONDS trend=MG_PER_L_PER_HOUR crossing=SECONDS
 
@@ -84,6 +85,13 @@ A worker is sent a notice on subscribing, whenever their status changes, and for
 After a warning, the all-clear needs ten minutes of good readings, which are those that bring you no warning. The ten minutes start at the first good reading. Another warning or an `unknown` starts them over at the next, and a switch doesn't. `clear` comes with the first good reading that's ten minutes or more after the start and leaves the pond with a trend. A probe that stays wrong for ten minutes, such as one that's left out of the water, can still bring an all-clear.
 
 A new subscription inherits the worker's warnings for the pond from all their subscriptions, lost or connected, except those with a higher level. The least progress toward an all-clear counts.
+
+### Quieting a phone
+A *routine repeat* is `falling` after `falling`, `easing` after `easing` or `unsure` after `unsure`. After `quiet MINUTES`, one is left out if the connection's last notice for that pond was caused less than MINUTES ago. Each pond is timed separately. Nothing is saved up: the next repeat comes with a new reading, and has that reading's figures.
+
+A change of status is always sent, and so are the notice on subscribing and **every `low` reading**. A reading that's left out still counts toward the trend and the ten good minutes, and calls, trips and cover lines aren't affected.
+
+The setting covers all of the connection's subscriptions, present and future. A new `quiet` replaces it at once and brings no notice, and the time still runs from the last notice. Every connection starts at `quiet 0`, which leaves out nothing, so send it again after reconnecting.
 
 ### Calls and cover
 A subscription is *alarmed* while it's `low`, `falling`, `easing` or `unknown`, and a pond has a *call* open while any subscription to it is alarmed. If an alarmed subscription's connection ends, it's *lost*: it's judged as before and keeps the call open, but is sent nothing. It ends when it would be `clear` or `unsure`, or when its worker subscribes to or unsubscribes from the pond on any connection.

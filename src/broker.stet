@@ -8,10 +8,11 @@ import tasks
 import ./board { Board }
 import ./follower { CoverLine }
 import ./pond { Notices, Pond, SessionId, SilenceLimit, is_judged }
+import ./repeat_filter { RepeatFilter }
 import ./session { Client, Mail, Pickup, Session, mail_signal, max_outbox_size }
 import ./subscription { Notice, Subscription, WorkerId }
 import ./trip { TripReport, is_nobody_coming }
-import ./units { AeratorReport, LeadTime, Level, Oxygen, Reading }
+import ./units { AeratorReport, LeadTime, Level, Oxygen, QuietTime, Reading }
 import ./watch { Call }
 
 // This keeps one probe or worker from using up the connections that everyone shares.
@@ -27,6 +28,7 @@ pub data NoSuchPond {}
 pub type Broker {
   ponds: Table<Text, Pond> = Table(),
   board: Board = Board([]),
+  repeat_filter: RepeatFilter = RepeatFilter(),
   worker_ids: Table<Text, WorkerId> = Table(),
   sessions: Table<SessionId, Session> = Table(),
   next_session: SessionId = 0,
@@ -48,6 +50,7 @@ pub type Broker {
 fn Broker.visit_tables(edit self, edit visitor: Visitor) {
   @ponds.visit(edit visitor)
   @board.visit_tables(edit visitor)
+  @repeat_filter.visit_tables(edit visitor)
   @worker_ids.visit(edit visitor)
   @sessions.visit_with_rows(edit visitor, Session.visit_tables)
 }
@@ -110,7 +113,7 @@ pub fn Broker.publish(edit self, edit tx: Tx, pond_name: Str, oxygen: Oxygen, no
   edit pond = @ponds.get_to_edit(pond_name) else fail NoSuchPond {}
   notices = pond.publish(oxygen, now)
   @board.update(edit tx, pond_name, pond.alert(), now)
-  @post(edit tx, pond_name, notices)
+  @post(edit tx, pond_name, notices, now)
 }
 
 pub fn Broker.report_aerator(
@@ -138,7 +141,7 @@ pub fn Broker.report_aerator(
   edit pond = @ponds.get_to_edit(pond_name) else fail NoSuchPond {}
   notices = pond.report_aerator(report, now)
   @board.update(edit tx, pond_name, pond.alert(), now)
-  @post(edit tx, pond_name, notices)
+  @post(edit tx, pond_name, notices, now)
 }
 
 pub fn Broker.subscribe(
@@ -181,7 +184,7 @@ pub fn Broker.subscribe(
   edit pond = @ponds.get_to_edit(pond_name) else fail NoSuchPond {}
   notices = pond.subscribe(session, worker, level, lead_time, now)
   @board.update(edit tx, pond_name, pond.alert(), now)
-  @post(edit tx, pond_name, notices)
+  @post(edit tx, pond_name, notices, now)
 }
 
 fn Broker.worker_id(self, id: SessionId) -> WorkerId { @worker_ids.at(@worker_name(id)) }
@@ -217,6 +220,7 @@ pub fn Broker.unsubscribe(
   worker = @worker_id(session)
   edit pond = @ponds.get_to_edit(pond_name) else fail NoSuchPond {}
   pond.unsubscribe(session, worker)
+  @repeat_filter.forget(session, pond_name)
   @board.update(edit tx, pond_name, pond.alert(), now)
 }
 
@@ -282,6 +286,10 @@ fn Broker.ponds_meant(self, pond_name: Text?) -> List<Text> {
   name = pond_name else return @ponds.keys()
   if not @ponds.has(name) { fail NoSuchPond {} }
   [name]
+}
+
+pub fn Broker.set_quiet(edit self, session: SessionId, quiet_time: QuietTime) {
+  @repeat_filter.set_quiet(session, quiet_time)
 }
 
 pub fn Broker.check_ponds(edit self, edit tx: Tx, now: MonotonicTime) {
@@ -396,7 +404,7 @@ fn Broker.check_pond(edit self, edit tx: Tx, pond_name: Str, now: MonotonicTime)
   edit pond = @ponds.at_to_edit(pond_name)
   notices = pond.check(now)
   @board.update(edit tx, pond_name, pond.alert(), now)
-  @post(edit tx, pond_name, notices)
+  @post(edit tx, pond_name, notices, now)
 }
 
 // A phone or a probe that loses its signal leaves a dead session behind. So a client that has too
@@ -468,6 +476,7 @@ fn Broker.disconnect(edit self, edit tx: Tx, pond_name: Str, id: SessionId, now:
 
   edit pond = @ponds.at_to_edit(pond_name)
   pond.disconnect(id)
+  @repeat_filter.forget(id, pond_name)
   @board.update(edit tx, pond_name, pond.alert(), now)
 }
 
@@ -506,6 +515,7 @@ fn Broker.end_session(edit self, edit tx: Tx, id: SessionId, now: MonotonicTime)
   }
 
   @board.remove_follower(id)
+  @repeat_filter.set_quiet(id, 0s)
   @sessions.remove(id)
 }
 
@@ -534,20 +544,16 @@ pub fn Broker.take_cover_lines(edit self, id: SessionId) -> List<CoverLine> {
   @board.take_lines(id)
 }
 
-fn Broker.post(edit self, edit tx: Tx, pond_name: Str, notices: Notices) {
+fn Broker.post(edit self, edit tx: Tx, pond_name: Str, take notices: Notices, now: MonotonicTime) {
   proved require every id, _ in notices { @sessions.has(id) }
   claim never panics except [shared_state.Table.put]
   claim identical(@ponds, old @ponds)
   claim every id: SessionId { @has_sent(old self, id, pond_name, notices.get(id)) }
 
-  for id, notice in notices {
+  wanted = @repeat_filter.thin(pond_name, notices, now)
+  for id, notice in wanted {
     invariant every other: SessionId {
-      @has_sent(
-        old self,
-        other,
-        pond_name,
-        if _rest.has(other) { none } else { notices.get(other) },
-      )
+      @has_sent(old self, other, pond_name, if _rest.has(other) { none } else { wanted.get(other) })
     }
 
     @sessions.at_to_edit(id).send(Mail { pond_name, notice })

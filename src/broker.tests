@@ -8,6 +8,7 @@ fn subscribe_everywhere(worker: Str) -> SessionId {
     id = broker.open_session(edit tx, :worker(worker))
     for name in pond_names { broker.subscribe(edit tx, name, id, 3, 20m, now) }
     broker.follow(none, id, now)
+    broker.set_quiet(id, 5m)
     id
   })
 }
@@ -19,7 +20,9 @@ test "closing a session leaves only its lost subscriptions behind, and leaves th
 
   broker = shared_state.read(Shared, broker => copy broker)
   expect broker.sessions.keys() == [kept] and broker.board.followers.keys() == [kept]
+  expect broker.repeat_filter.quiet_times.keys() == [kept]
   for name in pond_names {
+    expect broker.repeat_filter.last_notices.at(name).keys() == [kept]
     pond = broker.ponds.at(name)
     expect pond.subscriptions.keys() == [kept] and pond.lost.keys() == [closed]
   }

@@ -2,7 +2,9 @@
 import ./follower { CoverLine }
 import ./subscription { Notice }
 import ./trip { TripReport }
-import ./units { AeratorNumber, AeratorReport, Concentration, LeadTime, Level, Oxygen, TravelTime }
+import ./units {
+  AeratorNumber, AeratorReport, Concentration, LeadTime, Level, Oxygen, QuietTime, TravelTime,
+}
 
 pub const max_line_size = 512
 pub const max_name_size = 64
@@ -17,6 +19,7 @@ pub type WorkerCommand =
   | trip(pond: Text, TripReport)
   | follow(pond: Text?)
   | unfollow(pond: Text?)
+  | quiet(QuietTime)
   | ping
 
 // Why a line was refused. The client is told the case's name.
@@ -70,6 +73,7 @@ pub fn parse_worker_command(line: [u8]) -> WorkerCommand {
     ["follow", pond] => :follow(pond)
     ["unfollow"] => :unfollow(none)
     ["unfollow", pond] => :unfollow(pond)
+    ["quiet", minutes] => :quiet(parse_quiet_time(minutes) else fail Refusal.bad_minutes)
     ["ping"] => :ping
     else => fail Refusal.bad_command
   }
@@ -90,6 +94,8 @@ fn parse_level(text: Str) -> Level? { Level.of(try Concentration.read(text)) }
 fn parse_lead_time(minutes: Str) -> LeadTime? { LeadTime.of(1m * (try minutes.to_int())) }
 
 fn parse_travel_time(minutes: Str) -> TravelTime? { TravelTime.of(1m * (try minutes.to_int())) }
+
+fn parse_quiet_time(minutes: Str) -> QuietTime? { QuietTime.of(1m * (try minutes.to_int())) }
 
 fn parse_aerator(number: Str, state: Str) -> AeratorReport? {
   if state is not "on" | "off" { return none }

@@ -76,3 +76,12 @@ test "an eta is rounded down, and is 0 once it's overdue" {
   expect cover_line(CoverLine { pond_name: "north", cover: :coming("Dee Lee", at + left), at })
     == "cover north coming eta={eta} by=Dee Lee\n"
 }
+
+test "a quiet time is from 0 to 60 whole minutes" {
+  for minutes in 0..=60 {
+    expect parse_worker_command("quiet {minutes}") == :quiet(1m * minutes)
+  }
+
+  wrong = each("-1", "61", "2.5", "5m", "north", "9223372036854775807", "99999999999999999999")
+  expect parse_worker_command("quiet {wrong}") fails :bad_minutes
+}

@@ -307,6 +307,7 @@ fn answer_worker(session: SessionId, line: [u8]) -> Text {
     :trip(pond_name, report) => state.report_trip(edit tx, pond_name, session, report, now)
     :follow(pond_name) => state.follow(pond_name, session, now)
     :unfollow(pond_name) => state.unfollow(pond_name, session)
+    :quiet(quiet_time) => state.set_quiet(session, quiet_time)
     :ping => {}
   }) catch failure {
     fail match failure {

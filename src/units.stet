@@ -16,6 +16,9 @@ pub type LeadTime = Duration where 0s <= it <= 24h
 // How soon a worker who's going to a pond is due there.
 pub type TravelTime = Duration where 0s <= it <= 2h
 
+// How long a worker wants to go without a routine repeat after each notice for a pond.
+pub type QuietTime = Duration where 0s <= it <= 1h
+
 // How fast the oxygen changes, in mg/L per hour. It's negative when the oxygen falls. No slope is
 // steeper than a probe's whole range, 105 mg/L, in the 30 seconds between a trend's samples.
 pub type Rate = Decimal(3) where -12_600 <= it <= 12_600
