@@ -1355,3 +1355,40 @@ test "a quiet worker still gets every reading that's below her level" {
     ]
   })
 }
+
+test "a worker who reconnects is no longer quiet" {
+  with_server(() => {
+    night = Night.begin()
+    expect send("ann", "quiet 60\n") == "ok\n"
+    night.expect_reading(0m, "2.90", "low")
+    night.expect_reading(1m, "8.00", "easing")
+    expect night.report(2m, "oxygen 8") == ""
+    close("ann")
+    expect starts_of_lines(subscribe("ann", "north 3 25")) == ["easing north oxygen=8.00"]
+    night.expect_reading(3m, "8.00", "easing")
+  })
+}
+
+test "workers who go quiet as readings arrive lose only their own repeats, and none before the ok" {
+  with_server(() => {
+    connect_probe("north")
+    publish("north", "6")
+    for name in ["ann", "bob", "cy"] { _ = subscribe(name, "north 3 20") }
+    (ann, bob, _) = simulate(
+      only: [],
+      () => tasks.all(
+        () => send("ann", "quiet 5\n"),
+        () => send("bob", "quiet 5\n"),
+        () => expect send("north", "oxygen 5\noxygen 5\n") == "ok\nok\n",
+      ),
+    )
+
+    expect send("north", "oxygen 5\noxygen 2\n") == "ok\nok\n"
+    repeat = "unsure north oxygen=5.00 age=0 trend=none crossing=none\n"
+    low = "low north oxygen=2.00 age=0 trend=none crossing=0\n"
+    expect receive("cy") == repeat.repeat(3) + low
+    for text in [ann + receive("ann"), bob + receive("bob")] {
+      expect [0, 1, 2].any(count => text == "{repeat.repeat(count)}ok\n{low}")
+    }
+  })
+}
