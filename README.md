@@ -125,7 +125,7 @@ A probe's pace isn't limited, since every low reading has to be forwarded. So a 
 ## What's proved, and what's tested
 Most of the proofs run from a command reaching the broker's state, or a check of the ponds, to the outbox where a worker's notices wait for their connection.
 
-**What a worker is told.** This is proved for every reading, aerator report, new subscription and check:
+**What a worker is told.** This is proved for every reading, aerator report, new subscription and check. The notices here include the routine repeats that a quiet worker goes without.
 - A reading below a subscriber's level makes a `low` notice for them with that reading, whatever the trend.
 - Afterward, a subscriber's latest notice is a warning exactly when the probe is live and the pond is below their level, or projected to reach it within their lead time. So they aren't told `clear`, `unsure` or `easing` then.
 - Their latest notice is `unknown` exactly when the probe is silent.
@@ -135,6 +135,13 @@ Most of the proofs run from a command reaching the broker's state, or a check of
 - A new subscription starts no nearer its all-clear than any of that worker's others for the pond, lost or connected, except those with a higher level. It inherits from nobody else.
 - After a warning, the all-clear comes exactly when there's a trend, no warning is due, and the latest reading is ten minutes or more after the first good one since the last warning or `unknown`. A switch never turns a warning into an all-clear, and never starts the ten minutes over.
 - A notice other than `unknown` has the latest reading, its age, the trend and the time to that worker's own level.
+
+**Being quiet.** This is proved:
+- A notice is left out for being quiet exactly when it's `falling`, `easing` or `unsure` after the same, and that connection's last notice for the pond was caused less than its quiet time ago. Each notice that's let through starts that pond's time over, and one that's left out doesn't.
+- So a change of status, the notice on subscribing and a `low` reading go straight to the outbox, however quiet the worker is.
+- All that's said here of statuses, the all-clear, the trend, calls and cover holds whoever is quiet. Whether a connection is sent a notice goes by its own setting and times, and no other's.
+- `quiet` changes only that connection's setting. It leaves every pond, call, outbox and time of a last notice as it was.
+- A new session starts at `quiet 0`, which leaves out nothing.
 
 **Lost connections, calls and cover.** This is proved:
 - Ending a session keeps each of its alarmed subscriptions as lost, just as it stood, and leaves every call and trip as it was.
@@ -152,13 +159,13 @@ Most of the proofs run from a command reaching the broker's state, or a check of
 - There's a trend exactly when its readings span three minutes. It's the median of the slopes between all pairs of them, with the slopes and the median rounded down. If each reading is lower than the one before, rounding never hides the fall.
 
 **Who gets what.** This is proved:
-- Each notice goes to the back of its subscriber's outbox, once, under its pond's name, and nobody else is sent it. It's left out only if that connection is dismissed, which posting does only when its own outbox is full. A pickup takes all that's waiting, in order.
+- Each notice goes to the back of its subscriber's outbox, once, under its pond's name, and nobody else is sent it. It's left out only if the worker is too quiet for it, or that connection is dismissed, which posting does only when its own outbox is full. A pickup takes all that's waiting, in order.
 - A check covers every pond.
 - A reading, aerator report, `subscribe` or `unsubscribe` changes only the pond that it names, and is refused by the broker only if there's no such pond. Unsubscribing ends just that one subscription, and that worker's lost ones there.
 - Every subscription that isn't lost has a session, and ending a session disconnects all of its subscriptions and nobody else's. Signing in never costs another probe or worker a session.
 - Until a shutdown begins, each line that's read from a probe and parses as a reading is published, and only under the name that its token was verified as. Answering a probe's line publishes nothing else, and nothing is published in a shutdown.
-- A `subscribe`, `unsubscribe`, `aerator`, `going`, `arrived` or `leaving` that's answered `ok` has reached the broker as it was parsed.
-- A worker's connection picks up mail, subscribes, unsubscribes, follows and reports trips only for its own session. It picks up its mail after a read, even one that ends the connection.
+- A `subscribe`, `unsubscribe`, `aerator`, `going`, `arrived`, `leaving` or `quiet` that's answered `ok` has reached the broker as it was parsed.
+- A worker's connection picks up mail, subscribes, unsubscribes, follows, goes quiet and reports trips only for its own session. It picks up its mail after a read, even one that ends the connection.
 - Publishing a reading and checking the ponds never panic, short of running out of room. Fitting a trend always returns.
 
 **Where the proofs stop.** They trust Stet's libraries to commit each change and to verify tokens. A notice's crossing is proved only for a clock that doesn't go backward. The claims share their time limits and the outbox's size with the code, so those numbers are held by tests. Three things are checked at run time: that a connection's session is open, that a probe's token names a pond, and that a worker's command comes from a listed worker.
@@ -169,5 +176,5 @@ Most of the proofs run from a command reaching the broker's state, or a check of
 - Waking a worker's connection and writing its pickup to the socket, including past a worker who has stopped reading or is sending bad input. What each connection receives is compared with a plain model as workers come and go.
 - The order of cover lines, that a follower who keeps up gets each just once, and that a flood of them neither piles up ahead of a warning nor gets a follower cut off.
 - That a connection's end closes its own session, which connection is replaced, and that it's then closed, so that one token can't use up the broker's connections.
-- That the claims mean what the spec does. A pond and the cover lines are each compared with a separate plain model over random nights.
+- That the claims mean what the spec does. A pond and the cover lines are each compared with a separate plain model over random nights. So is what a quiet worker gets, beside a second broker that has the same night with nobody quiet.
 - Size. The built program is run with 500 ponds and 400 workers who subscribe to them all. When every pond goes low together, the 200,000 notices arrive in about half a second. They then all follow every pond, and one goes to each.

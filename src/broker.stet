@@ -44,6 +44,9 @@ pub type Broker {
     if @sessions.has(id) { id < @next_session }
   }
 
+  // A quiet time ends with its session, so no other can inherit it.
+  claim every id: SessionId { @sessions.has(id) or @repeat_filter.quiet_time(id) == 0s }
+
   // The board has every pond's alert. So a call is open just while a subscription is alarmed.
   claim every name: Text { @board.watches.get(name)?.alert == @ponds.get(name)?.alert() }
 
@@ -93,8 +96,24 @@ pub fn Broker.publish(edit self, edit tx: Tx, pond_name: Str, oxygen: Oxygen, no
     }
   }
 
-  // A low reading reaches the outbox of each worker who has room, however far behind the others
-  // are.
+  // However quiet a worker is, a change in their status goes straight to their outbox if it has
+  // room.
+  claim every id: SessionId {
+    if @subscription(pond_name, id)?.last_told is some(status)
+        and (old self).subscription(pond_name, id)?.last_told != status
+        and (old @sessions).get(id) is some(earlier)
+        and earlier.dismissal is none
+        and earlier.waiting.size < max_outbox_size {
+      @sessions.get(id) is some(later)
+        and later.waiting.size == earlier.waiting.size + 1
+        and later.waiting.last() is some(mail)
+        and mail.pond_name == pond_name
+        and mail.notice.status == status
+    }
+  }
+
+  // A low reading reaches the outbox of each worker who has room, however quiet they are and
+  // however far behind the others are.
   claim every id: SessionId {
     if (old self).subscription(pond_name, id) is some(terms)
         and oxygen < terms.level
@@ -205,6 +224,10 @@ pub fn Broker.unsubscribe(
   claim @keeps_other_ponds(old self, pond_name)
   claim @keeps_readings(old self)
   claim identical(@sessions, old @sessions)
+  claim if succeeds {
+    @repeat_filter.has_forgotten(old @repeat_filter, session, pond_name)
+  }
+
   claim if succeeds { @has_updated_cover(old self, pond_name, now) }
   claim if (old @ponds).get(pond_name) is some(before) {
     @ponds.get(pond_name) is some(pond) and every id: SessionId {
@@ -289,6 +312,14 @@ fn Broker.ponds_meant(self, pond_name: Text?) -> List<Text> {
 }
 
 pub fn Broker.set_quiet(edit self, session: SessionId, quiet_time: QuietTime) {
+  require @sessions.has(session)
+  claim @repeat_filter.quiet_time(session) == quiet_time
+  claim @repeat_filter.keeps_others(old @repeat_filter, session)
+  claim identical(@repeat_filter.last_notices, old @repeat_filter.last_notices)
+
+  // It brings no notice, and leaves every subscription, call and follower as it was.
+  claim identical(self, Broker { ..old self, repeat_filter: @repeat_filter })
+
   @repeat_filter.set_quiet(session, quiet_time)
 }
 
@@ -415,6 +446,7 @@ pub fn Broker.open_session(edit self, edit tx: Tx, client: Client) -> SessionId 
     and added.client == client
     and added.waiting.is_empty()
     and added.dismissal is none
+  claim @repeat_filter.quiet_time(result) == 0s and identical(@repeat_filter, old @repeat_filter)
   claim identical(@ponds, old @ponds)
 
   // Signing in can only ever cost the same client a session, and loses none of its mail.
@@ -473,6 +505,7 @@ fn Broker.disconnect(edit self, edit tx: Tx, pond_name: Str, id: SessionId, now:
   claim @keeps_other_ponds(old self, pond_name) and identical(@sessions, old @sessions)
   claim @keeps_readings(old self) and @keeps_other_subscriptions(old self, id)
   claim @subscription(pond_name, id) is none
+  claim @repeat_filter.has_forgotten(old @repeat_filter, id, pond_name)
 
   edit pond = @ponds.at_to_edit(pond_name)
   pond.disconnect(id)
@@ -495,6 +528,7 @@ fn Broker.end_session(edit self, edit tx: Tx, id: SessionId, now: MonotonicTime)
 
   claim @keeps_readings(old self)
   claim @keeps_other_subscriptions(old self, id)
+  claim @repeat_filter.keeps_others(old @repeat_filter, id)
 
   // Losing a connection never ends a warning, a call or a trip.
   claim every name: Text { @has_lost(old self, name, id) }
@@ -502,6 +536,7 @@ fn Broker.end_session(edit self, edit tx: Tx, id: SessionId, now: MonotonicTime)
   names = @ponds_of(id)
   for i, name in names {
     invariant @keeps_readings(old self) and @keeps_other_subscriptions(old self, id)
+    invariant @repeat_filter.keeps_others(old @repeat_filter, id)
     invariant every other: Text { @subscription(other, id) is none or names[i..].has(other) }
     invariant every other: Text {
       if @subscription(other, id) is none {
@@ -531,7 +566,7 @@ pub fn Broker.take_mail(edit self, id: SessionId) -> Pickup {
     other == id or identical(@sessions.get(other), (old @sessions).get(other))
   }
 
-  claim identical(@ponds, old @ponds)
+  claim identical(@ponds, old @ponds) and identical(@repeat_filter, old @repeat_filter)
 
   @sessions.at_to_edit(id).take_mail()
 }
@@ -548,7 +583,9 @@ fn Broker.post(edit self, edit tx: Tx, pond_name: Str, take notices: Notices, no
   proved require every id, _ in notices { @sessions.has(id) }
   claim never panics except [shared_state.Table.put]
   claim identical(@ponds, old @ponds)
-  claim every id: SessionId { @has_sent(old self, id, pond_name, notices.get(id)) }
+  claim every id: SessionId {
+    @has_offered(old self, id, pond_name, (old notices).get(id), now)
+  }
 
   wanted = @repeat_filter.thin(pond_name, notices, now)
   for id, notice in wanted {

@@ -68,9 +68,12 @@ spec fn Broker.keeps_pond(self, before: Broker, pond_name: Text) -> Bool {
     and identical(@board.watches.get(pond_name), before.board.watches.get(pond_name))
 }
 
-// Whether every pond, subscription and outbox is just as it was. Notices come from nothing else.
+// Whether every pond, subscription, outbox and quiet time is just as it was. Notices come from
+// nothing else.
 spec fn Broker.keeps_notices(self, before: Broker) -> Bool {
-  identical(@ponds, before.ponds) and identical(@sessions, before.sessions)
+  identical(@ponds, before.ponds)
+    and identical(@sessions, before.sessions)
+    and identical(@repeat_filter, before.repeat_filter)
 }
 
 // Whether the session was sent this notice under the pond's name, and nothing else.
@@ -87,8 +90,22 @@ spec fn Broker.has_sent(
     and later.was_sent(earlier, Mail { pond_name, notice: sent })
 }
 
-// Whether the session was sent just what takes its subscription at this pond from `earlier` to the
-// truth. One that had no subscription still has none, and was sent nothing.
+// Whether the session was sent this notice, unless it's a repeat that the worker is too quiet for.
+spec fn Broker.has_offered(
+  self,
+  before: Broker,
+  id: SessionId,
+  pond_name: Text,
+  notice: Notice?,
+  now: MonotonicTime,
+) -> Bool {
+  wanted = before.repeat_filter.let_through(id, pond_name, notice, now)
+  @has_sent(before, id, pond_name, wanted)
+    and @repeat_filter.has_timed(before.repeat_filter, id, pond_name, wanted, now)
+}
+
+// Whether the session was offered just what takes its subscription at this pond from `earlier` to
+// the truth. One that had no subscription still has none, and was sent nothing.
 spec fn Broker.has_told(
   self,
   before: Broker,
@@ -100,11 +117,11 @@ spec fn Broker.has_told(
 ) -> Bool {
   pond = @ponds.get(pond_name) else return false
   was = earlier
-    else return not pond.subscriptions.has(id) and @has_sent(before, id, pond_name, none)
+    else return not pond.subscriptions.has(id) and @has_offered(before, id, pond_name, none, now)
   later = pond.subscriptions.get(id) else return false
   later.is_informed(pond.outlook(now), now) and any notice: Notice? {
     later.follows(was, notice, pond.outlook(now), is_new_reading, now)
-      and @has_sent(before, id, pond_name, notice)
+      and @has_offered(before, id, pond_name, notice, now)
   }
 }
 
@@ -130,6 +147,14 @@ spec fn Broker.has_caught_up(
   if session.dismissal is not none { return true }
   earlier = before.sessions.get(id) else return false
   news = session.news_since(earlier, pond_name)
+  started = if news.is_empty() {
+    before.repeat_filter.last_notice(id, pond_name)
+  } else {
+    some(now)
+  }
+
+  if @repeat_filter.last_notice(id, pond_name) != started { return false }
+  if @repeat_filter.quiet_time(id) != before.repeat_filter.quiet_time(id) { return false }
   was = before.subscription(pond_name, id)
     else return @subscription(pond_name, id) is none and news.is_empty()
   pond = @ponds.get(pond_name) else return false

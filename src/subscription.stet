@@ -42,7 +42,7 @@ pub fn Recovery.is_behind(self, other: Recovery) -> Bool {
   }
 }
 
-// A notice that was sent, and when the reading in it was taken.
+// A notice, which a quiet worker may have done without, and when the reading in it was taken.
 pub data Told { status: Status, reading_at: MonotonicTime?, is_new_reading: Bool }
 
 pub type Subscription {
@@ -241,7 +241,7 @@ pub fn Subscription.update(
   if @last_told == status and (status is :clear or not is_new_reading) { return none }
 
   // A reading below the level is always forwarded, so it's never routine.
-  is_routine = @last_told == status and status is not :low
+  is_routine = @last_told == status and status is :falling | :easing | :unsure
   @last_told = status
   @history =
     proof_only(@history + [Told { status, reading_at: outlook?.reading.at, is_new_reading }])

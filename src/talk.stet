@@ -103,7 +103,7 @@ fn serve(edit connection: Connection, client: Client) {
     any Broker.open_session returned own { own == id }
   }
 
-  // Nor can it speak for another worker's trip, or change what another follows.
+  // Nor can it speak for another worker's trip, or change what another follows or how quiet it is.
   claim before Broker.report_trip(session: id) {
     any Broker.open_session returned own { own == id }
   }
@@ -113,6 +113,10 @@ fn serve(edit connection: Connection, client: Client) {
   }
 
   claim before Broker.unfollow(session: id) {
+    any Broker.open_session returned own { own == id }
+  }
+
+  claim before Broker.set_quiet(session: id) {
     any Broker.open_session returned own { own == id }
   }
 
@@ -294,6 +298,15 @@ fn answer_worker(session: SessionId, line: [u8]) -> Text {
     any Broker.report_trip(pond_name: name, report: given) returned _ {
       name == pond and given == report
     }
+  }
+
+  claim if succeeds and protocol.parse_worker_command(line) returns :quiet(quiet_time) {
+    any Broker.set_quiet(quiet_time: given) returned _ { given == quiet_time }
+  }
+
+  // Nothing else makes a worker quiet.
+  claim before Broker.set_quiet(quiet_time: given) {
+    protocol.parse_worker_command(line) returns :quiet(quiet_time) and given == quiet_time
   }
 
   command = protocol.parse_worker_command(line)
