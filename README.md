@@ -177,4 +177,4 @@ Most of the proofs run from a command reaching the broker's state, or a check of
 - The order of cover lines, that a follower who keeps up gets each just once, and that a flood of them neither piles up ahead of a warning nor gets a follower cut off.
 - That a connection's end closes its own session, which connection is replaced, and that it's then closed, so that one token can't use up the broker's connections.
 - That the claims mean what the spec does. A pond and the cover lines are each compared with a separate plain model over random nights. So is what a quiet worker gets, beside a second broker that has the same night with nobody quiet.
-- Size. The built program is run with 500 ponds and 400 workers who subscribe to them all. When every pond goes low together, the 200,000 notices arrive in about half a second. They then all follow every pond, and one goes to each.
+- Size. The built program is run with 500 ponds and 400 workers who subscribe to them all and go quiet. When every pond goes low together, the 200,000 notices arrive in about half a second. They then all follow every pond, and one goes to each.

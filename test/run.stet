@@ -106,10 +106,22 @@ fn main() {
     sockets.push(socket)
   }
 
-  for (oxygen, status) in [("6", "unsure"), ("2.5", "low")] {
+  // Everyone is quiet, so the second `unsure` is left out, and the second `low` isn't.
+  for edit worker in workers {
+    worker.send("quiet 60\n")
+    expect_line(edit worker, "ok")
+  }
+
+  for (oxygen, due) in [
+    ("6", some("unsure")),
+    ("6", none),
+    ("2.5", some("low")),
+    ("2.5", some("low")),
+  ] {
     began = Clock.monotonic()
     for edit probe in probes { probe.send("oxygen {oxygen}\n") }
     for edit probe in probes { expect_line(edit probe, "ok") }
+    status = due else continue
     expect_all(edit workers, status, ponds)
     Log.line("{pond_count * worker_count} {status} notices took {Clock.monotonic() - began}")
   }
