@@ -123,7 +123,7 @@ An `error` is `bad_command`, `bad_oxygen`, `bad_level`, `bad_lead_time`, `bad_ae
 A probe's pace isn't limited, since every low reading has to be forwarded. So a probe that sends thousands of readings at once, from a pond that isn't `clear`, holds up other ponds' warnings on a slow phone. Once 10,000 notices are waiting, that phone is dropped as `too_slow`, and misses any warning until it subscribes again.
 
 ## What's proved, and what's tested
-Most of the proofs run from a command reaching the broker's state, or a check of the ponds, to the outbox where a worker's notices wait for their connection.
+The proofs mostly cover what happens inside the broker. They begin when it's handed a command, or makes its *check* of the ponds each second. They end with a notice in a connection's *outbox*, or a cover line queued for a follower. Getting a worker's command that far, and getting the lines from there to their phone, is mostly only tested.
 
 **What a worker is told.** This is proved for every reading, aerator report, new subscription and check. The notices here include the routine repeats that a quiet worker goes without.
 - A reading below a subscriber's level makes a `low` notice for them with that reading, whatever the trend.
@@ -141,17 +141,18 @@ Most of the proofs run from a command reaching the broker's state, or a check of
 - So a change of status, the notice on subscribing and a `low` reading go straight to the outbox, however quiet the worker is.
 - All that's said here of statuses, the all-clear, the trend, calls and cover holds whoever is quiet. Whether a connection is sent a notice goes by its own setting and times, and no other's.
 - `quiet` changes only that connection's setting. It leaves every pond, call, outbox and time of a last notice as it was.
-- A new session starts at `quiet 0`, which leaves out nothing.
+- A new connection starts at `quiet 0`, which leaves out nothing.
 
 **Lost connections, calls and cover.** This is proved:
-- Ending a session keeps each of its alarmed subscriptions as lost, just as it stood, and leaves every call and trip as it was.
+- When a connection ends, each of its alarmed subscriptions is kept as lost, just as it stood, and every call and trip stays as it was.
 - Every reading, aerator report, new subscription and check judges a lost subscription as it would a connected one. It ends only when it would be `clear` or `unsure`, or its worker subscribes or unsubscribes.
 - A pond has a call open exactly while a subscription to it is alarmed. A new call has no trips, and one that's still needed keeps its age and its trips.
-- A trip command changes just that worker's trip at that pond. It's refused by the broker only if there's no such pond, or it's a `going` or an `arrived` and there's no call.
+- A trip command changes just one worker's trip at that pond. Once it reaches the broker, it's refused only if there's no such pond, or it's a `going` or an `arrived` and there's no call.
 - After every check, and every reading, aerator report, subscription or trip at a pond, that pond's cover is the first line of the table that applies.
-- Every follower's latest line for a pond is that pond's cover, and a pickup takes every line that's waiting. Each `follow` leaves a line waiting for each pond that it names, and no line waits for a pond that isn't followed.
-- So after every check, if a pond is low, falling or unknown for anyone, its call is five minutes old, and nobody is going or there, every follower's latest line is `unanswered`.
-- Trips, following and picking up cover lines change no pond, subscription or outbox.
+- While a connection follows a pond, the newest line queued for it is that pond's cover. That it keeps following until it unfollows or ends is only tested.
+- So after every check, if a pond is low, falling or unknown for anyone, its call is five minutes old, and nobody is going or there, the newest line queued for every follower is `unanswered`.
+- Each `follow` queues a line for each pond that it names, and none waits for a pond that isn't followed. A connection that collects its lines gets all that are waiting.
+- Trips, following and collecting cover lines change no pond, subscription or outbox.
 
 **The trend.** This is proved:
 - Every reading goes to its pond's trend. It's taken unless it comes within 30 seconds of the last one taken, and then the trend keeps just those of the last 30 minutes.
@@ -159,22 +160,27 @@ Most of the proofs run from a command reaching the broker's state, or a check of
 - There's a trend exactly when its readings span three minutes. It's the median of the slopes between all pairs of them, with the slopes and the median rounded down. If each reading is lower than the one before, rounding never hides the fall.
 
 **Who gets what.** This is proved:
-- Each notice goes to the back of its subscriber's outbox, once, under its pond's name, and nobody else is sent it. It's left out only if the worker is too quiet for it, or that connection is dismissed, which posting does only when its own outbox is full. A pickup takes all that's waiting, in order.
+- Each notice goes to the back of its subscriber's outbox, once, under its pond's name, and nobody else is sent it. It's left out only if the worker is too quiet for it, or that connection is being ended as `replaced` or `too_slow`. A notice makes a connection `too_slow` only when its own outbox is full.
+- A connection that collects its notices gets all that are waiting, in order. A worker's does so after every wait for a line, even one that ends the connection.
 - A check covers every pond.
-- A reading, aerator report, `subscribe` or `unsubscribe` changes only the pond that it names, and is refused by the broker only if there's no such pond. Unsubscribing ends just that one subscription, and that worker's lost ones there.
-- Every subscription that isn't lost has a session, and ending a session disconnects all of its subscriptions and nobody else's. Signing in never costs another probe or worker a session.
-- Until a shutdown begins, each line that's read from a probe and parses as a reading is published, and only under the name that its token was verified as. Answering a probe's line publishes nothing else, and nothing is published in a shutdown.
-- A `subscribe`, `unsubscribe`, `aerator`, `going`, `arrived`, `leaving` or `quiet` that's answered `ok` has reached the broker as it was parsed.
-- A worker's connection picks up mail, subscribes, unsubscribes, follows, goes quiet and reports trips only for its own session. It picks up its mail after a read, even one that ends the connection.
+- A reading, aerator report, `subscribe` or `unsubscribe` changes only the pond that it names. Once it reaches the broker, it's refused only if there's no such pond. Unsubscribing ends just that one subscription, and that worker's lost ones there.
+- Every subscription that isn't lost has a connection. Ending a connection disconnects all of its subscriptions and nobody else's. Signing in never costs another probe or worker a connection.
+- Until a shutdown begins, each line that's read from a probe and parses as a reading is published, and only under the pond's name that its token was verified as. Answering a probe's line publishes nothing else, and nothing is published in a shutdown.
+- When a worker's `subscribe`, `unsubscribe`, `aerator`, `going`, `arrived`, `leaving` or `quiet` is carried out, the broker is given the values that were parsed.
+- A worker's connection collects lines, subscribes, unsubscribes, follows, goes quiet and reports trips only as itself, and never as another connection.
 - Publishing a reading and checking the ponds never panic, short of running out of room. Fitting a trend always returns.
 
-**Where the proofs stop.** They trust Stet's libraries to commit each change and to verify tokens. A notice's crossing is proved only for a clock that doesn't go backward. The claims share their time limits and the outbox's size with the code, so those numbers are held by tests. Three things are checked at run time: that a connection's session is open, that a probe's token names a pond, and that a worker's command comes from a listed worker.
+**Where the proofs stop.** They show that warnings follow the trend, and not that the trend is a good forecast. A median over 30 minutes is slow to see a new fall. So after a steady spell or a silence, a pond that's falling fast can stay `clear` until it's nearly or already `low`.
+
+The proofs trust Stet's libraries to commit each change and to verify tokens. A notice's crossing is proved only for a clock that doesn't go backward. The claims share their time limits and the outbox's size with the code, so those numbers are held by tests. Three things are checked at run time: that a connection is still signed in, that a probe's token names a pond, and that a worker's command comes from a listed worker.
 
 **These are only tested,** mostly by running the real program on a simulated network and clock:
-- Parsing, the text of a notice or a cover line, including its `eta`, and the settings, including that a pond is listed only once and that workers with different names are told apart.
+- Parsing, the text of a notice or a cover line, including its `eta`, and the settings, including that a pond is listed only once.
+- That each of a worker's lines is carried out, does nothing more, and gets the right reply. So it isn't proved that an `ok` means that the command was done.
+- That a trip or a subscription is put down to the worker who signed in, and that workers with different names are told apart.
 - That the check runs every second, and that each reading and command is given the right time.
-- Waking a worker's connection and writing its pickup to the socket, including past a worker who has stopped reading or is sending bad input. What each connection receives is compared with a plain model as workers come and go.
-- The order of cover lines, that a follower who keeps up gets each just once, and that a flood of them neither piles up ahead of a warning nor gets a follower cut off.
-- That a connection's end closes its own session, which connection is replaced, and that it's then closed, so that one token can't use up the broker's connections.
+- Waking a worker's connection and writing its lines to the socket, including past a worker who has stopped reading or is sending bad input. What each connection receives is compared with a plain model as workers come and go.
+- That cover lines are sent in order, so that the last one a follower reads is the newest. Also that a follower who keeps up gets each just once, and that a flood of them neither piles up ahead of a warning nor gets a follower cut off.
+- That the broker is told when a connection ends. Also that a ninth connection replaces the oldest, which is then closed, so that one token can't use up the broker's connections.
 - That the claims mean what the spec does. A pond and the cover lines are each compared with a separate plain model over random nights. So is what a quiet worker gets, beside a second broker that has the same night with nobody quiet.
 - Size. The built program is run with 500 ponds and 400 workers who subscribe to them all and go quiet. When every pond goes low together, the 200,000 notices arrive in about half a second. They then all follow every pond, and one goes to each.
