@@ -1,5 +1,48 @@
 # Reviews
 
+## 2027-01-09, at 32ee057: one bug
+
+### Bug: one worker's trips hold back another's `low` for minutes
+It takes a large farm, a follower on a slow link, and a burst of trips over many ponds. It was seen on the built program, with real sockets.
+
+**Input.** Start with `--silence 30m`, the ponds `pond-0` to `pond-499` and `south`, and the workers ann, bob and cat.
+1. Ann subscribes to the 500 numbered ponds, whose probes are silent, so each has a call open. South reads 6.
+2. Cat sends `subscribe south 3 25` and `follow`, and reads the replies. From then on she reads a steady 200 bytes every 0.1 seconds. Her socket has `SO_RCVBUF` 4096 and `TCP_MAXSEG` 1400, so that the backlog isn't in her own buffer.
+3. Bob sends `going pond-N 20` for each of the 500 in turn, 16 times over, and then stops. That's 8,000 lines.
+4. Twenty seconds after he began, south reads 1.
+
+**The right answer.** Cat gets `low south` within about ten seconds, which is the time that she takes to read 16 KB and her own buffer. README.md says that cover lines are held back, and notices pass them, while over 16 KB is on its way, and that a flood of them doesn't pile up ahead of a warning. Rule 12 in NOTES.md says that nobody's trips ever hold back my notice, and rule 7's only exception is a probe's flood.
+
+**What it did.** `low south` came **133 seconds** late, behind 263 KB of cover lines, in both runs. With the same 8,000 trips at one pond, or with none, it came at once.
+
+It also happens when Bob keeps sending. In these runs he did so for 125 seconds before the low reading, and Cat sent `ping` every minute, as README.md advises:
+
+| Ponds that he goes to | His trips a second | `low` was late by | Cover lines ahead of it |
+|-|-|-|-|
+| 1 | 2,000 | 10 s | 20 KB |
+| 40, on a farm of 40 | 2,000 | 17 s | 34 KB |
+| 100, on a farm of 100 | 2,000 | 32 s | 63 KB |
+| 500 | 100 | 75 s | 147 KB |
+| 500 | 2,000 | 154 s and 216 s, in two runs | 305 KB and 427 KB |
+
+Cat was never dropped, and got the warning in every run.
+
+### What else was tried
+None of this found a bug.
+- Sixty random four-hour nights on the simulated clock, against a model written for this review. They had calls, trips, followers, lost subscriptions, several connections for one worker, `quiet`, and silence limits from 2 to 30 minutes. All 62,839 replies, notices and cover lines matched, allowing for the clock's jitter in the figures.
+- Other shapes of farm, with everyone subscribed and following: 3,200 connections, 2,000 workers, 4,000 ponds, and names of 64 characters. Also a full outbox together with 15,000 waiting cover lines.
+- Memory over a long life. It stayed under 5 MB through three million readings on one connection, and through 20,000 reconnections.
+- A listener filled by strangers, and 20,000 bad tokens while nothing read the log. A worker's `low` still got through.
+- IPv6, odd values of `--silence`, SIGINT, SIGQUIT and SIGHUP. The last ends the broker with no `bye`.
+
+### For the owner to decide
+These follow the rules as README.md and NOTES.md give them, but could hurt someone. They add to the nine in the review below, and the worst is first. Ann has sent `subscribe north 3 25`, and Cat follows north.
+1. **One slow answer hides a call for two hours.** The pond reads 2.00, Bob sends `going north 120`, and Ann's connection ends. The pond then reads 1.00 every minute. Cat's last line is `coming eta=7200 by=bob` until `unanswered`, 125 minutes later. Should a trip count if it's due long after the pond is low?
+2. **A mistaken lost subscription hides a real call from followers.** Bob subscribes with a level of 30 and hangs up, so Cat is told `unanswered` for a healthy pond. Later the pond really falls to 1.00, and Ann is told `low`. Cat gets no new line. A worker can also leave one by accident: if they unsubscribe on a new connection while the old one is still open, its subscription is lost when it ends.
+3. **A phone that keeps reconnecting can unsubscribe the same worker's healthy tablet.** Ann's tablet is subscribed and isn't alarmed. Her phone opens eight more connections, and none is seen to end. The tablet is the oldest, so it gets `bye replaced`, and its subscription is gone until it subscribes again.
+4. **Some of the lowest readings are refused.** `oxygen 1e-05`, which is how Python prints that number, gets `error bad_oxygen`, and so does `oxygen -5.01`. Only the probe is told. Workers hear nothing until the pond is `unknown`.
+5. **A reading that was held up counts as new.** With `--silence 3s`, the broker was paused for eight seconds while a reading waited. Ann then got it with `age=0`, and was never told `unknown`.
+
 ## 2027-01-09, at 986ffb4: no bug found
 
 ### What was tried
