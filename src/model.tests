@@ -3,7 +3,7 @@
 import random
 import ./pond { Notices, Pond, SessionId }
 import ./subscription { WorkerId }
-import ./units { AeratorReport, LeadTime, Level, Oxygen }
+import ./units { AeratorReport, LeadTime, Level, Oxygen, Rate }
 
 data Point { second: Int, oxygen: F64 }
 
@@ -27,15 +27,17 @@ const steady_workers = 6
 fn is_alarmed(status: Str) -> Bool { status is not "clear" | "unsure" }
 
 type Model {
+  start: MonotonicTime,
   second: Int = 0,
   latest: Point? = none,
+  silence_ended: Int = 0,
   since_switch: List<Point> = [],
   aerators: List<Bool?> = [none, none],
   workers: List<Worker>,
 }
 
-// In mg/L per hour.
-fn Model.trend(self) -> F64? {
+// In mg/L per hour, from those of the trend's readings that came at `from` or later.
+fn Model.trend(self, from: Int) -> F64? {
   var spaced = List<Point>()
   for point in @since_switch {
     if spaced.is_empty() or point.second >= spaced[spaced.size - 1].second + 30 {
@@ -44,8 +46,8 @@ fn Model.trend(self) -> F64? {
   }
 
   newest = (try spaced.last()).second
-  points = spaced.filter(point => point.second >= newest - 1800)
-  if newest - points[0].second < 180 { return none }
+  points = spaced.filter(point => point.second >= newest - 1800 and point.second >= from)
+  if newest - (try points.first()).second < 180 { return none }
 
   var slopes = List<F64>()
   for a in points {
@@ -61,7 +63,7 @@ fn Model.trend(self) -> F64? {
   if slopes.size % 2 == 1 { slopes[middle] } else { (slopes[middle - 1] + slopes[middle]) / 2 }
 }
 
-fn Model.status(self, worker: Worker, trend: F64?, is_reading: Bool) -> Text {
+fn Model.status(self, worker: Worker, trend: F64?, may_be_clear: Bool, is_reading: Bool) -> Text {
   latest = @latest else return "unknown"
   if @second - latest.second > 300 { return "unknown" }
   if latest.oxygen < F64(worker.level) { return "low" }
@@ -73,23 +75,46 @@ fn Model.status(self, worker: Worker, trend: F64?, is_reading: Bool) -> Text {
   }
 
   if not worker.awaits_all_clear {
-    return if trend is none { "unsure" } else { "clear" }
+    return if may_be_clear { "clear" } else { "unsure" }
   }
 
   has_ten_minutes = worker.good_readings.any(second => second <= @second - 600)
-  if is_reading and has_ten_minutes and trend is not none { "clear" } else { "easing" }
+  if is_reading and has_ten_minutes and may_be_clear { "clear" } else { "easing" }
 }
 
-fn Model.compare(edit self, real: Pond, notices: Notices, is_reading: Bool) {
-  // The real trend is rounded down twice, to thousandths. Once it's checked, the model uses it.
-  trend = real.trend.rate.map(rate => F64(rate))
-  match @trend() {
-    some(exact) => expect trend is some(rounded) and -1e-8 < exact - rounded < 0.0015
+// A real trend is rounded down twice, to thousandths. Once it's checked, the model uses it.
+fn checked(real: Rate?, exact: F64?) -> F64? {
+  trend = real.map(rate => F64(rate))
+  match exact {
+    some(rate) => expect trend is some(rounded) and -1e-8 < rate - rounded < 0.0015
     none => expect trend is none
   }
 
+  trend
+}
+
+fn Model.compare(edit self, real: Pond, notices: Notices, is_reading: Bool) {
+  usual = checked(real.trend.rate, @trend(from: 0))
+  since_silence = @trend(from: @silence_ended)
+  lower = if usual is some(a) and since_silence is some(b) { some(min(a, b)) } else { usual }
+  trend = if real.outlook(@start + 1s * @second) is some(known) {
+    checked(known.rate, lower)
+  } else {
+    none
+  }
+
   for i in 0..@workers.size {
-    status = @status(@workers[i], trend, is_reading)
+    status = @status(@workers[i], trend, may_be_clear: since_silence is not none, is_reading)
+
+    // Whatever the rule, a silence never brings an early `clear` or a late warning.
+    if status == "clear" {
+      expect @latest is some(last) and last.second - @silence_ended >= 180
+    }
+
+    if @status(@workers[i], usual, may_be_clear: true, is_reading) == "falling" {
+      expect status == "falling"
+    }
+
     edit worker = @workers[i]
     if worker.link is :lost and not is_alarmed(status) { worker.link = :ended }
     is_news = status != worker.told or (is_reading and status != "clear")
@@ -200,8 +225,8 @@ fn Model.roam(edit self, edit real: Pond, edit rng: random.Rng, now: MonotonicTi
 // A night of wandering oxygen, with bursts, gaps, wild readings, switches, repeated subscriptions
 // and lost connections.
 test "a pond agrees with a plain model through a random night" (seed: u64) {
-  var rng = random.new(seed), real = Pond(5m), model = Model { workers: [] }
   start = Clock.monotonic()
+  var rng = random.new(seed), real = Pond(5m), model = Model { start, workers: [] }
   for i in 0..steady_workers {
     level = Level.units(300 + 50 * (i % 2))
     lead_time = 1m * rng.below(120)
@@ -240,6 +265,10 @@ test "a pond agrees with a plain model through a random night" (seed: u64) {
         hundredths = max(hundredths + drift + rng.below(5) - 2, 0)
         oxygen = Oxygen.units(if rng.below(30) == 0 { rng.below(10_501) - 500 } else { hundredths })
         point = Point { second: model.second, oxygen: F64(oxygen) }
+        if model.latest is some(last) and point.second - last.second > 300 {
+          model.silence_ended = point.second
+        }
+
         model.latest = point
         model.since_switch.push(point)
         notices = real.publish(oxygen, now)

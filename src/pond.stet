@@ -177,6 +177,11 @@ pub fn Pond.publish(edit self, oxygen: Oxygen, now: MonotonicTime) -> Notices {
     }
   }
 
+  // What the pond did before a silence never shows that it's fine now.
+  claim if old @latest is some(last) and now - last.at > @silence_limit {
+    every _, subscription in @subscriptions { subscription.last_told != :clear }
+  }
+
   reading = Reading { oxygen, at: now }
   @latest = reading
   @trend.add(reading)
