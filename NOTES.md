@@ -8,7 +8,7 @@
 2. I'm warned as soon as the projected crossing is within my lead time, and not before.
 3. At the same level, someone with a longer drive never gets their first warning after I do.
 4. If a probe is silent, I'm told that the pond is unknown, and never that it's fine.
-5. The trend is the median of the pairwise slopes, and no reading from before an aerator switched counts toward it.
+5. The trend is the median of the pairwise slopes, and no reading from before an aerator switched counts toward it. After a silence, it's the lower of that and the same median for just the readings since, once those span three minutes.
 6. I'm never given the all-clear while the pond is low, or due to be within my lead time.
 7. Nobody else's slow phone or bad input delays my warnings, and only a pond's own probe can publish its readings. The exception is a flood, since a probe's pace isn't limited: thousands of readings at once hold up other ponds' warnings on a slow phone, and past 10,000 waiting notices that phone is dropped as `too_slow` and misses what follows.
 8. After a warning, I'm never told `clear` until the pond has given ten minutes of good readings, with no warning or `unknown` among them. A new subscription inherits my warnings for the pond from all my subscriptions, lost or connected, except those with a higher level, and the least progress counts. So a warning is forgotten only if I unsubscribe or lower my level.
@@ -19,6 +19,7 @@
 13. Being quiet never hides or delays a change in my status.
 14. Being quiet never brings my all-clear sooner or later.
 15. My being quiet changes nothing that any other connection is sent.
+16. After a silence, I'm never told `clear` until the readings since span three minutes, and I'm never warned later than the usual trend alone would warn me.
 
 ## Other rules that a user would notice
 - A reading is timed when it arrives. A probe that has been offline should send its current reading, and not a backlog.
@@ -29,6 +30,8 @@
 - The first report of an aerator counts as a switch. One that repeats the aerator's last reported state doesn't, so report "off" as well as "on".
 - Any worker may subscribe to any pond, and report any aerator.
 - Only a valid reading shows that a probe is alive. An aerator report or a fault code doesn't, and closing the connection doesn't make the pond unknown any sooner.
+- A gap that's over the silence limit is a silence even if it ends before the next check, so that nobody was told `unknown`.
+- A probe whose every gap is over the silence limit never brings `clear`.
 - Nothing is projected for an unknown pond. A warning that stood before the silence still needs its all-clear after it.
 - A worker's reply comes after the notices that were already waiting, and before any that the command causes.
 - Once a shutdown has begun, a reading is answered `bye shutdown` and not `ok`, and isn't forwarded. The probe should send its current reading when the broker is back.

@@ -76,13 +76,15 @@ A worker is sent a notice on subscribing, whenever their status changes, and for
 | `low` | A warning: the reading is below your level. |
 | `falling` | A warning: the projected crossing is within your lead time. |
 | `easing` | Neither is so now, but an earlier warning awaits its all-clear. |
-| `unsure` | No warning stands, and the reading isn't below your level, but there's no trend, so watch the numbers. It isn't a warning, and `clear` follows as soon as there's a trend and no warning is due. |
-| `clear` | No warning stands, and there's a trend that doesn't reach your level within your lead time. |
+| `unsure` | No warning stands, and the reading isn't below your level, but there's no fresh trend, so watch the numbers. It isn't a warning, and `clear` follows as soon as there is one and no warning is due. |
+| `clear` | No warning stands, and there's a fresh trend that doesn't reach your level within your lead time. |
 | `unknown` | The probe is silent. The line ends after the pond's name. |
 
 `age` is how old the reading is. The trend covers the last 30 minutes since a switch, and `trend` is `none` until those readings span three minutes. So switches that come more often than that keep a pond from having one, and then only a low reading brings a warning. `crossing` is the time left until your level, or `none` if the pond isn't heading there.
 
-After a warning, the all-clear needs ten minutes of good readings, which are those that bring you no warning. The ten minutes start at the first good reading. Another warning or an `unknown` starts them over at the next, and a switch doesn't. `clear` comes with the first good reading that's ten minutes or more after the start and leaves the pond with a trend. A probe that stays wrong for ten minutes, such as one that's left out of the water, can still bring an all-clear.
+A *silence* is a gap between readings that's longer than the silence limit. After one, a second trend is fitted in the same way, from just those of the trend's readings that came since the latest silence. Once they span three minutes, the lower of the two is used and shown. Until then the usual one is, and it can bring `falling`, but it isn't *fresh*, so nobody is told `clear`. Any other trend is fresh. A switch starts both afresh.
+
+After a warning, the all-clear needs ten minutes of good readings, which are those that bring you no warning. The ten minutes start at the first good reading. Another warning or an `unknown` starts them over at the next, and a switch doesn't. `clear` comes with the first good reading that's ten minutes or more after the start and leaves the pond with a fresh trend. A probe that stays wrong for ten minutes, such as one that's left out of the water, can still bring an all-clear.
 
 A new subscription inherits the worker's warnings for the pond from all their subscriptions, lost or connected, except those with a higher level. The least progress toward an all-clear counts.
 
@@ -130,10 +132,10 @@ The proofs mostly cover what happens inside the broker. They begin when it's han
 - Afterward, a subscriber's latest notice is a warning exactly when the probe is live and the pond is below their level, or projected to reach it within their lead time. So they aren't told `clear`, `unsure` or `easing` then.
 - Their latest notice is `unknown` exactly when the probe is silent.
 - At the same level, nobody is under a warning unless everyone with a longer lead time is too. So a longer lead time never brings a later first warning.
-- Nobody's latest notice is `clear` while the pond has no trend. It's `unsure` exactly when the probe is live, there's no trend, and no warning is due or awaits its all-clear.
+- Nobody's latest notice is `clear` while the pond has no trend, or after a silence until the readings since span three minutes. It's `unsure` exactly when the probe is live, there's no fresh trend, and no warning is due or awaits its all-clear.
 - No subscription is sent `clear` until each of its warnings has been followed by readings that span ten minutes, with no warning or `unknown` among them.
 - A new subscription starts no nearer its all-clear than any of that worker's others for the pond, lost or connected, except those with a higher level. It inherits from nobody else.
-- After a warning, the all-clear comes exactly when there's a trend, no warning is due, and the latest reading is ten minutes or more after the first good one since the last warning or `unknown`. A switch never turns a warning into an all-clear, and never starts the ten minutes over.
+- After a warning, the all-clear comes exactly when there's a fresh trend, no warning is due, and the latest reading is ten minutes or more after the first good one since the last warning or `unknown`. A switch never turns a warning into an all-clear, and never starts the ten minutes over.
 - A notice other than `unknown` has the latest reading, its age, the trend and the time to that worker's own level.
 
 **Being quiet.** This is proved:
@@ -156,8 +158,9 @@ The proofs mostly cover what happens inside the broker. They begin when it's han
 
 **The trend.** This is proved:
 - Every reading goes to its pond's trend. It's taken unless it comes within 30 seconds of the last one taken, and then the trend keeps just those of the last 30 minutes.
-- A switch empties the trend, and a repeated report doesn't. The trend only ever gains the reading that's being published.
+- A switch empties both trends, and a repeated report doesn't. The trend only ever gains the reading that's being published.
 - There's a trend exactly when its readings span three minutes. It's the median of the slopes between all pairs of them, with the slopes and the median rounded down. If each reading is lower than the one before, rounding never hides the fall.
+- The second trend is the same median, for just those readings that came since the latest silence. Once there is one, the lower of the two is used, and until then the usual one. So a silence never brings a later warning than the usual trend alone would.
 
 **Who gets what.** This is proved:
 - Each notice goes to the back of its subscriber's outbox, once, under its pond's name, and nobody else is sent it. It's left out only if the worker is too quiet for it, or that connection is being ended as `replaced` or `too_slow`. A notice makes a connection `too_slow` only when its own outbox is full.
@@ -170,9 +173,9 @@ The proofs mostly cover what happens inside the broker. They begin when it's han
 - A worker's connection collects lines, subscribes, unsubscribes, follows, goes quiet and reports trips only as itself, and never as another connection.
 - Publishing a reading and checking the ponds never panic, short of running out of room. Fitting a trend always returns.
 
-**Where the proofs stop.** They show that warnings follow the trend, and not that the trend is a good forecast. A median over 30 minutes is slow to see a new fall. So after a steady spell or a silence, a pond that's falling fast can stay `clear` until it's nearly or already `low`.
+**Where the proofs stop.** They show that warnings follow the trend, and not that the trend is a good forecast. A median over 30 minutes is slow to see a new fall. So a fall with no silence is seen late: after a steady spell, a pond that's falling fast can stay `clear` until it's nearly or already `low`.
 
-The proofs trust Stet's libraries to commit each change and to verify tokens. A notice's crossing is proved only for a clock that doesn't go backward. The claims share their time limits and the outbox's size with the code, so those numbers are held by tests. Three things are checked at run time: that a connection is still signed in, that a probe's token names a pond, and that a worker's command comes from a listed worker.
+The proofs trust Stet's libraries to commit each change and to verify tokens. A notice's crossing, and what's said of a silence, are proved only for a clock that doesn't go backward. The claims share their time limits and the outbox's size with the code, so those numbers are held by tests. Three things are checked at run time: that a connection is still signed in, that a probe's token names a pond, and that a worker's command comes from a listed worker.
 
 **These are only tested,** mostly by running the real program on a simulated network and clock:
 - Parsing, the text of a notice or a cover line, including its `eta`, and the settings, including that a pond is listed only once.

@@ -1386,7 +1386,7 @@ test "readings that are left out still count toward the all-clear, which ends th
   })
 }
 
-test "a quiet worker is told of a silence, and a reading that's left out counts toward the trend" {
+test "a quiet worker is told of a silence, and of its end" {
   with_server(() => {
     heard = play_quiet(60, [
       reading(0s, "6"),
@@ -1399,7 +1399,25 @@ test "a quiet worker is told of a silence, and a reading that's left out counts 
       "0:00 ok",
       "0:00 unsure north oxygen=6.00",
       "6:12 unknown north",
-      "9:20 clear north oxygen=6.00",
+      "9:20 unsure north oxygen=6.00",
+    ]
+  })
+}
+
+test "a reading that's left out for being quiet still counts toward the trend" {
+  with_server(() => {
+    heard = play_quiet(60, [
+      reading(0s, "2.9"),
+      reading(10s, "3.6"),
+      Cue { at: 20s, name: "north", line: "aerator 1 on" },
+      reading(1m, "3.6"),
+      reading(4m + 10s, "3.4"),
+    ])
+    expect heard["ann"] == [
+      "0:00 ok",
+      "0:00 low north oxygen=2.90",
+      "0:10 easing north oxygen=3.60",
+      "4:10 falling north oxygen=3.40",
     ]
   })
 }

@@ -1,8 +1,10 @@
 // Projects when a pond's oxygen will cross a level.
 import ./units { LeadTime, Level, Rate, Reading }
 
-// What's known of a pond: its latest reading, and its trend if it has one yet.
-pub data Outlook { reading: Reading, rate: Rate? }
+// What's known of a pond: its latest reading, and its trend if it has one yet. A trend is fresh
+// once the readings since the latest silence have one too. Until then it can warn, but not
+// reassure.
+pub data Outlook { reading: Reading, rate: Rate?, has_fresh_trend: Bool }
 
 // Whether the pond is below the level, or falling along a line that's at or below it by `ahead`
 // from now. The sides are in thousandths of a mg/L, times the microseconds in an hour.

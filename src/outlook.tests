@@ -2,7 +2,11 @@ import ./units { Oxygen }
 
 fn time_to_three(oxygen: Oxygen, rate: Rate?, age: Duration = 0s) -> Duration? {
   at = Clock.monotonic()
-  Outlook { reading: Reading { oxygen, at }, rate }.time_to_cross(3, at + age)
+  Outlook {
+    reading: Reading { oxygen, at },
+    rate,
+    has_fresh_trend: rate is not none,
+  }.time_to_cross(3, at + age)
 }
 
 test "the crossing comes nearer as the reading ages" {

@@ -37,6 +37,15 @@ pub type Pond {
     if subscription.last_told == :clear { @trend.rate is not none }
   }
 
+  // Nor is it until the readings since the latest silence span three minutes.
+  claim every _, subscription in @subscriptions {
+    if subscription.last_told == :clear and @trend.silence_ended is some(start) {
+      any first in @trend.samples {
+        any last in @trend.samples { first.at >= start and last.at - first.at >= 3m }
+      }
+    }
+  }
+
   claim every _, subscription in @lost { subscription.is_alarmed() }
   claim every method { @silence_limit == old @silence_limit }
 
@@ -134,8 +143,9 @@ pub spec fn Pond.has_lost(self, before: Pond, session: SessionId) -> Bool {
 
 // Whether this is `before` with a new latest reading, which has been given to the trend.
 pub spec fn Pond.has_taken(self, before: Pond, reading: Reading) -> Bool {
+  ends_silence = before.latest is some(last) and reading.at - last.at > before.silence_limit
   @latest == reading
-    and @trend.has_taken(before.trend, reading)
+    and @trend.has_taken(before.trend, reading, ends_silence)
     and identical(@aerators, before.aerators)
 }
 
@@ -144,7 +154,10 @@ pub spec fn Pond.has_noted(self, before: Pond, report: AeratorReport) -> Bool {
   is_switch = before.aerators.get(report.number) != report.is_on
   @latest == before.latest
     and if is_switch {
-      @trend.samples.is_empty() and @trend.rate is none
+      @trend.samples.is_empty()
+        and @trend.rate is none
+        and @trend.fresh_rate is none
+        and @trend.silence_ended is none
     } else {
       @trend == before.trend
     }
@@ -177,14 +190,17 @@ pub fn Pond.publish(edit self, oxygen: Oxygen, now: MonotonicTime) -> Notices {
     }
   }
 
-  // What the pond did before a silence never shows that it's fine now.
-  claim if old @latest is some(last) and now - last.at > @silence_limit {
+  // What the pond did before a silence never shows that it's fine now. This says nothing of a clock
+  // that has gone backward.
+  claim if old @latest is some(last)
+      and now - last.at > @silence_limit
+      and (every sample in old @trend.samples { sample.at <= now }) {
     every _, subscription in @subscriptions { subscription.last_told != :clear }
   }
 
   reading = Reading { oxygen, at: now }
+  @trend.add(reading, ends_silence: @latest is some(last) and now - last.at > @silence_limit)
   @latest = reading
-  @trend.add(reading)
   outlook = outlook_of(@latest, @trend, @silence_limit, now)
   judge_lost(edit @lost, outlook, is_new_reading: true, now)
   notify(edit @subscriptions, outlook, is_new_reading: true, now)
@@ -380,7 +396,25 @@ fn Pond.any_subscription(self, test: fn(Subscription) -> Bool) -> Bool {
 // It's none while the probe is silent, so nothing can be projected from a stale reading.
 pub fn Pond.outlook(self, now: MonotonicTime) -> Outlook? {
   claim (result is none) == (@latest is not some(latest) or now - latest.at > @silence_limit)
-  claim if result is some(known) { @latest == known.reading and known.rate == @trend.rate }
+  claim if result is some(known) {
+    @latest == known.reading
+      and known.has_fresh_trend == (@trend.fresh_rate is not none)
+      and match @trend.fresh_rate {
+        some(fresh) => @trend.rate is some(usual) and known.rate == min(usual, fresh)
+        none => known.rate == @trend.rate
+      }
+  }
+
+  // A silence never makes a warning later than the usual trend alone would.
+  claim if result is some(known) and known.reading.at <= now {
+    every level: Level {
+      every lead_time: LeadTime {
+        if Outlook { ..known, rate: @trend.rate }.crosses_within(level, lead_time, now) {
+          known.crosses_within(level, lead_time, now)
+        }
+      }
+    }
+  }
 
   outlook_of(@latest, @trend, @silence_limit, now)
 }
@@ -390,7 +424,11 @@ pub fn Pond.outlook(self, now: MonotonicTime) -> Outlook? {
 fn outlook_of(latest: Reading?, trend: Trend, limit: SilenceLimit, now: MonotonicTime) -> Outlook? {
   reading = try latest
   if now - reading.at > limit { return none }
-  Outlook { reading, rate: trend.rate }
+  if trend.rate is some(usual) and trend.fresh_rate is some(fresh) {
+    return Outlook { reading, rate: min(usual, fresh), has_fresh_trend: true }
+  }
+
+  Outlook { reading, rate: trend.rate, has_fresh_trend: false }
 }
 
 // A lost subscription is judged like any other, but its notices go nowhere.

@@ -159,12 +159,44 @@ test "a silent probe is reported once, and so is its return" {
   expect told(pond.publish(9, at(6h)), ann) == :unsure
 }
 
-test "a pond that returns from a silence is clear only if it still has a trend" {
+test "a pond that returns from a silence is unsure, and shows the old trend if it still has one" {
   var pond = falling_pond()
   _ = pond.publish(9, at(6m))
   expect told(pond.check(at(12m)), ann) == :unknown
-  (back_at, status) = each((35m, Status.clear), (37m, Status.unsure))
-  expect told(pond.publish(9, at(back_at)), ann) == status
+  (back_at, has_trend) = each((35m, true), (37m, false))
+  notice = pond.publish(9, at(back_at))[ann]
+  expect notice.status is :unsure and (notice.figures?.rate is not none) == has_trend
+}
+
+test "a gap is a silence once it's over the limit, whether or not a check has seen it" {
+  var pond = falling_pond()
+  (gap, status) = each<(Duration, Status?)>((5m, none), (5m + 1us, :unsure))
+  expect told(pond.publish(9, at(5m + gap)), ann) == status
+}
+
+test "an all-clear that's due waits for three minutes of readings since a silence" {
+  var pond = Pond(5m)
+  _ = pond.subscribe(ann, ann_id, 3, 20m, at(0m))
+  _ = pond.publish(2.9, at(0m))
+  for minute in 1..=6 { _ = pond.publish(8, at(1m * minute)) }
+
+  // No check comes in this silence, so the ten minutes don't start over.
+  for minute in 12..=14 {
+    expect told(pond.publish(8, at(1m * minute)), ann) == :easing
+  }
+
+  expect told(pond.publish(8, at(15m)), ann) == :clear
+}
+
+test "a silence counts though the trend leaves out the reading that ends it" {
+  var pond = Pond(10s)
+  _ = pond.subscribe(ann, ann_id, 3, 20m, at(0m))
+  for i in 0..=18 { _ = pond.publish(6, at(10s * i)) }
+  expect pond.subscriptions[ann].last_told == :clear
+
+  // The trend's first reading since is the one at 3:30.
+  for i in 20..39 { expect told(pond.publish(6, at(10s * i)), ann) == :unsure }
+  expect told(pond.publish(6, at(6m + 30s)), ann) == :clear
 }
 
 test "a clear pond becomes unsure when a reading finds the others too old for a trend" {

@@ -15,7 +15,7 @@ pub table Status | is_warning: Bool | is_alarmed: Bool {
   low            | true             | true  // The reading is below the level.
   falling        | true             | true  // The projected crossing is within the lead time.
   easing         | false            | true  // Neither is so, but it's too soon after a warning to be sure.
-  unsure         | false            | false  // No warning stands, but there's no trend to show that none is near.
+  unsure         | false            | false  // No warning stands, but no fresh trend shows that none is near.
   clear          | false            | false
 }
 
@@ -123,7 +123,7 @@ pub fn Subscription.is_alarmed(self) -> Bool { @last_told is some(status) and st
 spec fn Subscription.is_too_soon(self, known: Outlook) -> Bool {
   @recovery is not :not_needed
     and not (@recovery is :begun(start)
-      and known.rate is not none
+      and known.has_fresh_trend
       and known.reading.at - start >= all_clear_delay)
 }
 
@@ -153,7 +153,7 @@ pub spec fn Subscription.is_true(
     and (status is :low) == (known.reading.oxygen < @level)
     and status.is_warning == known.crosses_within(@level, @lead_time, now)
     and (status.is_warning or (status is :easing) == @is_too_soon(known))
-    and (status.is_warning or status is :easing or (status is :unsure) == (known.rate is none))
+    and (status.is_warning or status is :easing or (status is :clear) == known.has_fresh_trend)
 }
 
 pub spec fn Subscription.is_informed(self, outlook: Outlook?, now: MonotonicTime) -> Bool {
@@ -219,9 +219,8 @@ pub fn Subscription.status(self, outlook: Outlook?, now: MonotonicTime) -> Statu
 
   // The delay runs to the reading and not to now, so that only a new reading can end a warning.
   match @recovery {
-    :not_needed => if known.rate is none { :unsure } else { :clear }
-    :begun(start) if known.rate is not none and known.reading.at - start >= all_clear_delay =>
-      :clear
+    :not_needed => if known.has_fresh_trend { :clear } else { :unsure }
+    :begun(start) if known.has_fresh_trend and known.reading.at - start >= all_clear_delay => :clear
     :not_begun | :begun(_) => :easing
   }
 }

@@ -1,5 +1,6 @@
 // Fits a trend to a pond's recent readings. It's the median of the slopes between all pairs of them
-// (the Theil-Sen estimator), so a few wild readings can't drag it far.
+// (the Theil-Sen estimator), so a few wild readings can't drag it far. After a silence the old
+// readings would outvote the new, so a second trend is fitted to just those that came since.
 import ./units { Rate, Reading }
 
 // How far back the readings go. A longer window is steadier, but slower to notice a turn.
@@ -15,10 +16,18 @@ const min_span = 3m
 pub type Trend {
   pub readonly samples: List<Reading> = [],  // oldest first
   pub readonly rate: Rate? = none,           // none until the samples span enough time
+  pub readonly silence_ended: MonotonicTime? = none,
+  pub readonly fresh_rate: Rate? = none,  // the same, from the samples since the latest silence
 }
   // No slope is taken over an instant, or over more than the window.
   claim is_spaced(@samples)
   claim is_trend_of(@samples, @rate)
+  claim is_trend_of(taken_since(@samples, @silence_ended), @fresh_rate)
+
+spec fn taken_since(samples: [Reading], start: MonotonicTime?) -> [Reading] {
+  first = start else return samples
+  samples.filter(sample => sample.at >= first)
+}
 
 spec fn is_spaced(samples: [Reading]) -> Bool {
   every j in 0..samples.size {
@@ -71,9 +80,13 @@ spec fn keeps_falling(samples: [Reading]) -> Bool {
 
 // Whether this is `before` once it has been given the reading. Unless that came too soon after the
 // last sample, it's the newest, and the others are all those within the window of it.
-pub spec fn Trend.has_taken(self, before: Trend, reading: Reading) -> Bool {
+pub spec fn Trend.has_taken(self, before: Trend, reading: Reading, ends_silence: Bool) -> Bool {
+  if @silence_ended != if ends_silence { some(reading.at) } else { before.silence_ended } {
+    return false
+  }
+
   if before.samples.last() is some(last) and reading.at - last.at < min_spacing {
-    return self == before
+    return @samples == before.samples and @rate == before.rate and (ends_silence or self == before)
   }
 
   @samples == before.samples.filter(sample => reading.at - sample.at <= window) + [reading]
@@ -81,19 +94,30 @@ pub spec fn Trend.has_taken(self, before: Trend, reading: Reading) -> Bool {
 
 pub fn Trend.new() -> Trend { Trend {} }
 
-pub fn Trend.add(edit self, reading: Reading) {
+pub fn Trend.add(edit self, reading: Reading, ends_silence: Bool) {
   claim never panics
-  claim @has_taken(old self, reading)
+  claim @has_taken(old self, reading, ends_silence)
   claim every sample in @samples { sample == reading or (old @samples).has(sample) }
 
   // The trend never goes stale while readings arrive, and never loses a recent sample.
   claim @samples.last() is some(newest) and reading.at - newest.at < min_spacing
   claim every sample in old @samples { reading.at - sample.at > window or @samples.has(sample) }
 
-  if @samples.last() is some(last) and reading.at - last.at < min_spacing { return }
-  @samples.retain(sample => reading.at - sample.at <= window)
-  @samples.push(reading)
-  @rate = fit(@samples)
+  // A silence limit can be so short that the reading which ends a silence is left out.
+  is_taken = @samples.last() is not some(last) or reading.at - last.at >= min_spacing
+  if is_taken {
+    @samples.retain(sample => reading.at - sample.at <= window)
+    @samples.push(reading)
+    @rate = fit(@samples)
+  }
+
+  if ends_silence { @silence_ended = reading.at }
+  if is_taken or ends_silence {
+    @fresh_rate = match @silence_ended {
+      some(start) if @samples[0].at < start => fit(@samples.filter(sample => sample.at >= start))
+      else => @rate
+    }
+  }
 }
 
 fn fit(samples: [Reading]) -> Rate? {

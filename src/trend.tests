@@ -4,7 +4,10 @@ import ./units { Oxygen }
 fn trend_of(points: [(Duration, Oxygen)]) -> Trend {
   start = Clock.monotonic()
   var trend = Trend()
-  for (elapsed, oxygen) in points { trend.add(Reading { oxygen, at: start + elapsed }) }
+  for (elapsed, oxygen) in points {
+    trend.add(Reading { oxygen, at: start + elapsed }, ends_silence: false)
+  }
+
   trend
 }
 
