@@ -1,5 +1,6 @@
 // These tests run the real main on a simulated network and clock, so a wait takes no time and a
 // race can be repeated.
+import net
 import random
 import tasks
 import server/scenarios { checkpoint, close, send_sigterm, wait, write_bytes, write_bytes_until }
@@ -1180,6 +1181,93 @@ test "cover lines that are held back still come before a reply or a goodbye" {
     _ = write_bytes("cat", "{line}\n", 0s)
     text = write_bytes_until("cat", "", 500ms, _ => false).bytes().utf8_lossy()
     expect text.ends_with("cover north attended by=bob\n{last}\n")
+  })
+}
+
+// A phone that reads only when it's asked to, and only so much. Its own system holds 32 KB more.
+type SlowPhone { socket: net.Conn, received: List<u8> = [] }
+
+fn SlowPhone.send(self, text: Str) {
+  expect Net.write(@socket, text) is :sent
+  wait(10ms)
+}
+
+// Returns false if there was nothing to read.
+fn SlowPhone.read(edit self, max_bytes: Int) -> Bool {
+  wait(150ms)
+  Net.read_some(@socket, edit @received, max_bytes) is :ok(count) and count > 0
+}
+
+fn SlowPhone.has_read(self, text: Str) -> Bool { @received.contains(text) }
+
+// Each pond has a call open. Their names are long, so that a few trips make many bytes. Cat follows
+// them all, and subscribes to south.
+fn with_slow_follower(pond_count: Int, scenario: fn([Text], edit SlowPhone)) {
+  ponds = List.filled_by(pond_count, i => "pond-{i.zero_pad(59)}")
+  probes = "PROBE_TOKENS={token_list(["south"])},{ponds.map(pond => "{pond}:{pond}").join(",")}"
+  workers = "WORKER_TOKENS={token_list(["ann", "bob", "cat"])}"
+  settings: List<Str> = ["--listen", "127.0.0.1:8090", probes, workers]
+  scenarios.run(main, settings: settings, () => {
+    connect_probe("south")
+    for name in ["ann", "bob"] { connect_worker(name) }
+    _ = send("ann", ponds.map(pond => "subscribe {pond} 3 25\n").join(""))
+    var cat = SlowPhone { socket: net.connect("127.0.0.1", 8090) }
+    cat.send("worker {token_of("cat")}\nsubscribe south 3 25\nfollow\n")
+    while cat.read(1 << 16) {}
+    scenario(ponds, edit cat)
+  })
+}
+
+// Bob says that he's going to each pond in turn, this many times over.
+fn send_trips(ponds: [Text], times: Int) {
+  trips = ponds.map(pond => "going {pond} 20\ngoing {pond} 30\n").join("")
+  for _ in 0..times / 2 { expect send("bob", trips) == "ok\n".repeat(2 * ponds.size) }
+}
+
+test "however trips fall and a follower reads, few cover lines are ahead of her warning" (
+  seed: u64,
+) {
+  set_time_limit(120s)
+  var rng = random.new(seed)
+  with_slow_follower(1 + rng.below(100), (ponds, cat) => {
+    for _ in 0..=rng.below(3) {
+      send_trips(ponds[rng.below(ponds.size) / 2..], times: 2 + rng.below(15))
+      for _ in 0..rng.below(3) {
+        match rng.below(4) {
+          0 => cat.send("ping\n".repeat(1 + rng.below(9)))
+          1 => cat.send(["follow\n", "hello\n"][rng.below(2)])
+          else => _ = cat.read(1 + rng.below(40_000))
+        }
+      }
+    }
+
+    _ = send("bob", ponds.map(pond => "arrived {pond}\n").join(""))
+    publish("south", "1")
+    read_before = cat.received.size
+    while cat.read(1 << 16) {}
+
+    // Her own system takes 32 KB, and the broker stops at 16 KB more, and one pond's lines.
+    expect cat.received.find_bytes("low south") is some(at) and at - read_before < (50 << 10)
+    lines = cat.received.utf8_lossy().lines().map(line => copy line)
+    for pond in ponds {
+      expect lines.last_where(line => line.starts_with("cover {pond} "))
+        == "cover {pond} attended by=bob"
+    }
+  })
+}
+
+test "trips that never stop at some ponds don't keep another's line from a slow follower" {
+  set_time_limit(120s)
+  with_slow_follower(41, (ponds, cat) => {
+    (other, busy) = each((ponds[0], ponds[1..]), (ponds[40], ponds[..40]))
+    send_trips(busy, times: 16)
+    expect send("bob", "arrived {other}\n") == "ok\n"
+    for _ in 0..20 {
+      send_trips(busy, times: 4)
+      _ = cat.read(8 << 10)
+    }
+
+    expect cat.has_read("cover {other} attended by=bob\n")
   })
 }
 
