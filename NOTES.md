@@ -15,7 +15,7 @@
 9. I'm never told `clear`, or left with it as my last word, while the pond has no trend.
 10. If a pond is low, falling or unknown for anyone, its call is five minutes old, and nobody is going or there, every follower is told `unanswered`.
 11. Losing my connection never ends my warning or my trip, or brings my all-clear sooner.
-12. Nobody's trips or following ever change, hold back or cost me a notice.
+12. Nobody's trips or following ever change, hold back or cost me a notice. Trips, at however many ponds, never pile up ahead of my warning, beyond the 16 KB or so that's already on its way.
 13. Being quiet never hides or delays a change in my status.
 14. Being quiet never brings my all-clear sooner or later.
 15. My being quiet changes nothing that any other connection is sent.

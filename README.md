@@ -117,7 +117,7 @@ NAME ends the line, and may have spaces. Ties, and several arrivals, go to the f
 
 Every `follow` brings the current lines, in byte order of the ponds' names. After that, a line is sent whenever the state, the name or the due time changes, and the check each second finds what time alone has changed. It follows any notice with the same cause.
 
-Cover lines never count toward `too_slow`. While over 16 KB is on its way to a follower, they're held back and notices pass them, until that clears or the follower sends a line. Once 16 are waiting for one pond, the next replaces them, so a slow follower may miss any but each pond's newest. Lines that have already been written, to that 16 KB or to the phone's own buffer, still have to be read before a later notice.
+Cover lines never count toward `too_slow`. They're written a pond at a time, and only until over 16 KB is on its way to the follower. The rest are held back until there's room, and notices and replies pass them, but a `bye` doesn't. Ponds take turns, so a busy one can't keep another's line waiting, and a `follow` that's sent meanwhile may start partway through the order. Once 16 lines are waiting for one pond, the next replaces them, so a slow follower may miss any but each pond's newest. Lines that have already been written, to that 16 KB or to the phone's own buffer, still have to be read before a later notice.
 
 ### Errors and goodbyes
 An `error` is `bad_command`, `bad_oxygen`, `bad_level`, `bad_lead_time`, `bad_aerator`, `bad_minutes`, `no_such_pond` or `no_call`. It's the first of those that applies, and changes nothing. A `bye` is `sign_in_first`, `bad_token`, `try_later`, `line_too_long`, `idle` (a probe sent nothing for an hour, or a client took a minute to start signing in, or over one line), `full`, `shutdown`, `too_slow` (10,000 notices were waiting) or `replaced` (it was the oldest of a probe's or a worker's nine connections). Keep reading, even as a probe: a connection whose output is stuck is cut off with no `bye` after a minute, or a second after it's replaced. A worker's waiting notices come before their `bye`. Nothing is sent once a connection has ended, so reconnect, and subscribe and follow again. You're then told how the pond stands, and an earlier warning still awaits its all-clear.
@@ -153,7 +153,7 @@ The proofs mostly cover what happens inside the broker. They begin when it's han
 - After every check, and every reading, aerator report, subscription or trip at a pond, that pond's cover is the first line of the table that applies.
 - While a connection follows a pond, the newest line queued for it is that pond's cover. That it keeps following until it unfollows or ends is only tested.
 - So after every check, if a pond is low, falling or unknown for anyone, its call is five minutes old, and nobody is going or there, the newest line queued for every follower is `unanswered`.
-- Each `follow` queues a line for each pond that it names, and none waits for a pond that isn't followed. A connection that collects its lines gets all that are waiting.
+- Each `follow` queues a line for each pond that it names, and none waits for a pond that isn't followed. A connection that collects its lines gets as many as it has room for, and at most 16 more, however many ponds have lines waiting. The rest keep waiting.
 - Trips, following and collecting cover lines change no pond, subscription or outbox.
 
 **The trend.** This is proved:
@@ -183,7 +183,7 @@ The proofs trust Stet's libraries to commit each change and to verify tokens. A 
 - That a trip or a subscription is put down to the worker who signed in, and that workers with different names are told apart.
 - That the check runs every second, and that each reading and command is given the right time.
 - Waking a worker's connection and writing its lines to the socket, including past a worker who has stopped reading or is sending bad input. What each connection receives is compared with a plain model as workers come and go.
-- That cover lines are sent in order, so that the last one a follower reads is the newest. Also that a follower who keeps up gets each just once, and that a flood of them neither piles up ahead of a warning nor gets a follower cut off.
+- That cover lines are sent in order, so that the last one a follower reads is the newest. Also that a follower who keeps up gets each just once, and that a flood of them neither piles up ahead of a warning nor gets a follower cut off. That includes working out a connection's room, and that ponds take turns. On real sockets, a follower who reads 2 KB a second gets her warning within 15 seconds, after 8,000 trips at 500 ponds.
 - That the broker is told when a connection ends. Also that a ninth connection replaces the oldest, which is then closed, so that one token can't use up the broker's connections.
 - That the claims mean what the spec does. A pond and the cover lines are each compared with a separate plain model over random nights. So is what a quiet worker gets, beside a second broker that has the same night with nobody quiet.
 - Size. The built program is run with 500 ponds and 400 workers who subscribe to them all and go quiet. When every pond goes low together, the 200,000 notices arrive in about half a second. They then all follow every pond, and one goes to each.

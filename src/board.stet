@@ -101,13 +101,14 @@ pub spec fn Board.has_noted(
     and watch.has_noted(earlier, worker, report, now)
 }
 
-// Whether `lines` has all that were waiting for the session, and no call or following has changed.
+// Whether each line that was waiting for the session is in `lines` or is waiting still, and no call
+// or following has changed.
 pub spec fn Board.has_handed_over(self, before: Board, id: SessionId, lines: [CoverLine]) -> Bool {
-  @keeps_calls(before) and @keeps_following(before) and every name: Text {
-    if before.followers.get(id)?.waiting.get(name) is some(waiting) {
-      every line in waiting { lines.has(line) }
+  @keeps_calls(before)
+    and @keeps_following(before)
+    and if before.followers.get(id) is some(earlier) {
+      @followers.get(id) is some(later) and later.has_handed_over(earlier, lines)
     }
-  }
 }
 
 pub fn Board.new(pond_names: [Text]) -> Board {
@@ -235,11 +236,17 @@ pub fn Board.has_lines(self, id: SessionId) -> Bool {
   @followers.get(id) is some(follower) and not follower.waiting.is_empty()
 }
 
-pub fn Board.take_lines(edit self, id: SessionId) -> List<CoverLine> {
+pub fn Board.take_lines(
+  edit self,
+  id: SessionId,
+  room: Size,
+  size_of: fn(CoverLine) -> Size,
+) -> List<CoverLine> {
   claim @has_handed_over(old self, id, result)
+  claim result.sum(size_of) > room or every name: Text { not @is_line_waiting(id, name) }
 
   edit follower = @followers.get_to_edit(id) else return []
-  follower.take_lines()
+  follower.take_lines(room, size_of)
 }
 
 fn announce(edit followers: Followers, edit tx: Tx, line: CoverLine) {

@@ -103,7 +103,9 @@ test "followers get just the lines of a plain model through a random night" (see
           and (changed.has(pond) or (id == actor and asked.has(pond)))
       )
       expect board.has_lines(SessionId(id)) == not due.is_empty()
-      expect board.take_lines(SessionId(id)).map(line => protocol.cover_line(line))
+      expect board
+          .take_lines(SessionId(id), room: 100, _ => 1)
+          .map(line => protocol.cover_line(line))
         == due.map(pond => plain[pond].line(pond, second))
     }
   }

@@ -573,10 +573,16 @@ pub fn Broker.take_mail(edit self, id: SessionId) -> Pickup {
 
 pub fn Broker.has_cover_lines(self, id: SessionId) -> Bool { @board.has_lines(id) }
 
-pub fn Broker.take_cover_lines(edit self, id: SessionId) -> List<CoverLine> {
+pub fn Broker.take_cover_lines(
+  edit self,
+  id: SessionId,
+  room: Size,
+  size_of: fn(CoverLine) -> Size,
+) -> List<CoverLine> {
   claim @keeps_notices(old self) and @board.has_handed_over(old @board, id, result)
+  claim result.sum(size_of) > room or every name: Text { not @board.is_line_waiting(id, name) }
 
-  @board.take_lines(id)
+  @board.take_lines(id, room, size_of)
 }
 
 fn Broker.post(edit self, edit tx: Tx, pond_name: Str, take notices: Notices, now: MonotonicTime) {

@@ -121,8 +121,8 @@ test "being quiet leaves out what a plain model does, and changes nothing else" 
       all_mail = twins.brokers[0].take_mail(phone.id).mail
       expect twins.brokers[1].take_mail(phone.id).mail
         == all_mail.filter(mail => phone.wants(mail, second))
-      all_lines = twins.brokers[0].take_cover_lines(phone.id)
-      expect twins.brokers[1].take_cover_lines(phone.id) == all_lines
+      all_lines = twins.brokers[0].take_cover_lines(phone.id, room: 100, _ => 1)
+      expect twins.brokers[1].take_cover_lines(phone.id, room: 100, _ => 1) == all_lines
     }
   }
 }

@@ -10,13 +10,15 @@ const max_backlog = 16
 pub data CoverLine { pond_name: Text, cover: Cover, at: MonotonicTime }
 
 pub type Follower {
-  pub readonly last_told: Table<Text, Cover> = Table(),          // for each pond that's followed
+  pub readonly last_told: Table<Text, Cover> = Table(),  // for each pond that's followed
   pub readonly waiting: Table<Text, List<CoverLine>> = Table(),  // by pond, oldest first
+  next_turn: Text = "",  // the pond at which the room ran out, if it did
 }
   // Lines wait only for ponds that are followed, and each pond's newest line is never left out.
   claim every name: Text {
     if @waiting.get(name) is some(lines) {
-      lines.last() is some(newest)
+      lines.size <= max_backlog
+        and lines.last() is some(newest)
         and newest.pond_name == name
         and @last_told.get(name) == newest.cover
     }
@@ -71,29 +73,55 @@ pub fn Follower.unfollow(edit self, pond_name: Str) {
 
   @last_told.remove(pond_name)
   @waiting.remove(pond_name)
+  if @waiting.is_empty() { @next_turn = "" }
 }
 
-// The lines come in byte order of their ponds' names.
-pub fn Follower.take_lines(edit self) -> List<CoverLine> {
-  claim identical(@last_told, old @last_told)
-  claim every name: Text {
-    if (old @waiting).get(name) is some(earlier) {
-      every line in earlier { result.has(line) }
-    }
+// Whether `lines` has all that were waiting for each pond, or else they're all waiting still.
+pub spec fn Follower.has_handed_over(self, before: Follower, lines: [CoverLine]) -> Bool {
+  every name: Text {
+    @waiting.get(name) == before.waiting.get(name)
+      or (not @waiting.has(name)
+        and before.waiting.get(name) is some(earlier)
+        and every line in earlier { lines.has(line) })
+  }
+}
+
+// Takes one pond's lines after another, until their sizes add up to more than `room`. The ponds go
+// in byte order of their names, and the next call carries on from where this one had to stop. So
+// the first ponds can't keep the last ones waiting, however busy they are.
+pub fn Follower.take_lines(
+  edit self,
+  room: Size,
+  size_of: fn(CoverLine) -> Size,
+) -> List<CoverLine> {
+  claim identical(@last_told, old @last_told) and @has_handed_over(old self, result)
+  claim result.sum(size_of) > room or every name: Text { not @waiting.has(name) }
+
+  // However many ponds have lines waiting, no more than one pond's go past the room.
+  claim any fitting in 0..=result.size {
+    result[..fitting].sum(size_of) <= room and result.size - fitting <= max_backlog
   }
 
-  var lines = List<CoverLine>()
-  names = @waiting.keys().sorted()
+  var lines = List<CoverLine>(), size = 0
+  names = @waiting.keys().sorted_by(name => (name < @next_turn, name[..]))
+  spec var fitted = 0
   for i, name in names {
-    invariant every other: Text {
-      if @waiting.get(other) is some(earlier) and not names[i..].has(other) {
-        every line in earlier { lines.has(line) }
-      }
+    invariant size == lines.sum(size_of) and @has_handed_over(old self, lines)
+    invariant every other: Text { not @waiting.has(other) or names[i..].has(other) }
+    invariant 0 <= fitted <= lines.size <= fitted + max_backlog
+      and lines[..fitted].sum(size_of) <= room
+
+    if size > room {
+      @next_turn = name
+      return lines
     }
 
+    spec fitted = lines.size
+    size += @waiting.at(name).sum(size_of)
     lines.extend(@waiting.at(name))
+    @waiting.remove(name)
   }
 
-  @waiting = Table()
+  @next_turn = ""
   lines
 }

@@ -1173,17 +1173,6 @@ test "a flood of trips neither piles up ahead of a follower's warning nor gets h
   })
 }
 
-test "cover lines that are held back still come before a reply or a goodbye" {
-  set_time_limit(120s)
-  with_server(() => {
-    flood_cat(1000)
-    (line, last) = each(("unfollow", "ok"), ("x".repeat(600)[..], "bye line_too_long"))
-    _ = write_bytes("cat", "{line}\n", 0s)
-    text = write_bytes_until("cat", "", 500ms, _ => false).bytes().utf8_lossy()
-    expect text.ends_with("cover north attended by=bob\n{last}\n")
-  })
-}
-
 // A phone that reads only when it's asked to, and only so much. Its own system holds 32 KB more.
 type SlowPhone { socket: net.Conn, received: List<u8> = [] }
 
@@ -1252,6 +1241,28 @@ test "however trips fall and a follower reads, few cover lines are ahead of her 
     for pond in ponds {
       expect lines.last_where(line => line.starts_with("cover {pond} "))
         == "cover {pond} attended by=bob"
+    }
+  })
+}
+
+test "a reply passes the cover lines that are held back, and a goodbye doesn't" {
+  set_time_limit(120s)
+  with_slow_follower(1, (ponds, cat) => {
+    send_trips(ponds, times: 600)
+    expect send("bob", "arrived {ponds[0]}\n") == "ok\n"
+    (line, answer) =
+      each(("ping", "ok"), ("unfollow", "ok"), ("x".repeat(600)[..], "bye line_too_long"))
+    cat.received.clear()
+    cat.send("{line}\n")
+    while cat.read(1 << 16) {}
+
+    newest = "cover {ponds[0]} attended by=bob\n"
+    text = cat.received.utf8_lossy()
+    expect text.count("{answer}\n") == 1
+    match line {
+      "ping" => expect text.ends_with(newest)
+      "unfollow" => expect text.ends_with("\nok\n") and not text.contains(newest)
+      else => expect text.ends_with("{newest}{answer}\n")
     }
   })
 }

@@ -19,7 +19,11 @@ const time_to_leave = 1s
 // Cover lines are held back while a connection has more than this on its way to the worker. Or else
 // a flood of trips would pile up ahead of their next warning, and could get them cut off as stuck.
 const max_unacked_bytes = 16 << 10
-const backlog_poll_interval = 100ms
+const min_poll_interval = 1ms
+const max_poll_interval = 100ms
+
+// No notice can follow a goodbye, so there's no need to hold anything back from one.
+const room_before_goodbye = Size.largest()
 
 pub const options: listener.Options = listener.Options {
   read_timeout: 60s,
@@ -213,7 +217,7 @@ fn serve_worker(edit connection: Connection, id: SessionId) {
   connection.idle_timeout = forever  // A worker may only listen. TCP keepalive drops a dead one.
   loop {
     request = read_line_or_news(edit connection, id) catch reason {
-      connection.send(notice_lines(take_mail(id)) + take_cover_lines(id))
+      connection.send(notice_lines(take_mail(id)) + take_cover_lines(id, room_before_goodbye))
       connection.mark_idle()
       fail reason
     }
@@ -222,20 +226,21 @@ fn serve_worker(edit connection: Connection, id: SessionId) {
     // earlier notice, and before any that the command causes.
     pickup = take_mail(id)
     var output = notice_lines(pickup)
-
-    // Cover lines are never held past a reply or a goodbye.
-    is_push = request is none and pickup.dismissal is none
-    if not (is_push and is_holding_cover(connection.socket, id)) {
-      output.add(take_cover_lines(id))
+    if pickup.dismissal is some(reason) {
+      output.add(take_cover_lines(id, room_before_goodbye))
+      return connection.send("{output}bye {reason.name}\n")
     }
 
-    if pickup.dismissal is some(reason) { return connection.send("{output}bye {reason.name}\n") }
-
+    cover = take_cover_that_fits(connection.socket, id)
+    output.add(cover)
     if request is some(line) {
       output.add(answer_worker(id, line) catch refusal { "error {refusal.name}\n" })
     }
 
     connection.send(output)
+
+    // `send` keeps its output while more requests are waiting, and that would pass for room.
+    if not cover.is_empty() { connection.flush() }
   }
 }
 
@@ -249,8 +254,17 @@ fn read_line_or_news(edit connection: Connection, id: SessionId) -> List<u8>? {
   // Nothing else would wake this task when the backlog has cleared.
   tasks.cancel_when(
     () => read_line_or_mail(edit connection, id, () => not is_holding_cover(socket, id)),
-    () => while tasks.sleep(backlog_poll_interval) is :woke { mail_signal(id).wake_all() },
+    () => poll_backlog(id),
   )
+}
+
+// A fast link clears within moments, and a long wait for each helping of lines would slow it down.
+fn poll_backlog(id: SessionId) {
+  var interval = min_poll_interval
+  while tasks.sleep(interval) is :woke {
+    mail_signal(id).wake_all()
+    interval = min(interval * 2, max_poll_interval)
+  }
 }
 
 fn has_cover_lines(id: SessionId) -> Bool {
@@ -258,7 +272,19 @@ fn has_cover_lines(id: SessionId) -> Bool {
 }
 
 fn is_holding_cover(socket: net.ConnId, id: SessionId) -> Bool {
-  has_cover_lines(id) and Net.unacked_bytes(socket) > max_unacked_bytes
+  has_cover_lines(id) and room_for_cover(socket) is none
+}
+
+fn room_for_cover(socket: net.ConnId) -> Size? {
+  Size.of(max_unacked_bytes - Net.unacked_bytes(socket))
+}
+
+fn take_cover_that_fits(socket: net.ConnId, id: SessionId) -> Text {
+  if has_cover_lines(id) and room_for_cover(socket) is some(room) {
+    take_cover_lines(id, room)
+  } else {
+    ""
+  }
 }
 
 fn take_mail(id: SessionId) -> Pickup {
@@ -270,9 +296,11 @@ fn notice_lines(pickup: Pickup) -> Text {
 }
 
 // These are written after the notices, so that a line follows any notice with the same cause.
-fn take_cover_lines(id: SessionId) -> Text {
-  if not has_cover_lines(id) { return "" }
-  lines = shared_state.change(Shared, (state, _) => state.take_cover_lines(id))
+fn take_cover_lines(id: SessionId, room: Size) -> Text {
+  lines = shared_state.change(
+    Shared,
+    (state, _) => state.take_cover_lines(id, room, line => protocol.cover_line(line).size),
+  )
   lines.map(line => protocol.cover_line(line)).join("")
 }
 
