@@ -1533,6 +1533,23 @@ test "a quiet worker still gets every reading that's below her level" {
   })
 }
 
+test "a quiet worker can watch a pond fall while frequent switches keep it from having a trend" {
+  with_server(() => {
+    readings = List.filled_by(22, minute => Oxygen.units(400 - 5 * minute).text())
+    switches = List.filled_by(11, i => Cue {
+      at: 30s + 2m * i,
+      name: "north",
+      line: "aerator 1 {if i % 2 == 0 { "on" } else { "off" }}",
+    })
+
+    heard = play_quiet(30, List.filled_by(22, i => reading(1m * i, readings[i])) + switches)
+    expect heard["ann"]
+      == ["0:00 ok"]
+        + List.filled_by(21, i => "{i}:00 unsure north oxygen={readings[i]}")
+        + ["21:00 low north oxygen=2.95"]
+  })
+}
+
 test "a worker who reconnects is no longer quiet" {
   with_server(() => {
     night = Night.begin()
