@@ -129,6 +129,22 @@ pub fn Broker.publish(edit self, edit tx: Tx, pond_name: Str, oxygen: Oxygen, no
     }
   }
 
+  // A worker only ever goes without a reading if they're clear, or have a warning to act on.
+  claim every id: SessionId {
+    if @subscription(pond_name, id) is some(terms)
+        and terms.last_told != :clear
+        and terms.recovery is :not_needed
+        and (old @sessions).get(id) is some(earlier)
+        and earlier.dismissal is none
+        and earlier.waiting.size < max_outbox_size {
+      @sessions.get(id) is some(later)
+        and later.waiting.size == earlier.waiting.size + 1
+        and later.waiting.last() is some(mail)
+        and mail.pond_name == pond_name
+        and mail.notice.figures?.oxygen == oxygen
+    }
+  }
+
   edit pond = @ponds.get_to_edit(pond_name) else fail NoSuchPond {}
   notices = pond.publish(oxygen, now)
   @board.update(edit tx, pond_name, pond.alert(), now)

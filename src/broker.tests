@@ -47,7 +47,7 @@ data Phone {
 
 fn Phone.wants(edit self, mail: Mail, second: Int) -> Bool {
   status = mail.notice.status.name
-  if status != "low"
+  if status is "falling" | "easing"
       and @last_notices.get(mail.pond_name) is some((last_status, last_second))
       and last_status == status
       and second - last_second < 60 * @quiet_minutes {

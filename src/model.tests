@@ -123,7 +123,8 @@ fn Model.compare(edit self, real: Pond, notices: Notices, is_reading: Bool) {
     if not is_news { continue }
 
     if is_sent {
-      expect notices[SessionId(i)].is_routine == (status == worker.told and status != "low")
+      expect notices[SessionId(i)].is_routine
+        == (status == worker.told and status is "falling" | "easing")
     }
 
     worker.told = status
