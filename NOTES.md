@@ -1,7 +1,7 @@
 # Notes
 
 ## Open questions about the spec
-- **Should `quiet` ever thin out `low` after `low`?** For now it doesn't. The ticket that added it doesn't list the routine repeats, and SPEC.md and rule 1 say that a reading below my level is always forwarded at once. So a quiet worker still gets every reading while the pond is below their level. Thinning those would need that rule changed.
+- **Should `quiet` thin out `easing` after `easing` while there's no trend?** For now it does, since the owner exempted only `unsure`. But the numbers are all that a worker has then too: if switches keep a pond from having a trend after a warning, a quiet worker stays `easing` and can miss a second fall until it's `low`.
 
 ## Rules that must always hold
 1. If a reading is below my level, I get it at once, whatever the trend says, and however quiet I am.
@@ -16,7 +16,7 @@
 10. If a pond is low, falling or unknown for anyone, its call is five minutes old, and nobody is going or there, every follower is told `unanswered`.
 11. Losing my connection never ends my warning or my trip, or brings my all-clear sooner.
 12. Nobody's trips or following ever change, hold back or cost me a notice. Trips, at however many ponds, never pile up ahead of my warning, beyond the 16 KB or so that's already on its way.
-13. Being quiet never hides or delays a change in my status.
+13. Being quiet never hides or delays a change in my status, or a reading while I'm `unsure`.
 14. Being quiet never brings my all-clear sooner or later.
 15. My being quiet changes nothing that any other connection is sent.
 16. After a silence, I'm never told `clear` until the readings since span three minutes, and I'm never warned later than the usual trend alone would warn me.

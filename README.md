@@ -89,9 +89,9 @@ After a warning, the all-clear needs ten minutes of good readings, which are tho
 A new subscription inherits the worker's warnings for the pond from all their subscriptions, lost or connected, except those with a higher level. The least progress toward an all-clear counts.
 
 ### Quieting a phone
-A *routine repeat* is `falling` after `falling`, `easing` after `easing` or `unsure` after `unsure`. After `quiet MINUTES`, one is left out if the connection's last notice for that pond was caused less than MINUTES ago. Each pond is timed separately. Nothing is saved up: the next repeat comes with a new reading, and has that reading's figures.
+A *routine repeat* is `falling` after `falling`, or `easing` after `easing`. After `quiet MINUTES`, one is left out if the connection's last notice for that pond was caused less than MINUTES ago. Each pond is timed separately. Nothing is saved up: the next repeat comes with a new reading, and has that reading's figures.
 
-A change of status is always sent, and so are the notice on subscribing and **every `low` reading**. A reading that's left out still counts toward the trend and the ten good minutes, and calls, trips and cover lines aren't affected.
+A change of status is always sent, and so are the notice on subscribing, **every `low` reading** and **every `unsure` one**. A reading that's left out still counts toward the trend and the ten good minutes, and calls, trips and cover lines aren't affected.
 
 The setting covers all of the connection's subscriptions, present and future. A new `quiet` replaces it at once and brings no notice, and the time still runs from the last notice. Every connection starts at `quiet 0`, which leaves out nothing, so send it again after reconnecting.
 
@@ -139,8 +139,8 @@ The proofs mostly cover what happens inside the broker. They begin when it's han
 - A notice other than `unknown` has the latest reading, its age, the trend and the time to that worker's own level.
 
 **Being quiet.** This is proved:
-- A notice is left out for being quiet exactly when it's `falling`, `easing` or `unsure` after the same, and that connection's last notice for the pond was caused less than its quiet time ago. Each notice that's let through starts that pond's time over, and one that's left out doesn't.
-- So a change of status, the notice on subscribing and a `low` reading go straight to the outbox, however quiet the worker is.
+- A notice is left out for being quiet exactly when it's `falling` or `easing` after the same, and that connection's last notice for the pond was caused less than its quiet time ago. Each notice that's let through starts that pond's time over, and one that's left out doesn't.
+- So a change of status, the notice on subscribing and a `low` or `unsure` reading go straight to the outbox, however quiet the worker is.
 - All that's said here of statuses, the all-clear, the trend, calls and cover holds whoever is quiet. Whether a connection is sent a notice goes by its own setting and times, and no other's.
 - `quiet` changes only that connection's setting. It leaves every pond, call, outbox and time of a last notice as it was.
 - A new connection starts at `quiet 0`, which leaves out nothing.

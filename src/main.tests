@@ -1403,7 +1403,7 @@ fn fall_from(time: Str) -> List<Text> {
 test "a quiet worker gets a repeat only once her time is up, and others get every reading" {
   with_server(() => {
     heard = play_quiet(5, fall("north", 0s))
-    expect heard["ann"] == fall_at(["0:00", "3:30", "9:20", "15:10"])
+    expect heard["ann"] == fall_at(["0:00", "1:10", "2:20", "3:30", "9:20", "15:10"])
     expect heard["bob"] == whole_fall
   })
 }
@@ -1416,7 +1416,7 @@ test "a new quiet time runs from the last notice, and a refused one changes noth
       (3, "ok", fall_at(["7:00", "10:30", "14:00"])),
     )
     heard = play_quiet(5, fall("north", 0s) + [at_five_minutes("ann", "quiet {minutes}")])
-    expect heard["ann"] == fall_at(["0:00", "3:30"]) + ["5:00 {reply}"] + later
+    expect heard["ann"] == fall_at(["0:00", "1:10", "2:20", "3:30"]) + ["5:00 {reply}"] + later
     expect heard["bob"] == whole_fall
   })
 }
@@ -1433,7 +1433,7 @@ test "a quiet worker gets the notice on subscribing again, and her time runs fro
   with_server(() => {
     heard = play_quiet(5, fall("north", 0s) + [at_five_minutes("ann", "subscribe north 3 25")])
     expect heard["ann"]
-      == fall_at(["0:00", "3:30"])
+      == fall_at(["0:00", "1:10", "2:20", "3:30"])
         + ["5:00 ok", "5:00 falling north oxygen=3.44 age=20"]
         + fall_at(["10:30"])
   })
@@ -1442,7 +1442,7 @@ test "a quiet worker gets the notice on subscribing again, and her time runs fro
 test "a worker's second connection is neither quiet nor timed with her first" {
   with_server(() => {
     heard = play_quiet(5, fall("north", 0s) + [at_five_minutes("ann 2", "subscribe north 3 25")])
-    expect heard["ann"] == fall_at(["0:00", "3:30", "9:20", "15:10"])
+    expect heard["ann"] == fall_at(["0:00", "1:10", "2:20", "3:30", "9:20", "15:10"])
     expect heard["ann 2"]
       == ["5:00 ok", "5:00 falling north oxygen=3.44 age=20"] + fall_from("5:50")
   })
@@ -1457,6 +1457,10 @@ test "each pond's quiet time runs separately" {
       "0:00 unsure north oxygen=3.60",
       "0:35 ok",
       "0:35 unsure south oxygen=3.60",
+      "1:10 unsure north oxygen=3.56",
+      "1:45 unsure south oxygen=3.56",
+      "2:20 unsure north oxygen=3.52",
+      "2:55 unsure south oxygen=3.52",
       "3:30 falling north oxygen=3.48",
       "4:05 falling south oxygen=3.48",
       "9:20 falling north oxygen=3.28",
@@ -1497,6 +1501,7 @@ test "a quiet worker is told of a silence, and of its end" {
     expect heard["ann"] == [
       "0:00 ok",
       "0:00 unsure north oxygen=6.00",
+      "1:10 unsure north oxygen=6.00",
       "6:12 unknown north",
       "9:20 unsure north oxygen=6.00",
     ]
@@ -1566,8 +1571,10 @@ test "a worker who reconnects is no longer quiet" {
 test "workers who go quiet as readings arrive lose only their own repeats, and none before the ok" {
   with_server(() => {
     connect_probe("north")
-    publish("north", "6")
+    publish("north", "2")
     for name in ["ann", "bob", "cy"] { _ = subscribe(name, "north 3 20") }
+    publish("north", "6")
+    for name in ["ann", "bob", "cy"] { expect receive(name).starts_with("easing north ") }
     (ann, bob, _) = simulate(
       only: [],
       () => tasks.all(
@@ -1578,7 +1585,7 @@ test "workers who go quiet as readings arrive lose only their own repeats, and n
     )
 
     expect send("north", "oxygen 5\noxygen 2\n") == "ok\nok\n"
-    repeat = "unsure north oxygen=5.00 age=0 trend=none crossing=none\n"
+    repeat = "easing north oxygen=5.00 age=0 trend=none crossing=none\n"
     low = "low north oxygen=2.00 age=0 trend=none crossing=0\n"
     expect receive("cy") == repeat.repeat(3) + low
     for text in [ann + receive("ann"), bob + receive("bob")] {

@@ -192,8 +192,7 @@ pub spec fn Subscription.follows(
     and @lead_time == before.lead_time
     and @last_told == sent.status
     and (before.last_told != sent.status or (is_new_reading and sent.status is not :clear))
-    and sent.is_routine
-      == (before.last_told == sent.status and sent.status is :falling | :easing | :unsure)
+    and sent.is_routine == (before.last_told == sent.status and sent.status is :falling | :easing)
     and match sent.status {
       :low | :falling => @recovery is :not_begun
       :unknown => @recovery
@@ -239,8 +238,9 @@ pub fn Subscription.update(
   status = @status(outlook, now)
   if @last_told == status and (status is :clear or not is_new_reading) { return none }
 
-  // A reading below the level is always forwarded, so it's never routine.
-  is_routine = @last_told == status and status is :falling | :easing | :unsure
+  // A reading below the level is always forwarded, so it's never routine. Nor is `unsure`, since
+  // the numbers are then all that a worker has to go by.
+  is_routine = @last_told == status and status is :falling | :easing
   @last_told = status
   @history =
     proof_only(@history + [Told { status, reading_at: outlook?.reading.at, is_new_reading }])

@@ -106,7 +106,8 @@ fn main() {
     sockets.push(socket)
   }
 
-  // Everyone is quiet, so the second `unsure` is left out, and the second `low` isn't.
+  // Everyone is quiet, so the second `easing` is left out, and the second `unsure` and `low`
+  // aren't.
   for edit worker in workers {
     worker.send("quiet 60\n")
     expect_line(edit worker, "ok")
@@ -114,9 +115,11 @@ fn main() {
 
   for (oxygen, due) in [
     ("6", some("unsure")),
+    ("6", some("unsure")),
+    ("2.5", some("low")),
+    ("2.5", some("low")),
+    ("6", some("easing")),
     ("6", none),
-    ("2.5", some("low")),
-    ("2.5", some("low")),
   ] {
     began = Clock.monotonic()
     for edit probe in probes { probe.send("oxygen {oxygen}\n") }
