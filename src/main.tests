@@ -568,6 +568,27 @@ test "a worker's ninth connection replaces their oldest" {
   })
 }
 
+test "a phone that keeps reconnecting doesn't cut off a tablet that pings" {
+  with_server(() => {
+    night = Night.begin()
+    night.expect_reading(0s, "6.00", "unsure")
+    pings = each(true, false)
+    for i in 1..=8 {
+      if pings and i == 5 {
+        night.wait_until(45s)
+        expect send("ann", "ping\n") == "ok\n"
+      }
+
+      night.wait_until(10s * i)
+      expect send("phone-{i}", "worker {token_of("ann")}\n") == "ok\n"
+    }
+
+    expect receive("ann") == if pings { "" } else { "bye replaced\n" }
+    expect receive("phone-1") == if pings { "bye replaced\n" } else { "" }
+    if pings { night.expect_reading(1m + 30s, "1.00", "low") }
+  })
+}
+
 // How a client leaves a connection that it has no more use for.
 type Neglect = silent | partway_through_a_line | not_reading
 
