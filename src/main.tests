@@ -589,6 +589,36 @@ test "a phone that keeps reconnecting doesn't cut off a tablet that pings" {
   })
 }
 
+test "a ninth connection replaces whichever has gone longest without a whole line" (seed: u64) {
+  set_time_limit(120s)
+  with_server(() => {
+    (sign_in, lines) = each(
+      ("probe {token_of("south")}\n", ["oxygen 6", "aerator 1 on", "oxygen 999", ""]),
+      ("worker {token_of("bob")}\n", ["ping", "quiet 5", "going south 10", "hello"]),
+    )
+
+    // These are the open connections, in the order of their last whole lines.
+    var rng = random.new(seed), open = List<Text>()
+    for i in 0..50 {
+      match if open.is_empty() { 0 } else { rng.below(5) } {
+        0..=1 => {
+          expect send("link-{i}", sign_in) == "ok\n"
+          open.push("link-{i}")
+          if open.size > 8 { expect receive(open.remove(0)) == "bye replaced\n" }
+        }
+        2 => expect send(open[rng.below(open.size)], " ") == ""
+        else => {
+          name = open.remove(rng.below(open.size))
+          expect send(name, "{lines[rng.below(lines.size)]}\n").cut(' ').0 is "ok\n" | "error"
+          open.push(name)
+        }
+      }
+    }
+
+    for name in open { expect send(name, "hello\n") == "error bad_command\n" }
+  })
+}
+
 // How a client leaves a connection that it has no more use for.
 type Neglect = silent | partway_through_a_line | not_reading
 
