@@ -37,6 +37,7 @@
 - Once a shutdown has begun, a reading is answered `bye shutdown` and not `ok`, and isn't forwarded. The probe should send its current reading when the broker is back.
 - Whether a subscription is alarmed goes by its latest notice. Trips, following, unsubscribing and hanging up don't judge the pond afresh, so what time alone brings waits for the next check.
 - A connection that the broker ends, as `too_slow` or `replaced` or for any other reason, leaves lost subscriptions just as one that drops does.
+- In choosing which connection to replace, a line counts from when the broker reads it. It reads none from a connection whose output is stuck.
 - Unsubscribing ends the worker's lost subscriptions to the pond, but not one on another connection that's still open. If that connection then ends, its subscription may be lost in turn.
 - A cover line's `eta` is the time that was left when the line was caused, however long it then waits for a slow follower.
 - A repeat that `quiet` leaves out doesn't count toward `too_slow`.

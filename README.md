@@ -120,7 +120,9 @@ Every `follow` brings the current lines, in byte order of the ponds' names. Afte
 Cover lines never count toward `too_slow`. They're written a pond at a time, and only until over 16 KB is on its way to the follower. The rest are held back until there's room, and notices and replies pass them, but a `bye` doesn't. Ponds take turns, so a busy one can't keep another's line waiting, and a `follow` that's sent meanwhile may start partway through the order. Once 16 lines are waiting for one pond, the next replaces them, so a slow follower may miss any but each pond's newest. Lines that have already been written, to that 16 KB or to the phone's own buffer, still have to be read before a later notice.
 
 ### Errors and goodbyes
-An `error` is `bad_command`, `bad_oxygen`, `bad_level`, `bad_lead_time`, `bad_aerator`, `bad_minutes`, `no_such_pond` or `no_call`. It's the first of those that applies, and changes nothing. A `bye` is `sign_in_first`, `bad_token`, `try_later`, `line_too_long`, `idle` (a probe sent nothing for an hour, or a client took a minute to start signing in, or over one line), `full`, `shutdown`, `too_slow` (10,000 notices were waiting) or `replaced` (it was the oldest of a probe's or a worker's nine connections). Keep reading, even as a probe: a connection whose output is stuck is cut off with no `bye` after a minute, or a second after it's replaced. A worker's waiting notices come before their `bye`. Nothing is sent once a connection has ended, so reconnect, and subscribe and follow again. You're then told how the pond stands, and an earlier warning still awaits its all-clear.
+An `error` is `bad_command`, `bad_oxygen`, `bad_level`, `bad_lead_time`, `bad_aerator`, `bad_minutes`, `no_such_pond` or `no_call`. It's the first of those that applies, and changes nothing. A `bye` is `sign_in_first`, `bad_token`, `try_later`, `line_too_long`, `idle` (a probe sent nothing for an hour, or a client took a minute to start signing in, or over one line), `full`, `shutdown`, `too_slow` (10,000 notices were waiting) or `replaced` (see below). Keep reading, even as a probe: a connection whose output is stuck is cut off with no `bye` after a minute, or a second after it's replaced. A worker's waiting notices come before their `bye`. Nothing is sent once a connection has ended, so reconnect, and subscribe and follow again. You're then told how the pond stands, and an earlier warning still awaits its all-clear.
+
+A probe's or a worker's ninth connection replaces whichever of the other eight has gone longest without sending a whole line. Signing in counts as a line, and so does one that's refused. A tie goes to the oldest. So a connection that only listens can still be replaced, however healthy it is: keep sending `ping`.
 
 A probe's pace isn't limited, since every low reading has to be forwarded. So a probe that sends thousands of readings at once, from a pond that isn't `clear`, holds up other ponds' warnings on a slow phone. Once 10,000 notices are waiting, that phone is dropped as `too_slow`, and misses any warning until it subscribes again.
 
@@ -168,6 +170,7 @@ The proofs mostly cover what happens inside the broker. They begin when it's han
 - A check covers every pond.
 - A reading, aerator report, `subscribe` or `unsubscribe` changes only the pond that it names. Once it reaches the broker, it's refused only if there's no such pond. Unsubscribing ends just that one subscription, and that worker's lost ones there.
 - Every subscription that isn't lost has a connection. Ending a connection disconnects all of its subscriptions and nobody else's. Signing in never costs another probe or worker a connection.
+- Each whole line that's read from a connection is noted, even if it's refused. A connection is never replaced while another of the same probe's or worker's has gone longer without one, or as long and is older.
 - Until a shutdown begins, each line that's read from a probe and parses as a reading is published, and only under the pond's name that its token was verified as. Answering a probe's line publishes nothing else, and nothing is published in a shutdown.
 - When a worker's `subscribe`, `unsubscribe`, `aerator`, `going`, `arrived`, `leaving` or `quiet` is carried out, the broker is given the values that were parsed.
 - A worker's connection collects lines, subscribes, unsubscribes, follows, goes quiet and reports trips only as itself, and never as another connection.
@@ -184,6 +187,6 @@ The proofs trust Stet's libraries to commit each change and to verify tokens. A 
 - That the check runs every second, and that each reading and command is given the right time.
 - Waking a worker's connection and writing its lines to the socket, including past a worker who has stopped reading or is sending bad input. What each connection receives is compared with a plain model as workers come and go.
 - That cover lines are sent in order, so that the last one a follower reads is the newest. Also that a follower who keeps up gets each just once, and that a flood of them neither piles up ahead of a warning nor gets a follower cut off. That includes working out a connection's room, and that ponds take turns. On real sockets, a follower who reads 2 KB a second gets her warning within 15 seconds, after 8,000 trips at 500 ponds.
-- That the broker is told when a connection ends. Also that a ninth connection replaces the oldest, which is then closed, so that one token can't use up the broker's connections.
+- That the broker is told when a connection ends. Also that it's a ninth connection that replaces another, which is then closed, so that one token can't use up the broker's connections.
 - That the claims mean what the spec does. A pond and the cover lines are each compared with a separate plain model over random nights. So is what a quiet worker gets, beside a second broker that has the same night with nobody quiet.
 - Size. The built program is run with 500 ponds and 400 workers who subscribe to them all and go quiet. When every pond goes low together, the 200,000 notices arrive in about half a second. They then all follow every pond, and one goes to each.

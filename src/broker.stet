@@ -455,11 +455,17 @@ fn Broker.check_pond(edit self, edit tx: Tx, pond_name: Str, now: MonotonicTime)
 }
 
 // A phone or a probe that loses its signal leaves a dead session behind. So a client that has too
-// many loses the oldest, and is never refused the new one.
-pub fn Broker.open_session(edit self, edit tx: Tx, client: Client) -> SessionId {
+// many loses the one that has gone longest without a line, and is never refused the new one.
+pub fn Broker.open_session(
+  edit self,
+  edit tx: Tx,
+  client: Client,
+  now: MonotonicTime,
+) -> SessionId {
   claim not (old @sessions).has(result)
   claim @sessions.get(result) is some(added)
     and added.client == client
+    and added.last_heard == now
     and added.waiting.is_empty()
     and added.dismissal is none
   claim @repeat_filter.quiet_time(result) == 0s and identical(@repeat_filter, old @repeat_filter)
@@ -475,22 +481,63 @@ pub fn Broker.open_session(edit self, edit tx: Tx, client: Client) -> SessionId 
     }
   }
 
+  // No session is replaced while another of the client's has gone longer without a line, or as long
+  // and is older.
+  claim every id: SessionId {
+    every other: SessionId {
+      if (old @sessions).get(id) is some(earlier)
+          and @sessions.get(id)?.dismissal != earlier.dismissal
+          and (old @sessions).get(other) is some(rival)
+          and rival.client == client
+          and rival.dismissal is none {
+        earlier.last_heard < rival.last_heard
+          or (earlier.last_heard == rival.last_heard and id <= other)
+      }
+    }
+  }
+
   open =
     @sessions.keys_where((_, session) => session.client == client and session.dismissal is none)
   prove every id in open {
     @sessions.get(id) is some(session) and session.client == client
   }
 
-  if open.size >= max_sessions_per_client and open.min() is some(oldest) {
-    @sessions.at_to_edit(oldest).dismiss(:replaced)
-    tx.wake_all(mail_signal(oldest))
-    tx.wake_all(session_replaced.derive(Int(oldest)))
+  prove every id: SessionId {
+    if @sessions.get(id) is some(session)
+        and session.client == client
+        and session.dismissal is none {
+      open.has(id)
+    }
+  }
+
+  if open.size >= max_sessions_per_client
+      and open.min_by(id => (@sessions.at(id).last_heard, id)) is some(stalest) {
+    prove every id in open {
+      (@sessions.at(stalest).last_heard, stalest) <= (@sessions.at(id).last_heard, id)
+    }
+
+    @sessions.at_to_edit(stalest).dismiss(:replaced)
+    tx.wake_all(mail_signal(stalest))
+    tx.wake_all(session_replaced.derive(Int(stalest)))
   }
 
   id = @next_session
   @next_session += 1
-  @sessions.put(id, Session(client))
+  @sessions.put(id, Session(client, now))
   id
+}
+
+pub fn Broker.note_line(edit self, id: SessionId, now: MonotonicTime) {
+  claim (old @sessions).get(id) is some(earlier)
+    and @sessions.get(id) is some(later)
+    and later.was_heard(earlier, now)
+  claim every other: SessionId {
+    other == id or identical(@sessions.get(other), (old @sessions).get(other))
+  }
+
+  claim identical(self, Broker { ..old self, sessions: @sessions })
+
+  @sessions.at_to_edit(id).note_line(now)
 }
 
 // Returns false if the task is canceled first.

@@ -7,7 +7,7 @@ with Shared = new(pond_names, ["ann", "bob"], 5m)
 fn subscribe_everywhere(worker: Str) -> SessionId {
   now = Clock.monotonic()
   shared_state.change(Shared, (broker, tx) => {
-    id = broker.open_session(edit tx, :worker(worker))
+    id = broker.open_session(edit tx, :worker(worker), now)
     for name in pond_names { broker.subscribe(edit tx, name, id, 3, 20m, now) }
     broker.follow(none, id, now)
     broker.set_quiet(id, 5m)
@@ -34,8 +34,19 @@ test "closing a session leaves only its lost subscriptions behind, and leaves th
 test "each session past the eighth replaces another, though the replaced ones haven't closed yet" {
   var broker = Broker {}, tx = Tx.for_test()
   var ids = List<SessionId>()
-  for _ in 0..11 { ids.push(broker.open_session(edit tx, :worker("ann"))) }
+  now = Clock.monotonic()
+  for _ in 0..11 { ids.push(broker.open_session(edit tx, :worker("ann"), now)) }
   expect ids.filter(id => broker.take_mail(id).dismissal == :replaced) == ids[..3]
+}
+
+test "of the sessions that have been silent equally long, the oldest is replaced" {
+  var broker = Broker {}, tx = Tx.for_test()
+  now = Clock.monotonic()
+  ids = List.filled_by(8, _ => broker.open_session(edit tx, :probe("north"), now))
+  for id in reverse ids { broker.note_line(id, now + 1s) }
+  broker.note_line(ids[0], now + 1s + 1us)
+  _ = broker.open_session(edit tx, :probe("north"), now + 2s)
+  expect ids.filter(id => broker.take_mail(id).dismissal == :replaced) == [ids[1]]
 }
 
 // What the plain model below knows of a connection. It's written from the ticket's words.
@@ -74,7 +85,9 @@ fn Twins.change(edit self, action: fn(edit Broker, edit Tx)) {
 
 fn Twins.connect(edit self, worker: Str, now: MonotonicTime) -> Phone {
   id = @brokers[0].next_session
-  @change((broker, tx) => broker.follow(none, broker.open_session(edit tx, :worker(worker)), now))
+  @change(
+    (broker, tx) => broker.follow(none, broker.open_session(edit tx, :worker(worker), now), now)
+  )
   Phone { id }
 }
 

@@ -544,7 +544,7 @@ test "a worker who stops reading delays nobody, and gets no gaps before being di
   })
 }
 
-test "a probe's ninth connection replaces its oldest" {
+test "a probe's ninth connection replaces its oldest, if none has spoken since" {
   with_server(() => {
     connect_probe("north")
     for i in 1..=9 {
@@ -556,7 +556,7 @@ test "a probe's ninth connection replaces its oldest" {
   })
 }
 
-test "a worker's ninth connection replaces their oldest" {
+test "a worker's ninth connection replaces their oldest, if none has spoken since" {
   with_server(() => {
     connect_worker("bob")
     for i in 1..=9 {
@@ -638,7 +638,10 @@ test "one token holds eight connections at most, however it left the older ones"
       match Neglect.all[rng.below(Neglect.all.size)] {
         :silent => {}
         :partway_through_a_line => expect send("line-{i}", "pi") == ""
-        :not_reading => _ = write_bytes("line-{i}", "\n".repeat(8000), 0s)
+        :not_reading => {
+          _ = write_bytes("line-{i}", "\n".repeat(8000), 0s)
+          wait(100ms)  // Or the broker would still be reading these after the next sign-in.
+        }
       }
     }
 

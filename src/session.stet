@@ -21,6 +21,7 @@ pub data Pickup { mail: List<Mail>, dismissal: Dismissal? }
 
 pub type Session {
   pub readonly client: Client,
+  pub readonly last_heard: MonotonicTime,  // when it last sent a whole line, of any kind
   pub readonly dismissal: Dismissal? = none,
   outbox: Queue<Mail> = Queue(),
   pub readonly waiting: ProofOnly<List<Mail>> = proof_only([]),  // the outbox, as a list for claims
@@ -28,10 +29,11 @@ pub type Session {
   claim @outbox.size() == @waiting.size <= max_outbox_size
   claim every i: Int { @outbox.get(i) == @waiting.get(i) }
 
-pub fn Session.new(take client: Client) -> Session {
+pub fn Session.new(take client: Client, now: MonotonicTime) -> Session {
   claim result.client == client and result.waiting.is_empty() and result.dismissal is none
+  claim result.last_heard == now
 
-  Session { client }
+  Session { client, last_heard: now }
 }
 
 pub fn Session.visit_tables(edit self, edit visitor: Visitor) { @outbox.visit(edit visitor) }
@@ -41,6 +43,7 @@ pub fn Session.visit_tables(edit self, edit visitor: Visitor) { @outbox.visit(ed
 pub spec fn Session.was_sent(self, before: Session, mail: Mail) -> Bool {
   if before.dismissal is not none { return identical(self, before) }
   @client == before.client
+    and @last_heard == before.last_heard
     and if before.waiting.size < max_outbox_size {
       @waiting == before.waiting + [mail] and @dismissal is none
     } else {
@@ -76,6 +79,17 @@ pub fn Session.send(edit self, take mail: Mail) {
   } else {
     @dismissal = :too_slow
   }
+}
+
+// Whether this is `before`, except that it has just sent a line.
+pub spec fn Session.was_heard(self, before: Session, now: MonotonicTime) -> Bool {
+  identical(self, Session { ..before, last_heard: now })
+}
+
+pub fn Session.note_line(edit self, now: MonotonicTime) {
+  claim @was_heard(old self, now)
+
+  @last_heard = now
 }
 
 pub fn Session.dismiss(edit self, reason: Dismissal) {

@@ -3,7 +3,7 @@ fn mail_from(pond_name: Str) -> Mail {
 }
 
 test "an outbox holds 10,000 notices, and takes no more once it has overflowed" {
-  var session = Session(:worker("ann"))
+  var session = Session(:worker("ann"), Clock.monotonic())
   mail = List.filled_by(10_000, i => mail_from("pond-{i}"))
   for item in mail { session.send(item) }
   expect session.dismissal is none

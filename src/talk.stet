@@ -128,8 +128,14 @@ fn serve(edit connection: Connection, client: Client) {
     any Broker.open_session returned own { own == id }
   }
 
+  // Nor can it keep another from being replaced.
+  claim before Broker.note_line(id: id) {
+    any Broker.open_session returned own { own == id }
+  }
+
+  now = Clock.monotonic()
   session = OpenSession {
-    id: shared_state.change(Shared, (state, tx) => state.open_session(edit tx, client)),
+    id: shared_state.change(Shared, (state, tx) => state.open_session(edit tx, client, now)),
   }
 
   tasks.cancel_when(
@@ -151,12 +157,19 @@ fn read_line_or_mail(
   id: SessionId,
   has_other_news: concurrent nonblocking fn() -> Bool,
 ) -> List<u8>? {
+  claim after Connection.read_line_or returned some(_) { Broker.note_line called }
+
   connection.mark_idle()
-  connection.read_line_or(
+  line = try connection.read_line_or(
     max_line_size,
     mail_signal(id),
     () => shared_state.read(Shared, state => state.has_mail(id)) or has_other_news(),
   )
+
+  // This is a change of its own, since a refused command's is undone.
+  now = Clock.monotonic()
+  shared_state.change(Shared, (state, _) => state.note_line(id, now))
+  line
 }
 
 fn serve_probe(edit connection: Connection, id: SessionId, pond_name: Str) {
