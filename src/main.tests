@@ -1075,6 +1075,37 @@ test "a mistaken subscription stays lost until someone signs in as its worker an
   })
 }
 
+test "a typing slip that's put right doesn't end the warning, its call or a trip" {
+  with_server(() => {
+    var shift = Shift.begin("2.9", each_minute: "3.1", "waiting")
+    shift.act(1m + 10s, "bob", "going north 20", "coming eta=1200 by=bob")
+    _ = receive("ann")
+    for (elapsed, level, status) in [(1m + 20s, 30, "low"), (1m + 30s, 3, "easing")] {
+      shift.wait_until(elapsed)
+      expect starts_of_lines(send("ann", "subscribe north {level} 25\n"))
+        == ["ok", "{status} north oxygen=3.10"]
+    }
+
+    shift.expect_cover(12m, "watched")
+    expect starts_of_lines(receive("ann"))
+      == List<Text>.filled(10, "easing north oxygen=3.10") + ["clear north oxygen=3.10"]
+  })
+}
+
+test "lowering a level doesn't call off a warning, unless the worker unsubscribes first" {
+  with_server(() => {
+    night = Night.begin()
+    night.expect_reading(0m, "2.50", "low")
+    night.wait_until(30s)
+    (status, clear_at) = each(("easing", 11m), ("unsure", 3m))
+    if status == "unsure" { expect send("ann", "unsubscribe north\n") == "ok\n" }
+    expect starts_of_lines(send("ann", "subscribe north 2 25\n"))
+      == ["ok", "{status} north oxygen=2.50"]
+    night.expect_each_minute(1m, clear_at - 1m, "2.50", status)
+    night.expect_reading(clear_at, "2.50", "clear")
+  })
+}
+
 test "a worker who reconnects doesn't start the call's five minutes over" {
   with_server(() => {
     var shift = Shift.begin("2.9", each_minute: "2.9", "waiting")
