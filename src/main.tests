@@ -929,7 +929,6 @@ test "each phone gets just its own notices, in order, as workers come and go" (s
           added.was_low = interests.any(
             earlier => worker_of(earlier.phone) == worker_of(phone)
               and earlier.pond == pond
-              and earlier.level <= added.level
               and earlier.was_low
           )
           notice = added.notice(latest.get(pond))

@@ -203,10 +203,7 @@ fn Model.roam(edit self, edit real: Pond, edit rng: random.Rng, now: MonotonicTi
     }
     else => {
       warned = @workers.filter(
-        worker => worker.name == name
-          and worker.link is not :ended
-          and worker.level <= added.level
-          and worker.awaits_all_clear
+        worker => worker.name == name and worker.link is not :ended and worker.awaits_all_clear
       )
       if warned.min_by(worker => worker.good_readings.size) is some(least) {
         added.awaits_all_clear = true

@@ -261,10 +261,10 @@ pub fn Pond.subscribe(
     is_judged(@lost.get(other), (old self).lost_unless(worker, other), @outlook(now), false, now)
   }
 
-  // A worker's earlier warnings still count toward what they may be told, unless they lower their
-  // level. So the all-clear comes no sooner than it would have for any earlier subscription.
+  // A worker's earlier warnings still count toward what they may be told, however they change their
+  // terms. So the all-clear comes no sooner than it would have for any earlier subscription.
   claim every earlier: Subscription {
-    if (old self).holds(earlier) and earlier.worker == worker and earlier.level <= level {
+    if (old self).holds(earlier) and earlier.worker == worker {
       @subscriptions.get(session) is some(later) and later.waits_for(earlier, @outlook(now))
     }
   }
