@@ -11,7 +11,7 @@
 5. The trend is the median of the pairwise slopes, and no reading from before an aerator switched counts toward it. After a silence, it's the lower of that and the same median for just the readings since, once those span three minutes.
 6. I'm never given the all-clear while the pond is low, or due to be within my lead time.
 7. Nobody else's slow phone or bad input delays my warnings, and only a pond's own probe can publish its readings. The exception is a flood, since a probe's pace isn't limited: thousands of readings at once hold up other ponds' warnings on a slow phone, and past 10,000 waiting notices that phone is dropped as `too_slow` and misses what follows.
-8. After a warning, I'm never told `clear` until the pond has given ten minutes of good readings, with no warning or `unknown` among them. A new subscription inherits my warnings for the pond from all my subscriptions, lost or connected, except those with a higher level, and the least progress counts. So a warning is forgotten only if I unsubscribe or lower my level.
+8. After a warning, I'm never told `clear` until the pond has given ten minutes of good readings, with no warning or `unknown` among them. A new subscription inherits my warnings for the pond from all my subscriptions, lost or connected, whatever the levels, and the least progress counts. So unless I unsubscribe, my warning needs its ten good minutes, however I change my subscription.
 9. I'm never told `clear`, or left with it as my last word, while the pond has no trend.
 10. If a pond is low, falling or unknown for anyone, its call is five minutes old, and nobody is going or there, every follower is told `unanswered`.
 11. Losing my connection never ends my warning or my trip, or brings my all-clear sooner.

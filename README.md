@@ -86,7 +86,7 @@ A *silence* is a gap between readings that's longer than the silence limit. Afte
 
 After a warning, the all-clear needs ten minutes of good readings, which are those that bring you no warning. The ten minutes start at the first good reading. Another warning or an `unknown` starts them over at the next, and a switch doesn't. `clear` comes with the first good reading that's ten minutes or more after the start and leaves the pond with a fresh trend. A probe that stays wrong for ten minutes, such as one that's left out of the water, can still bring an all-clear.
 
-A new subscription inherits the worker's warnings for the pond from all their subscriptions, lost or connected, except those with a higher level. The least progress toward an all-clear counts.
+A new subscription inherits the worker's warnings for the pond from all their subscriptions, lost or connected, whatever the levels. The least progress toward an all-clear counts. So putting a level right doesn't call off a mistaken warning. To do that, send `unsubscribe POND` first, on each connection that has the warning, and then subscribe again.
 
 ### Quieting a phone
 A *routine repeat* is `falling` after `falling`, or `easing` after `easing`. After `quiet MINUTES`, one is left out if the connection's last notice for that pond was caused less than MINUTES ago. Each pond is timed separately. Nothing is saved up: the next repeat comes with a new reading, and has that reading's figures.
@@ -136,7 +136,7 @@ The proofs mostly cover what happens inside the broker. They begin when it's han
 - At the same level, nobody is under a warning unless everyone with a longer lead time is too. So a longer lead time never brings a later first warning.
 - Nobody's latest notice is `clear` while the pond has no trend, or after a silence until the readings since span three minutes. It's `unsure` exactly when the probe is live, there's no fresh trend, and no warning is due or awaits its all-clear.
 - No subscription is sent `clear` until each of its warnings has been followed by readings that span ten minutes, with no warning or `unknown` among them.
-- A new subscription starts no nearer its all-clear than any of that worker's others for the pond, lost or connected, except those with a higher level. It inherits from nobody else.
+- A new subscription starts no nearer its all-clear than any of that worker's others for the pond, lost or connected, whatever the levels. It inherits from nobody else.
 - After a warning, the all-clear comes exactly when there's a fresh trend, no warning is due, and the latest reading is ten minutes or more after the first good one since the last warning or `unknown`. A switch never turns a warning into an all-clear, and never starts the ten minutes over.
 - A notice other than `unknown` has the latest reading, its age, the trend and the time to that worker's own level.
 

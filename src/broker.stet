@@ -207,7 +207,7 @@ pub fn Broker.subscribe(
 
   claim if succeeds {
     worker = (old self).worker_id(session)
-    forerunner = (old @ponds).at(pond_name).forerunner(worker, level)
+    forerunner = (old @ponds).at(pond_name).forerunner(worker)
     added = Subscription(worker, level, lead_time, forerunner)
     @has_told(old self, session, pond_name, added, false, now) and every id: SessionId {
       id == session

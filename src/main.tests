@@ -405,7 +405,7 @@ test "a worker who subscribes, or comes back, is told how the pond stands" {
     wait(10s)
     expect subscribe("ann", "north 3 20") == "low north oxygen=2.00 age=10 trend=none crossing=0\n"
     expect send("ann", "subscribe north 1 20\n")
-      == "ok\nunsure north oxygen=2.00 age=10 trend=none crossing=none\n"
+      == "ok\neasing north oxygen=2.00 age=10 trend=none crossing=none\n"
   })
 }
 
@@ -1039,24 +1039,20 @@ test "a follower is told which ponds are watched, until they unfollow" {
   })
 }
 
-test "a lost subscription keeps its call open until the all-clear, or a lower level" {
+test "a lost subscription keeps its call open until the all-clear, even if she lowers her level" {
   with_server(() => {
     var shift = Shift.begin("2.9", each_minute: "8", "waiting")
     shift.wait_until(30s)
     close("ann")
     shift.wait_until(6m + 10s)
     expect receive("cat") == ""
-    match each("stays away", "comes back", "lowers her level") {
-      "stays away" => shift.expect_cover(11m, "unwatched")
-      "comes back" => {
-        expect subscribe("ann", "north 3 25").starts_with("easing north ")
+    match each<Str?>(none, "3", "2.5") {
+      none => shift.expect_cover(11m, "unwatched")
+      some(level) => {
+        expect subscribe("ann", "north {level} 25").starts_with("easing north ")
         shift.expect_cover(11m, "watched")
         expect starts_of_lines(receive("ann"))
           == List<Text>.filled(4, "easing north oxygen=8.00") + ["clear north oxygen=8.00"]
-      }
-      else => {
-        expect subscribe("ann", "north 2.5 25").starts_with("clear north ")
-        expect receive("cat") == "cover north watched\n"
       }
     }
   })

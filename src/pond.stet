@@ -243,7 +243,7 @@ pub fn Pond.subscribe(
   claim result.has(session)
   claim @subscriptions.get(session) is some(added)
     and added.follows(
-      Subscription(worker, level, lead_time, (old self).forerunner(worker, level)),
+      Subscription(worker, level, lead_time, (old self).forerunner(worker)),
       result.get(session),
       @outlook(now),
       false,
@@ -273,50 +273,48 @@ pub fn Pond.subscribe(
   claim @is_everyone_informed(now)
 
   outlook = @outlook(now)
-  @subscriptions[session] = Subscription(worker, level, lead_time, @forerunner(worker, level))
+  @subscriptions[session] = Subscription(worker, level, lead_time, @forerunner(worker))
   @lost.retain((_, subscription) => subscription.worker != worker)
   judge_lost(edit @lost, outlook, is_new_reading: false, now)
   notify(edit @subscriptions, outlook, is_new_reading: false, now)
 }
 
-// Of the subscriptions whose warnings a new one inherits, this is the furthest from its all-clear.
-pub fn Pond.forerunner(self, worker: WorkerId, level: Level) -> Subscription? {
-  claim if result is some(found) {
-    @holds(found) and found.worker == worker and found.level <= level
-  }
+// A worker's warnings outlast a subscription, or a phone that repeated or corrected its terms would
+// get an early all-clear. A new one inherits from this, the worker's furthest from its all-clear.
+pub fn Pond.forerunner(self, worker: WorkerId) -> Subscription? {
+  claim if result is some(found) { @holds(found) and found.worker == worker }
 
   claim every earlier: Subscription {
-    if @holds(earlier) and earlier.worker == worker and earlier.level <= level {
+    if @holds(earlier) and earlier.worker == worker {
       result is some(found) and not earlier.recovery.is_behind(found.recovery)
     }
   }
 
-  furthest_behind(@lost, worker, level, furthest_behind(@subscriptions, worker, level, none))
+  furthest_behind(@lost, worker, furthest_behind(@subscriptions, worker, none))
 }
 
 fn furthest_behind(
   subscriptions: Subscriptions,
   worker: WorkerId,
-  level: Level,
   so_far: Subscription?,
 ) -> Subscription? {
   claim result == so_far
     or (result is some(found)
-      and found.hands_down_to(worker, level)
+      and found.worker == worker
       and any _, earlier in subscriptions { earlier == found })
   claim if so_far is some(earlier) {
     result is some(found) and not earlier.recovery.is_behind(found.recovery)
   }
 
   claim every _, earlier in subscriptions {
-    if earlier.hands_down_to(worker, level) {
+    if earlier.worker == worker {
       result is some(found) and not earlier.recovery.is_behind(found.recovery)
     }
   }
 
   var furthest = so_far
   for _, earlier in subscriptions {
-    if not earlier.hands_down_to(worker, level) { continue }
+    if earlier.worker != worker { continue }
     if furthest is not some(found) or earlier.recovery.is_behind(found.recovery) {
       furthest = earlier
     }

@@ -215,7 +215,7 @@ test "silence doesn't end a warning" {
   expect told(pond.publish(9, at(6h)), ann) == :easing
 }
 
-test "a new subscription inherits the least progress of the worker's own, up to its level" {
+test "a new subscription inherits the least progress of the worker's own, whatever the levels" {
   var pond = Pond(5m)
   for i, level in [2, 3, 4] {
     _ = pond.subscribe(SessionId(10 + i), ann_id, Level.units(100 * level), 0m, at(0m))
@@ -228,9 +228,9 @@ test "a new subscription inherits the least progress of the worker's own, up to 
   }
 
   (worker, level, clear_at) = each(
-    (ann_id, Level(1.99), 4),
-    (ann_id, Level(2), 11),
-    (ann_id, Level(3.99), 12),
+    (ann_id, Level(1.99), 13),
+    (ann_id, Level(2), 13),
+    (ann_id, Level(3.99), 13),
     (ann_id, Level(4), 13),
     (bob_id, Level(4), 12),
     (WorkerId(3), Level(4), 4),

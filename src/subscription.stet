@@ -111,12 +111,6 @@ pub fn Subscription.new(
   }
 }
 
-// A worker's warnings outlast a subscription, or a phone that repeated its terms would get an early
-// all-clear. A worker who lowers their level has called off the warnings for the higher one.
-pub fn Subscription.hands_down_to(self, worker: WorkerId, level: Level) -> Bool {
-  @worker == worker and @level <= level
-}
-
 pub fn Subscription.is_alarmed(self) -> Bool { @last_told is some(status) and status.is_alarmed }
 
 // Whether an earlier warning still stands in the way of the all-clear.
