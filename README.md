@@ -54,7 +54,7 @@ Clients send lines of up to 512 bytes. Each is answered with `ok`, with `error R
 
 | Who | Sends | Meaning |
 |-|-|-|
-| probe | `oxygen 4.25` | A reading in mg/L, from -5 to 100. Places after the second are dropped. |
+| probe | `oxygen 4.25` | A reading in mg/L, from -5 to 100. Places after the second are dropped. One with an exponent, like `1e-05`, is refused. |
 | probe | `aerator 1 on` | An aerator, numbered from 0 to 999, is now `on` or `off`. |
 | worker | `subscribe north 3.5 25` | A pond, a level from 0.01 to 100 mg/L, and a lead time from 0 to 1440 whole minutes. It replaces the connection's earlier subscription to that pond, and the worker's lost ones. |
 | worker | `unsubscribe north` | Ends the connection's subscription to that pond, and the worker's lost ones. |
@@ -100,7 +100,7 @@ A subscription is *alarmed* while it's `low`, `falling`, `easing` or `unknown`, 
 
 A lost subscription never expires, since a timer can't tell a typing slip from a dying pond. So a mistaken one, such as a level of 30 for 3.0, keeps its call open. To end it, sign in with that worker's token and send `unsubscribe POND`.
 
-Any worker may answer a call, subscribed or not. They have one trip per pond, which `going` or `arrived` replaces, and both need an open call. A trip belongs to the worker and not the connection, and ends with the call.
+Any worker may answer a call, subscribed or not. They have one trip per pond, which `going` or `arrived` replaces, and both need an open call. A trip belongs to the worker and not the connection, and ends with the call. It counts however late it's due, so `going north 120` keeps a pond that's already low from being `unanswered` for 125 minutes.
 
 A pond's cover line is the first of these that applies:
 

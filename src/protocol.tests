@@ -4,8 +4,21 @@ expect parse_probe_command("oxygen 2.9999999999999999999999") == :oxygen(2.99)
 expect parse_probe_command("oxygen -0.03") == :oxygen(-0.03)
 
 test "a fault code isn't a reading" {
-  value =
-    each("-99", "-5.01", "100.01", "999", "nan", "inf", ".", "-", "5.", "5,2", "1.25e3", "1e1")
+  value = each(
+    "-99",
+    "-5.01",
+    "100.01",
+    "999",
+    "nan",
+    "inf",
+    ".",
+    "-",
+    "5.",
+    "5,2",
+    "1.25e3",
+    "1e1",
+    "1e-05",
+  )
   expect parse_probe_command("oxygen {value}") fails :bad_oxygen
 }
 
