@@ -170,7 +170,7 @@ The proofs mostly cover what happens inside the broker. They begin when it's han
 - A check covers every pond.
 - A reading, aerator report, `subscribe` or `unsubscribe` changes only the pond that it names. Once it reaches the broker, it's refused only if there's no such pond. Unsubscribing ends just that one subscription, and that worker's lost ones there.
 - Every subscription that isn't lost has a connection. Ending a connection disconnects all of its subscriptions and nobody else's. Signing in never costs another probe or worker a connection.
-- Each whole line that's read from a connection is noted, even if it's refused. A connection is never replaced while another of the same probe's or worker's has gone longer without one, or as long and is older.
+- A connection is never replaced while another of the same probe's or worker's, that isn't being ended already, has gone longer without a line, or as long and is older. Being sent notices doesn't count as a line. That every whole line does, and no part of one, is only tested.
 - Until a shutdown begins, each line that's read from a probe and parses as a reading is published, and only under the pond's name that its token was verified as. Answering a probe's line publishes nothing else, and nothing is published in a shutdown.
 - When a worker's `subscribe`, `unsubscribe`, `aerator`, `going`, `arrived`, `leaving` or `quiet` is carried out, the broker is given the values that were parsed.
 - A worker's connection collects lines, subscribes, unsubscribes, follows, goes quiet and reports trips only as itself, and never as another connection.

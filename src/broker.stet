@@ -476,6 +476,7 @@ pub fn Broker.open_session(
     match (old @sessions).get(id) {
       some(earlier) => @sessions.get(id) is some(later)
         and later.waiting == earlier.waiting
+        and later.last_heard == earlier.last_heard
         and (earlier.client == client or identical(later, earlier))
       none => id == result or not @sessions.has(id)
     }
@@ -624,6 +625,7 @@ pub fn Broker.take_mail(edit self, id: SessionId) -> Pickup {
     and @sessions.get(id) is some(later)
     and result.mail == earlier.waiting
     and later.waiting.is_empty()
+    and later.last_heard == earlier.last_heard
     and result.dismissal == later.dismissal == earlier.dismissal
   claim every other: SessionId {
     other == id or identical(@sessions.get(other), (old @sessions).get(other))

@@ -55,6 +55,7 @@ pub spec fn Session.was_sent(self, before: Session, mail: Mail) -> Bool {
 // outbox.
 pub spec fn Session.continues(self, before: Session) -> Bool {
   @client == before.client
+    and @last_heard == before.last_heard
     and before.waiting.is_prefix_of(@waiting)
     and (@dismissal == before.dismissal
       or (before.dismissal is none
