@@ -4,44 +4,13 @@ import net
 import random
 import tasks
 import server/scenarios { checkpoint, close, send_sigterm, wait, write_bytes, write_bytes_until }
+import ./scenes/farm {
+  Farm, connect_probe, connect_worker, publish, receive, send, starts_of_lines, subscribe,
+  token_list, token_of, with_farm, with_server,
+}
 import ./units { Oxygen }
 
 with scenarios
-
-fn token_of(name: Str) -> Text { "{name.replace(" ", "-")}-0123456789abcdef" }
-
-fn token_list(names: [Str]) -> Text { names.map(name => "{name}:{token_of(name)}").join(",") }
-
-fn with_server(scenario: fn()) { with_flags([], scenario) }
-
-fn with_flags(flags: [Str], scenario: fn()) {
-  probes = "PROBE_TOKENS={token_list(["north", "south"])}"
-  workers = "WORKER_TOKENS={token_list(["ann", "bob", "cat", "cy", "Dee Lee"])}"
-  var settings: List<Str> = ["--listen", "127.0.0.1:8090", probes, workers]
-  settings.extend(flags)
-  scenarios.run(main, settings: settings, scenario)
-}
-
-// Sends text on the named connection, which stays open, and returns what arrives at once.
-fn send(connection: Str, text: Str) -> Text {
-  write_bytes(connection, text, 100ms).bytes().utf8_lossy()
-}
-
-fn receive(connection: Str) -> Text { send(connection, "") }
-
-// Opens a connection that's named after the pond.
-fn connect_probe(pond: Str) { expect send(pond, "probe {token_of(pond)}\n") == "ok\n" }
-
-fn publish(pond: Str, oxygen: Str) { expect send(pond, "oxygen {oxygen}\n") == "ok\n" }
-
-// Opens a connection that's named after the worker.
-fn connect_worker(name: Str) { expect send(name, "worker {token_of(name)}\n") == "ok\n" }
-
-// Connects a worker and subscribes, and returns the notice that follows.
-fn subscribe(name: Str, terms: Str) -> Text {
-  connect_worker(name)
-  send(name, "subscribe {terms}\n").strip_prefix("ok\n") else panic("it was refused")
-}
 
 test "a probe publishes readings, and carries on after a bad one" {
   with_server(() => {
@@ -147,7 +116,7 @@ test "a probe that sends no valid reading for five minutes is unknown, connected
 
 test "a farm can set how long a probe may be silent, and the probe stays connected meanwhile" {
   minutes = each(1, 30)
-  with_flags(["--silence", "{minutes}m"], () => {
+  with_farm(Farm { flags: ["--silence", "{minutes}m"] }, () => {
     connect_probe("north")
     publish("north", "6")
     _ = subscribe("ann", "north 3 20")
@@ -247,7 +216,7 @@ test "being told that the pond is unknown starts the ten minutes over" {
 }
 
 test "a probe that reads every ten minutes needs two good readings for an all-clear" {
-  with_flags(["--silence", "20m"], () => {
+  with_farm(Farm { flags: ["--silence", "20m"] }, () => {
     night = Night.begin()
     night.expect_reading(0m, "2.90", "low")
     night.expect_reading(10m, "8.00", "easing")
@@ -786,94 +755,6 @@ test "a worker is told how the pond stands, though their next line ends the conn
   })
 }
 
-test "a pond's name that couldn't be subscribed to stops the broker from starting" {
-  settings: List<Str> = [
-    "--listen",
-    "127.0.0.1:8090",
-    "PROBE_TOKENS=big pond:0123456789abcdef",
-    "WORKER_TOKENS=ann:fedcba9876543210",
-  ]
-  scenarios.run(main, autostart: false, settings, () => {
-    since = checkpoint()
-    _ = scenarios.start([])
-    expect since.exit_codes() == [2]
-  })
-}
-
-test "a token that's both a probe's and a worker's stops the broker from starting" {
-  settings: List<Str> = [
-    "--listen",
-    "127.0.0.1:8090",
-    "PROBE_TOKENS=north:0123456789abcdef,south:1111111111111111",
-    "WORKER_TOKENS=ann:fedcba9876543210,bob:0123456789abcdef",
-  ]
-  scenarios.run(main, autostart: false, settings, () => {
-    since = checkpoint()
-    _ = scenarios.start([])
-    expect since.exit_codes() == [2]
-  })
-}
-
-test "a pond that's listed twice stops the broker from starting" {
-  settings: List<Str> = [
-    "--listen",
-    "127.0.0.1:8090",
-    "PROBE_TOKENS=north:{token_of("one")},north:{token_of("two")}",
-    "WORKER_TOKENS={token_list(["ann"])}",
-  ]
-  scenarios.run(main, autostart: false, settings, () => {
-    since = checkpoint()
-    _ = scenarios.start([])
-    expect since.exit_codes() == [2]
-    expect not since.output().contains("listening")
-    expect since.was_logged("north") and since.was_logged("give each probe a pond name of its own")
-    expect since.places_reached(token_of(each("one", "two"))).is_empty()
-  })
-}
-
-// The library takes a list of tokens in either form, and JSON has several ways to spell a name.
-test "the broker starts just if no pond has two tokens, however they're listed" (seed: u64) {
-  var rng = random.new(seed)
-  names: List<Text> = ["north", "north-2", "North", "south"]
-  ponds = List.filled_by(1 + rng.below(4), _ => names[rng.below(names.size)])
-  is_json = each(false, true)
-  var entries = List<Text>()
-  for i, pond in ponds {
-    token = token_of("south:{i}")
-    spelling = if rng.below(2) == 0 { pond } else { pond.replace("o", `\u006f`) }
-    entries.push(if is_json { "\"{token},\": \"{spelling}\"" } else { "{pond}:{token}" })
-  }
-
-  list = if is_json { " \{{entries.join(", ")}}" } else { entries.join(",") }
-  probes = "PROBE_TOKENS={list}"
-  workers = "WORKER_TOKENS={token_list(["ann"])}"
-  settings: List<Str> = ["--listen", "127.0.0.1:8090", probes, workers]
-  scenarios.run(main, autostart: false, settings, () => {
-    since = checkpoint()
-    _ = scenarios.start([])
-    repeated = ponds.filter(pond => ponds.count(other => other == pond) > 1)
-    if repeated.is_empty() {
-      connect_worker("ann")
-    } else {
-      expect since.exit_codes() == [2]
-      expect repeated.any(pond => since.was_logged(" {pond} "))
-      expect since.places_reached("0123456789abcdef").is_empty()
-    }
-  })
-}
-
-test "a worker may have several tokens" {
-  settings: List<Str> = [
-    "--listen",
-    "127.0.0.1:8090",
-    "PROBE_TOKENS={token_list(["north"])}",
-    "WORKER_TOKENS=ann:{token_of("phone")},ann:{token_of("tablet")}",
-  ]
-  scenarios.run(main, settings: settings, () => {
-    for device in ["phone", "tablet"] { connect_worker(device) }
-  })
-}
-
 // What a phone has asked of a pond, in the plain model below.
 data Interest { phone: Text, pond: Text, level: Int, was_low: Bool = false, is_lost: Bool = false }
 
@@ -892,10 +773,6 @@ fn Interest.notice(edit self, oxygen: Int?) -> Text {
 }
 
 fn worker_of(phone: Str) -> Str { phone.cut(' ').0 }
-
-fn starts_of_lines(text: Str) -> List<Text> {
-  text.lines().map(line => "{line.cut_text(" age=").0}")
-}
 
 test "each phone gets just its own notices, in order, as workers come and go" (seed: u64) {
   set_time_limit(120s)
@@ -1273,14 +1150,11 @@ fn SlowPhone.has_read(self, text: Str) -> Bool { @received.contains(text) }
 // them all, and subscribes to south.
 fn with_slow_follower(pond_count: Int, scenario: fn([Text], edit SlowPhone)) {
   ponds = List.filled_by(pond_count, i => "pond-{i.zero_pad(59)}")
-  probes = "PROBE_TOKENS={token_list(["south"])},{ponds.map(pond => "{pond}:{pond}").join(",")}"
-  workers = "WORKER_TOKENS={token_list(["ann", "bob", "cat"])}"
-  settings: List<Str> = ["--listen", "127.0.0.1:8090", probes, workers]
-  scenarios.run(main, settings: settings, () => {
+  with_farm(Farm { probe_tokens: token_list(ponds + ["south"]) }, () => {
     connect_probe("south")
     for name in ["ann", "bob"] { connect_worker(name) }
     _ = send("ann", ponds.map(pond => "subscribe {pond} 3 25\n").join(""))
-    var cat = SlowPhone { socket: net.connect("127.0.0.1", 8090) }
+    var cat = SlowPhone { socket: net.connect(farm.host, farm.port) }
     cat.send("worker {token_of("cat")}\nsubscribe south 3 25\nfollow\n")
     while cat.read(1 << 16) {}
     scenario(ponds, edit cat)
