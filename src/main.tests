@@ -4,11 +4,11 @@ import net
 import random
 import tasks
 import server/scenarios { checkpoint, close, send_sigterm, wait, write_bytes, write_bytes_until }
+import ./units { Oxygen }
 import ./scenes/farm {
   Farm, connect_probe, connect_worker, publish, receive, send, starts_of_lines, subscribe,
   token_list, token_of, with_farm, with_server,
 }
-import ./units { Oxygen }
 
 with scenarios
 
@@ -169,91 +169,6 @@ fn Night.expect_reading(self, elapsed: Duration, oxygen: Str, status: Str) {
   expect starts_of_lines(@report(elapsed, "oxygen {oxygen}")) == ["{status} north oxygen={oxygen}"]
 }
 
-test "the all-clear comes after ten minutes of good readings, which a switch doesn't start over" {
-  with_server(() => {
-    night = Night.begin()
-    night.expect_reading(0m, "2.90", "low")
-    night.expect_each_minute(1m, 4m, "8.00", "easing")
-    if each(false, true) { expect night.report(4m + 30s, "aerator 1 on") == "" }
-    night.expect_each_minute(5m, 10m, "8.00", "easing")
-    night.expect_reading(11m, "8.00", "clear")
-    expect night.report(12m, "oxygen 8") == ""
-  })
-}
-
-test "after a late switch, the all-clear waits for the new trend" {
-  with_server(() => {
-    night = Night.begin()
-    night.expect_reading(0m, "2.90", "low")
-    night.expect_each_minute(1m, 9m, "8.00", "easing")
-    expect night.report(9m + 30s, "aerator 1 on") == ""
-    night.expect_each_minute(10m, 12m, "8.00", "easing")
-    night.expect_reading(13m, "8.00", "clear")
-  })
-}
-
-test "one high reading after a silence doesn't turn a warned worker back" {
-  with_server(() => {
-    night = Night.begin()
-    night.expect_reading(0m, "2.90", "low")
-    expect night.listen(4m + 59s) == ""
-    expect night.listen(5m + 2s) == "unknown north\n"
-    night.expect_each_minute(10m + 10s, 19m + 10s, "8.00", "easing")
-    night.expect_reading(20m + 10s, "8.00", "clear")
-  })
-}
-
-test "being told that the pond is unknown starts the ten minutes over" {
-  with_server(() => {
-    night = Night.begin()
-    night.expect_reading(0m, "2.90", "low")
-    night.expect_each_minute(1m, 5m, "8.00", "easing")
-    expect night.listen(9m + 59s) == ""
-    expect night.listen(10m + 2s) == "unknown north\n"
-    night.expect_each_minute(11m, 20m, "8.00", "easing")
-    night.expect_reading(21m, "8.00", "clear")
-  })
-}
-
-test "a probe that reads every ten minutes needs two good readings for an all-clear" {
-  with_farm(Farm { flags: ["--silence", "20m"] }, () => {
-    night = Night.begin()
-    night.expect_reading(0m, "2.90", "low")
-    night.expect_reading(10m, "8.00", "easing")
-    night.expect_reading(20m, "8.00", "clear")
-  })
-}
-
-test "subscribing again neither brings the all-clear early nor starts its ten minutes over" {
-  with_server(() => {
-    night = Night.begin()
-    night.expect_reading(0m, "2.90", "low")
-    night.expect_each_minute(1m, 4m, "8.00", "easing")
-    terms = each("3 25", "3 10", "3.5 25")
-    expect starts_of_lines(send("ann", "subscribe north {terms}\n"))
-      == ["ok", "easing north oxygen=8.00"]
-    night.expect_each_minute(5m, 10m, "8.00", "easing")
-    night.expect_reading(11m, "8.00", "clear")
-  })
-}
-
-test "losing a connection neither brings the all-clear early nor starts its ten minutes over" {
-  with_server(() => {
-    night = Night.begin()
-    night.expect_reading(0m, "2.90", "low")
-    close("ann")
-    for minute in 1..=6 {
-      night.wait_until(1m * minute)
-      publish("north", "8")
-    }
-
-    night.wait_until(6m + 10s)
-    expect starts_of_lines(subscribe("ann", "north 3 25")) == ["easing north oxygen=8.00"]
-    night.expect_each_minute(7m, 10m, "8.00", "easing")
-    night.expect_reading(11m, "8.00", "clear")
-  })
-}
-
 test "a pond is unsure until it has a trend, at first and after a switch" {
   with_server(() => {
     night = Night.begin()
@@ -343,25 +258,6 @@ test "the usual trend still warns after a silence, for as long as it's the lower
       expect night.report(36m + 70s * i, "oxygen 3.62")
         == "falling north oxygen=3.62 age=0 trend=-1.800 crossing=1240\n"
     }
-  })
-}
-
-test "a warned worker who reconnects just after a switch still awaits the all-clear" {
-  with_server(() => {
-    night = Night.begin()
-    for minute, oxygen in ["4.20", "4.15", "4.10"] {
-      night.expect_reading(1m * minute, oxygen, "unsure")
-    }
-
-    night.expect_reading(3m, "4.05", "falling")
-    expect night.report(3m + 10s, "aerator 1 off")
-      == "easing north oxygen=4.05 age=10 trend=none crossing=none\n"
-    if each(false, true) { close("ann") }
-    night.wait_until(3m + 20s)
-    expect send("new phone", "worker {token_of("ann")}\nsubscribe north 3 25\n")
-      == "ok\nok\neasing north oxygen=4.05 age=20 trend=none crossing=none\n"
-    expect subscribe("bob", "north 3 25")
-      == "unsure north oxygen=4.05 age=20 trend=none crossing=none\n"
   })
 }
 
@@ -961,20 +857,6 @@ test "a typing slip that's put right doesn't end the warning, its call or a trip
     shift.expect_cover(12m, "watched")
     expect starts_of_lines(receive("ann"))
       == List<Text>.filled(10, "easing north oxygen=3.10") + ["clear north oxygen=3.10"]
-  })
-}
-
-test "lowering a level doesn't call off a warning, unless the worker unsubscribes first" {
-  with_server(() => {
-    night = Night.begin()
-    night.expect_reading(0m, "2.50", "low")
-    night.wait_until(30s)
-    (status, clear_at) = each(("easing", 11m), ("unsure", 3m))
-    if status == "unsure" { expect send("ann", "unsubscribe north\n") == "ok\n" }
-    expect starts_of_lines(send("ann", "subscribe north 2 25\n"))
-      == ["ok", "{status} north oxygen=2.50"]
-    night.expect_each_minute(1m, clear_at - 1m, "2.50", status)
-    night.expect_reading(clear_at, "2.50", "clear")
   })
 }
 

@@ -2,8 +2,9 @@
 // network and clock, so a wait takes no time and a race can be repeated. Each other file in this
 // folder has the scenes for one topic, and the helpers that only it needs.
 //
-// Start the broker with `with_server`, or with `with_farm` for other settings. Then talk to it with
-// `send` and `receive`.
+// Start the broker with `with_server`, or with `with_farm` for other settings. Then:
+// - If only the order of the lines matters, or clients race, use `send` and `receive` below.
+// - If it matters just when a line is sent, use a `Night`, from night.tests.
 import server/scenarios { Checkpoint, checkpoint, write_bytes }
 import /src/main
 
