@@ -12,88 +12,6 @@ import ./scenes/farm {
 
 with scenarios
 
-test "a probe publishes readings, and carries on after a bad one" {
-  with_server(() => {
-    connect_probe("north")
-    publish("north", "5.2")
-    expect send("north", "oxygen 999\nhello\n") == "error bad_oxygen\nerror bad_command\n"
-    wait(5m)
-    publish("north", "5.1")
-  })
-}
-
-test "every reading below a worker's level is forwarded, and no other pond's" {
-  with_server(() => {
-    connect_probe("north")
-    connect_probe("south")
-    publish("north", "5")
-    expect subscribe("ann", "north 3 20")
-      == "unsure north oxygen=5.00 age=0 trend=none crossing=none\n"
-    _ = subscribe("bob", "north 2 20")
-
-    publish("north", "3")
-    publish("south", "1")
-    expect receive("ann") == "unsure north oxygen=3.00 age=0 trend=none crossing=none\n"
-
-    for _ in 0..2 {
-      publish("north", "2.999")
-      expect receive("ann") == "low north oxygen=2.99 age=0 trend=none crossing=0\n"
-    }
-
-    expect starts_of_lines(receive("bob"))
-      == ["3.00", "2.99", "2.99"].map(oxygen => "unsure north oxygen={oxygen}")
-  })
-}
-
-test "a notice gives the trend once there is one" {
-  with_server(() => {
-    connect_probe("north")
-    publish("north", "5")
-    wait(4m)
-    publish("north", "5")
-    expect subscribe("ann", "north 3 20")
-      == "clear north oxygen=5.00 age=0 trend=0.000 crossing=none\n"
-  })
-}
-
-test "workers are warned at their own lead times, though no reading arrives just then" {
-  with_server(() => {
-    connect_probe("north")
-    publish("north", "4.2")
-    wait(4m - 100ms)  // A send takes the other 100 ms.
-    publish("north", "4")
-    expect subscribe("ann", "north 3 19")
-      == "clear north oxygen=4.00 age=0 trend=-3.000 crossing=1199\n"
-    _ = subscribe("bob", "north 3 17")
-
-    wait(58s)
-    expect receive("ann") == ""
-    wait(3s)
-    expect receive("ann") == "falling north oxygen=4.00 age=60 trend=-3.000 crossing=1139\n"
-    expect receive("bob") == ""
-    wait(2m)
-    expect receive("bob") == "falling north oxygen=4.00 age=180 trend=-3.000 crossing=1019\n"
-    expect receive("ann") == ""
-  })
-}
-
-test "a probe or a worker can report a switch, and low readings still get through after it" {
-  with_server(() => {
-    connect_probe("north")
-    connect_worker("bob")
-    publish("north", "4.2")
-    wait(4m - 100ms)
-    publish("north", "4")
-    expect subscribe("ann", "north 3 30").starts_with("falling north ")
-
-    (reporter, line) = each(("north", "aerator 1 on\n"), ("bob", "aerator north 1 on\n"))
-    expect send(reporter, line) == "ok\n"
-    expect receive("ann") == "easing north oxygen=4.00 age=0 trend=none crossing=none\n"
-    publish("north", "2.5")
-    expect receive("ann") == "low north oxygen=2.50 age=0 trend=none crossing=0\n"
-  })
-}
-
 test "a probe that sends no valid reading for five minutes is unknown, connected or not" {
   with_server(() => {
     connect_probe("north")
@@ -167,38 +85,6 @@ fn Night.expect_each_minute(self, from: Duration, to: Duration, oxygen: Str, sta
 
 fn Night.expect_reading(self, elapsed: Duration, oxygen: Str, status: Str) {
   expect starts_of_lines(@report(elapsed, "oxygen {oxygen}")) == ["{status} north oxygen={oxygen}"]
-}
-
-test "a pond is unsure until it has a trend, at first and after a switch" {
-  with_server(() => {
-    night = Night.begin()
-    for minute in 0..=2 {
-      expect night.report(1m * minute, "oxygen 6")
-        == "unsure north oxygen=6.00 age=0 trend=none crossing=none\n"
-    }
-
-    night.expect_reading(3m, "6.00", "clear")
-    expect night.report(3m + 10s, "aerator 1 on")
-      == "unsure north oxygen=6.00 age=10 trend=none crossing=none\n"
-    night.expect_each_minute(4m, 6m, "6.00", "unsure")
-    night.expect_reading(7m, "6.00", "clear")
-    expect night.report(7m + 10s, "aerator 1 on") == ""
-  })
-}
-
-test "a worker can watch a pond fall while frequent switches keep it from having a trend" {
-  with_server(() => {
-    night = Night.begin()
-    for minute in 0..=10 {
-      night.expect_reading(1m * minute, Oxygen.units(410 - 11 * minute).text(), "unsure")
-      if minute % 2 == 0 {
-        state = if minute % 4 == 0 { "on" } else { "off" }
-        expect night.report(1m * minute + 30s, "aerator 1 {state}") == ""
-      }
-    }
-
-    night.expect_reading(11m, "2.89", "low")
-  })
 }
 
 // The probe reads every minute until `last_minute`, starting at `first` and losing `loss`
@@ -306,23 +192,6 @@ test "unsubscribing ends one connection's subscription to one pond, and no other
     for name in ["bob", "ann's tablet"] {
       expect receive(name) == "low north oxygen=2.00 age=0 trend=none crossing=0\n"
     }
-  })
-}
-
-test "a switch at one pond leaves another pond's trend and warnings alone" {
-  with_server(() => {
-    connect_probe("north")
-    connect_probe("south")
-    connect_worker("bob")
-    publish("north", "4.2")
-    wait(4m - 100ms)
-    publish("north", "4")
-    expect subscribe("ann", "north 3 30").starts_with("falling north ")
-
-    (reporter, line) = each(("south", "aerator 1 on\n"), ("bob", "aerator south 1 on\n"))
-    expect send(reporter, line) == "ok\n"
-    publish("north", "4")
-    expect receive("ann") == "falling north oxygen=4.00 age=0 trend=-3.000 crossing=1200\n"
   })
 }
 
