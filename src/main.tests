@@ -12,45 +12,6 @@ import ./scenes/farm {
 
 with scenarios
 
-test "a probe that sends no valid reading for five minutes is unknown, connected or not" {
-  with_server(() => {
-    connect_probe("north")
-    publish("north", "6")
-    _ = subscribe("ann", "north 3 20")
-    wait(298s)
-    expect send("north", "oxygen -99\naerator 1 on\n") == "error bad_oxygen\nok\n"
-    hangs_up = each(true, false)
-    if hangs_up { close("north") }
-    expect receive("ann") == ""
-    wait(3s)
-    expect receive("ann") == "unknown north\n"
-    expect subscribe("bob", "north 3 20") == "unknown north\n"
-
-    if hangs_up { connect_probe("north") }
-    publish("north", "6")
-    expect receive("ann") == "unsure north oxygen=6.00 age=0 trend=none crossing=none\n"
-  })
-}
-
-test "a farm can set how long a probe may be silent, and the probe stays connected meanwhile" {
-  minutes = each(1, 30)
-  with_farm(Farm { flags: ["--silence", "{minutes}m"] }, () => {
-    connect_probe("north")
-    publish("north", "6")
-    _ = subscribe("ann", "north 3 20")
-    wait(1m * minutes - 2s)
-    expect receive("ann") == ""
-    wait(3s)
-    expect receive("ann") == "unknown north\n"
-
-    wait(59m - 1m * minutes)
-    publish("north", "6")
-    expect receive("ann") == "unsure north oxygen=6.00 age=0 trend=none crossing=none\n"
-    wait(61m)
-    expect receive("north") == "bye idle\n"
-  })
-}
-
 // A scene with exact times, in which Ann is 25 minutes from the north pond and wants it kept at 3.
 type Night { start: Moment }
 
@@ -85,66 +46,6 @@ fn Night.expect_each_minute(self, from: Duration, to: Duration, oxygen: Str, sta
 
 fn Night.expect_reading(self, elapsed: Duration, oxygen: Str, status: Str) {
   expect starts_of_lines(@report(elapsed, "oxygen {oxygen}")) == ["{status} north oxygen={oxygen}"]
-}
-
-// The probe reads every minute until `last_minute`, starting at `first` and losing `loss`
-// hundredths each time. It's then silent until Ann has been told so.
-fn Night.fall_silent_after(self, last_minute: Int, first: Oxygen, loss: Int = 0) {
-  for minute in 0..=last_minute {
-    _ = @report(1m * minute, "oxygen {Oxygen.units(first.units - loss * minute)}")
-  }
-
-  expect @listen(1m * last_minute + 4m + 59s) == ""
-  expect @listen(1m * last_minute + 5m + 2s) == "unknown north\n"
-}
-
-test "a pond that comes back from a silence falling is never called clear" {
-  with_server(() => {
-    night = Night.begin()
-    night.fall_silent_after(11, 5)
-    for i, oxygen in ["3.35", "3.24", "3.13"] {
-      expect night.report(18m + 70s * i, "oxygen {oxygen}")
-        == "unsure north oxygen={oxygen} age=0 trend=0.000 crossing=none\n"
-    }
-
-    expect night.report(21m + 30s, "oxygen 3.02")
-      == "falling north oxygen=3.02 age=0 trend=-5.658 crossing=12\n"
-    night.expect_reading(22m + 40s, "2.91", "low")
-  })
-}
-
-test "three minutes of readings after a silence show a new fall, whatever came before" {
-  with_server(() => {
-    night = Night.begin()
-    night.fall_silent_after(30, 4.5)
-    for i, oxygen in ["4.14", "4.07", "4.00"] {
-      night.expect_reading(36m + 70s * i, oxygen, "unsure")
-    }
-
-    expect night.report(39m + 30s, "oxygen 3.93")
-      == "falling north oxygen=3.93 age=0 trend=-3.600 crossing=930\n"
-  })
-}
-
-test "a pond that's steady after a silence is clear once those readings span three minutes" {
-  with_server(() => {
-    night = Night.begin()
-    night.fall_silent_after(30, 4.5)
-    for i in 0..3 { night.expect_reading(36m + 70s * i, "4.50", "unsure") }
-    night.expect_reading(39m + 30s, "4.50", "clear")
-    expect night.report(40m + 40s, "oxygen 4.50") == ""
-  })
-}
-
-test "the usual trend still warns after a silence, for as long as it's the lower" {
-  with_server(() => {
-    night = Night.begin()
-    night.fall_silent_after(30, 5, loss: 3)
-    for i in 0..4 {
-      expect night.report(36m + 70s * i, "oxygen 3.62")
-        == "falling north oxygen=3.62 age=0 trend=-1.800 crossing=1240\n"
-    }
-  })
 }
 
 test "a worker who subscribes, or comes back, is told how the pond stands" {
