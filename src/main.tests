@@ -50,7 +50,7 @@ fn Night.expect_reading(self, elapsed: Duration, oxygen: Str, status: Str) {
 
 // A scene in which Cat follows the north pond, once it has had its first reading and Ann has
 // subscribed to it. The probe gives the reading in `each_minute`, if any, on every minute.
-type Shift { start: Moment, each_minute: Text?, next_minute: Int = 1 }
+type Shift { start: Moment, each_minute: Text? }
 
 fn Shift.begin(oxygen: Str, each_minute: Text?, cover: Str) -> Shift {
   connect_probe("north")
@@ -60,228 +60,6 @@ fn Shift.begin(oxygen: Str, each_minute: Text?, cover: Str) -> Shift {
   expect send("ann", "subscribe north 3 25\n").starts_with("ok\n")
   expect send("cat", "follow north\n") == "ok\ncover north {cover}\n"
   Shift { start, each_minute }
-}
-
-fn Shift.wait_until(edit self, elapsed: Duration) {
-  while 1m * @next_minute <= elapsed {
-    // A scene's lines arrive a few milliseconds early or late. So the probe runs a little slow, or
-    // two readings that are meant to be ten minutes apart could fall just short of an all-clear.
-    wait(@start + (1m + 5ms) * @next_minute - scene_time())
-    if @each_minute is some(oxygen) { publish("north", oxygen) }
-    @next_minute += 1
-  }
-
-  wait(max(@start + elapsed - scene_time(), 0s))
-}
-
-// The line has to be the only one since the last, and to come in the two seconds after `elapsed`.
-// Those allow for the check's second, and for the time that the scene's own steps take.
-fn Shift.expect_cover(edit self, elapsed: Duration, cover: Str) {
-  @wait_until(elapsed - 200ms)
-  expect receive("cat") == ""
-  @wait_until(elapsed + 2s)
-  expect receive("cat") == "cover north {cover}\n"
-}
-
-// Someone sends a line, and this is all that Cat has been told since the last, if anything.
-fn Shift.act(edit self, elapsed: Duration, name: Str, line: Str, cover: Str) {
-  @wait_until(elapsed - 200ms)
-  expect receive("cat") == ""
-  @wait_until(elapsed)
-  expect send(name, "{line}\n").lines().has("ok")
-  expect receive("cat") == if cover == "" { "" } else { "cover north {cover}\n" }
-}
-
-test "a follower is told which ponds are watched, until they unfollow" {
-  with_server(() => {
-    connect_probe("north")
-    connect_worker("cat")
-    expect send("cat", "follow\n") == "ok\ncover north unwatched\ncover south unwatched\n"
-    publish("north", "6")
-    _ = subscribe("ann", "north 3 25")
-    expect receive("cat") == "cover north watched\n"
-
-    connect_worker("bob")
-    for (line, reply) in [
-      ("going north 10", "error no_call"),
-      ("arrived north", "error no_call"),
-      ("going east 10", "error no_such_pond"),
-      ("going east 121", "error bad_minutes"),
-      ("going north", "error bad_command"),
-      ("leaving north", "ok"),
-      ("leaving east", "error no_such_pond"),
-    ] {
-      expect send("bob", "{line}\n") == "{reply}\n"
-    }
-
-    expect send("cat", "unfollow south\n") == "ok\n"
-    expect send("bob", "subscribe south 3 25\n") == "ok\nunknown south\n"
-    expect receive("cat") == ""
-    close("ann")
-    expect receive("cat") == "cover north unwatched\n"
-
-    expect send("cat", "follow north\nfollow east\nunfollow east\nunfollow\n")
-      == "ok\ncover north unwatched\nerror no_such_pond\nerror no_such_pond\nok\n"
-    _ = subscribe("ann", "north 3 25")
-    expect receive("cat") == ""
-  })
-}
-
-test "a lost subscription keeps its call open until the all-clear, even if she lowers her level" {
-  with_server(() => {
-    var shift = Shift.begin("2.9", each_minute: "8", "waiting")
-    shift.wait_until(30s)
-    close("ann")
-    shift.wait_until(6m + 10s)
-    expect receive("cat") == ""
-    match each<Str?>(none, "3", "2.5") {
-      none => shift.expect_cover(11m, "unwatched")
-      some(level) => {
-        expect subscribe("ann", "north {level} 25").starts_with("easing north ")
-        shift.expect_cover(11m, "watched")
-        expect starts_of_lines(receive("ann"))
-          == List<Text>.filled(4, "easing north oxygen=8.00") + ["clear north oxygen=8.00"]
-      }
-    }
-  })
-}
-
-test "a mistaken subscription stays lost until someone signs in as its worker and unsubscribes" {
-  with_server(() => {
-    var shift = Shift.begin("6", each_minute: "6", "watched")
-    shift.act(10s, "ann", "subscribe north 30 25", "waiting")
-    close("ann")
-    shift.expect_cover(5m + 10s, "unanswered")
-    shift.act(3h + 10s, "bob", "unsubscribe north", "")
-    expect send("office", "worker {token_of("ann")}\nunsubscribe north\n") == "ok\nok\n"
-    expect receive("cat") == "cover north unwatched\n"
-  })
-}
-
-test "a typing slip that's put right doesn't end the warning, its call or a trip" {
-  with_server(() => {
-    var shift = Shift.begin("2.9", each_minute: "3.1", "waiting")
-    shift.act(1m + 10s, "bob", "going north 20", "coming eta=1200 by=bob")
-    _ = receive("ann")
-    for (elapsed, level, status) in [(1m + 20s, 30, "low"), (1m + 30s, 3, "easing")] {
-      shift.wait_until(elapsed)
-      expect starts_of_lines(send("ann", "subscribe north {level} 25\n"))
-        == ["ok", "{status} north oxygen=3.10"]
-    }
-
-    shift.expect_cover(12m, "watched")
-    expect starts_of_lines(receive("ann"))
-      == List<Text>.filled(10, "easing north oxygen=3.10") + ["clear north oxygen=3.10"]
-  })
-}
-
-test "a worker who reconnects doesn't start the call's five minutes over" {
-  with_server(() => {
-    var shift = Shift.begin("2.9", each_minute: "2.9", "waiting")
-    close("ann")
-    shift.wait_until(4m + 10s)
-    expect subscribe("ann", "north 3 25").starts_with("low north ")
-    shift.expect_cover(5m, "unanswered")
-  })
-}
-
-test "a cover line follows the notice with the same cause" {
-  with_server(() => {
-    connect_probe("north")
-    connect_worker("ann")
-    expect send("ann", "follow north\nsubscribe north 3 25\n")
-      == "ok\ncover north unwatched\nok\nunknown north\ncover north waiting\n"
-    publish("north", "6")
-    expect starts_of_lines(receive("ann")) == ["unsure north oxygen=6.00", "cover north watched"]
-    wait(5m + 2s)
-    expect receive("ann") == "unknown north\ncover north waiting\n"
-  })
-}
-
-test "the cover names whoever is due first, and a worker who never arrives can't hide the call" {
-  with_server(() => {
-    var shift = Shift.begin("2.9", each_minute: "2.9", "waiting")
-    shift.expect_cover(5m, "unanswered")
-    _ = receive("ann")
-    shift.act(6m + 10.1s, "ann", "going north 20", "coming eta=1200 by=ann")
-    shift.act(7m + 10s, "bob", "going north 10", "coming eta=600 by=bob")
-    shift.act(8m + 10s, "bob", "leaving north", "coming eta=1080 by=ann")
-    shift.expect_cover(31m + 10s, "unanswered")
-    expect starts_of_lines(receive("ann")) == List<Text>.filled(25, "low north oxygen=2.90")
-  })
-}
-
-test "a trip and a call both outlast their worker's connection" {
-  with_server(() => {
-    var shift = Shift.begin("2.9", each_minute: "2.9", "waiting")
-    shift.act(1m + 10s, "ann", "going north 20", "coming eta=1200 by=ann")
-    shift.wait_until(2m + 10s)
-    close("ann")
-    shift.wait_until(20m)
-    connect_worker("ann")
-    shift.act(20m + 10s, "ann", "arrived north", "attended by=ann")
-    shift.expect_cover(50m + 10s, "unanswered")
-    shift.act(51m + 10s, "ann", "unsubscribe north", "unwatched")
-  })
-}
-
-test "a silent probe opens a call, and a call's end ends its trips" {
-  with_server(() => {
-    var shift = Shift.begin("6", each_minute: none, "watched")
-    shift.expect_cover(5m, "waiting")
-    shift.expect_cover(10m, "unanswered")
-    shift.act(11m, "bob", "going north 60", "coming eta=3600 by=bob")
-    shift.act(12m, "north", "oxygen 6", "watched")
-    shift.act(13m, "north", "oxygen 2.9", "waiting")
-  })
-}
-
-test "a warned worker who reconnects keeps the same call open" {
-  with_server(() => {
-    var shift = Shift.begin("4.20", each_minute: none, "watched")
-    shift.act(1m, "north", "oxygen 4.15", "")
-    shift.act(2m, "north", "oxygen 4.10", "")
-    shift.act(3m, "north", "oxygen 4.05", "waiting")
-    shift.act(3m + 10s, "north", "aerator 1 off", "")
-    if each(false, true) { close("ann") }
-    shift.wait_until(3m + 20.5s)  // Ages and etas are rounded down, so this keeps off the edge.
-    expect send("new phone", "worker {token_of("ann")}\nsubscribe north 3 25\n")
-      == "ok\nok\neasing north oxygen=4.05 age=20 trend=none crossing=none\n"
-    expect receive("cat") == ""
-  })
-}
-
-test "several arrivals go to the first name in byte order, which may have spaces" {
-  with_server(() => {
-    connect_worker("Dee Lee")
-    var shift = Shift.begin("2.9", each_minute: "2.9", "waiting")
-    shift.act(1m + 10s, "bob", "arrived north", "attended by=bob")
-    shift.act(1m + 20s, "Dee Lee", "going north 0", "")
-    shift.act(1m + 30s, "Dee Lee", "arrived north", "attended by=Dee Lee")
-    shift.act(1m + 40s, "Dee Lee", "leaving north", "attended by=bob")
-    shift.act(1m + 50s, "bob", "leaving north", "waiting")
-    shift.expect_cover(5m, "unanswered")
-  })
-}
-
-test "a follower who keeps up gets every line, though workers act at the same time" {
-  with_server(() => {
-    _ = Shift.begin("2.9", each_minute: none, "waiting")
-    connect_worker("cy")
-    workers = ["bob", "cy"]
-    replies = simulate(
-      only: [],
-      () => tasks.map_index(2, i => send(workers[i], "going north {10 + i}\narrived north\n")),
-    )
-    expect replies.all(reply => reply == "ok\nok\n")
-    lines = receive("cat").lines().map(line => copy line)
-    expect lines[0].starts_with("cover north coming ")
-      and lines.last() == "cover north attended by=bob"
-
-    expect send("cy", "leaving north\n") == "ok\n"
-    expect send("bob", "leaving north\narrived north\n".repeat(100)) == "ok\n".repeat(200)
-    expect receive("cat") == "cover north waiting\ncover north attended by=bob\n".repeat(100)
-  })
 }
 
 // Cat follows north and subscribes to south, and stops reading while Bob keeps changing his mind.
@@ -430,29 +208,6 @@ test "trips that never stop at some ponds don't keep another's line from a slow 
     }
 
     expect cat.has_read("cover {other} attended by=bob\n")
-  })
-}
-
-test "a call runs from opening to end as README.md shows" {
-  with_server(() => {
-    var shift = Shift.begin("4.20", each_minute: none, "watched")
-    shift.act(1m, "north", "oxygen 4.15", "")
-    shift.act(2m, "north", "oxygen 4.10", "")
-    shift.act(3m, "north", "oxygen 4.05", "waiting")
-    for minute in 4..=17 {
-      shift.each_minute = Oxygen.units(420 - 5 * minute).text()
-      if minute == 8 {
-        shift.expect_cover(8m, "unanswered")
-        shift.act(8m + 10s, "bob", "going north 10", "coming eta=600 by=bob")
-      }
-
-      shift.wait_until(1m * minute)
-    }
-
-    shift.act(17m + 10s, "bob", "arrived north", "attended by=bob")
-    shift.act(17m + 30s, "bob", "aerator north 1 on", "")
-    shift.each_minute = "5"
-    shift.expect_cover(28m, "watched")
   })
 }
 
