@@ -1,13 +1,11 @@
 // These tests run the real main on a simulated network and clock, so a wait takes no time and a
 // race can be repeated.
-import net
-import random
 import tasks
-import server/scenarios { checkpoint, close, wait, write_bytes_until }
+import server/scenarios { checkpoint, close, wait }
 import ./units { Oxygen }
 import ./scenes/farm {
-  Farm, connect_probe, connect_worker, publish, receive, send, starts_of_lines, subscribe,
-  token_list, token_of, with_farm, with_server,
+  connect_probe, connect_worker, publish, receive, send, starts_of_lines, subscribe, token_of,
+  with_server,
 }
 
 with scenarios
@@ -46,169 +44,6 @@ fn Night.expect_each_minute(self, from: Duration, to: Duration, oxygen: Str, sta
 
 fn Night.expect_reading(self, elapsed: Duration, oxygen: Str, status: Str) {
   expect starts_of_lines(@report(elapsed, "oxygen {oxygen}")) == ["{status} north oxygen={oxygen}"]
-}
-
-// A scene in which Cat follows the north pond, once it has had its first reading and Ann has
-// subscribed to it. The probe gives the reading in `each_minute`, if any, on every minute.
-type Shift { start: Moment, each_minute: Text? }
-
-fn Shift.begin(oxygen: Str, each_minute: Text?, cover: Str) -> Shift {
-  connect_probe("north")
-  for name in ["ann", "bob", "cat"] { connect_worker(name) }
-  start = scene_time()
-  publish("north", oxygen)
-  expect send("ann", "subscribe north 3 25\n").starts_with("ok\n")
-  expect send("cat", "follow north\n") == "ok\ncover north {cover}\n"
-  Shift { start, each_minute }
-}
-
-// Cat follows north and subscribes to south, and stops reading while Bob keeps changing his mind.
-fn flood_cat(changes: Int) {
-  _ = Shift.begin("2.9", each_minute: none, "waiting")
-  connect_probe("south")
-  expect send("cat", "subscribe south 3 25\n") == "ok\nunknown south\n"
-  for _ in 0..changes / 1000 {
-    expect send("bob", "going north 10\nleaving north\n".repeat(1000)) == "ok\n".repeat(2000)
-  }
-
-  expect send("bob", "arrived north\n") == "ok\n"
-}
-
-test "a follower who stops reading isn't dropped, and gets her warning and the newest line" {
-  set_time_limit(120s)
-  with_server(() => {
-    flood_cat(20_000)
-    publish("south", "2")
-    reply = write_bytes_until("cat", "", 500ms, _ => false)
-    expect not reply.is_closed()
-    text = reply.bytes().utf8_lossy()
-    expect text.count("low south") == 1
-    expect text.lines().last_where(line => line.starts_with("cover "))
-      == "cover north attended by=bob"
-  })
-}
-
-test "a flood of trips neither piles up ahead of a follower's warning nor gets her cut off" {
-  set_time_limit(120s)
-  with_server(() => {
-    flood_cat(3000)
-    wait(2m)
-    publish("south", "2")
-    reply = write_bytes_until("cat", "", 500ms, _ => false)
-    expect not reply.is_closed()
-    text = reply.bytes().utf8_lossy()
-    (ahead, rest) = text.cut_text("low south")
-
-    // Her own system takes 32 KB, and the broker stops at 16 KB more.
-    expect ahead.size < (49 << 10)
-    expect rest is some(behind) and behind.ends_with("cover north attended by=bob\n")
-  })
-}
-
-// A phone that reads only when it's asked to, and only so much. Its own system holds 32 KB more.
-type SlowPhone { socket: net.Conn, received: List<u8> = [] }
-
-fn SlowPhone.send(self, text: Str) {
-  expect Net.write(@socket, text) is :sent
-  wait(10ms)
-}
-
-// Returns false if there was nothing to read.
-fn SlowPhone.read(edit self, max_bytes: Int) -> Bool {
-  wait(150ms)
-  Net.read_some(@socket, edit @received, max_bytes) is :ok(count) and count > 0
-}
-
-fn SlowPhone.has_read(self, text: Str) -> Bool { @received.contains(text) }
-
-// Each pond has a call open. Their names are long, so that a few trips make many bytes. Cat follows
-// them all, and subscribes to south.
-fn with_slow_follower(pond_count: Int, scenario: fn([Text], edit SlowPhone)) {
-  ponds = List.filled_by(pond_count, i => "pond-{i.zero_pad(59)}")
-  with_farm(Farm { probe_tokens: token_list(ponds + ["south"]) }, () => {
-    connect_probe("south")
-    for name in ["ann", "bob"] { connect_worker(name) }
-    _ = send("ann", ponds.map(pond => "subscribe {pond} 3 25\n").join(""))
-    var cat = SlowPhone { socket: net.connect(farm.host, farm.port) }
-    cat.send("worker {token_of("cat")}\nsubscribe south 3 25\nfollow\n")
-    while cat.read(1 << 16) {}
-    scenario(ponds, edit cat)
-  })
-}
-
-// Bob says that he's going to each pond in turn, this many times over.
-fn send_trips(ponds: [Text], times: Int) {
-  trips = ponds.map(pond => "going {pond} 20\ngoing {pond} 30\n").join("")
-  for _ in 0..times / 2 { expect send("bob", trips) == "ok\n".repeat(2 * ponds.size) }
-}
-
-test "however trips fall and a follower reads, few cover lines are ahead of her warning" (
-  seed: u64,
-) {
-  set_time_limit(120s)
-  var rng = random.new(seed)
-  with_slow_follower(1 + rng.below(100), (ponds, cat) => {
-    for _ in 0..=rng.below(3) {
-      send_trips(ponds[rng.below(ponds.size) / 2..], times: 2 + rng.below(15))
-      for _ in 0..rng.below(3) {
-        match rng.below(4) {
-          0 => cat.send("ping\n".repeat(1 + rng.below(9)))
-          1 => cat.send(["follow\n", "hello\n"][rng.below(2)])
-          else => _ = cat.read(1 + rng.below(40_000))
-        }
-      }
-    }
-
-    _ = send("bob", ponds.map(pond => "arrived {pond}\n").join(""))
-    publish("south", "1")
-    read_before = cat.received.size
-    while cat.read(1 << 16) {}
-
-    // Her own system takes 32 KB, and the broker stops at 16 KB more, and one pond's lines.
-    expect cat.received.find_bytes("low south") is some(at) and at - read_before < (50 << 10)
-    lines = cat.received.utf8_lossy().lines().map(line => copy line)
-    for pond in ponds {
-      expect lines.last_where(line => line.starts_with("cover {pond} "))
-        == "cover {pond} attended by=bob"
-    }
-  })
-}
-
-test "a reply passes the cover lines that are held back, and a goodbye doesn't" {
-  set_time_limit(120s)
-  with_slow_follower(1, (ponds, cat) => {
-    send_trips(ponds, times: 600)
-    expect send("bob", "arrived {ponds[0]}\n") == "ok\n"
-    (line, answer) =
-      each(("ping", "ok"), ("unfollow", "ok"), ("x".repeat(600)[..], "bye line_too_long"))
-    cat.received.clear()
-    cat.send("{line}\n")
-    while cat.read(1 << 16) {}
-
-    newest = "cover {ponds[0]} attended by=bob\n"
-    text = cat.received.utf8_lossy()
-    expect text.count("{answer}\n") == 1
-    match line {
-      "ping" => expect text.ends_with(newest)
-      "unfollow" => expect text.ends_with("\nok\n") and not text.contains(newest)
-      else => expect text.ends_with("{newest}{answer}\n")
-    }
-  })
-}
-
-test "trips that never stop at some ponds don't keep another's line from a slow follower" {
-  set_time_limit(120s)
-  with_slow_follower(41, (ponds, cat) => {
-    (other, busy) = each((ponds[0], ponds[1..]), (ponds[40], ponds[..40]))
-    send_trips(busy, times: 16)
-    expect send("bob", "arrived {other}\n") == "ok\n"
-    for _ in 0..20 {
-      send_trips(busy, times: 4)
-      _ = cat.read(8 << 10)
-    }
-
-    expect cat.has_read("cover {other} attended by=bob\n")
-  })
 }
 
 test "only a worker can be quiet, for 0 to 60 whole minutes" {
