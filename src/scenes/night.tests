@@ -83,6 +83,14 @@ pub fn Night.expect_each_minute(edit self, from: Duration, to: Duration, oxygen:
   }
 }
 
+// If the minute is even, aerator 1 switches half a minute after it, which brings Ann nothing.
+// Called for every minute, this keeps north from having a trend.
+pub fn Night.switch_after(edit self, minute: Int) {
+  if minute % 2 == 1 { return }
+  state = if minute % 4 == 0 { "on" } else { "off" }
+  expect @report(1m * minute + 30s, "aerator 1 {state}") == ""
+}
+
 // This is for what time alone brings. The line has to be the only one since the last, and to come
 // within two seconds, which allows for the check's second and for the steps' own time.
 pub fn Night.expect_just_after(edit self, elapsed: Duration, name: Str, line: Str) {

@@ -132,10 +132,7 @@ test "a worker can watch a pond fall while frequent switches keep it from having
     var night = Night.subscribed()
     for minute in 0..=10 {
       night.expect_reading(1m * minute, Oxygen.units(410 - 11 * minute).text(), "unsure")
-      if minute % 2 == 0 {
-        state = if minute % 4 == 0 { "on" } else { "off" }
-        expect night.report(1m * minute + 30s, "aerator 1 {state}") == ""
-      }
+      night.switch_after(minute)
     }
 
     night.expect_reading(11m, "2.89", "low")
