@@ -1,6 +1,8 @@
 // After a warning, `clear` needs ten minutes of good readings, however the worker comes and goes.
 import server/scenarios { close }
-import ./farm { Farm, publish, send, starts_of_lines, subscribe, token_of, with_farm, with_server }
+import ./farm {
+  Farm, publish, receive, send, starts_of_lines, subscribe, token_of, with_farm, with_server,
+}
 import ./night { Night }
 
 with scenarios
@@ -117,5 +119,24 @@ test "a warned worker who reconnects just after a switch still awaits the all-cl
       == "ok\nok\neasing north oxygen=4.05 age=20 trend=none crossing=none\n"
     expect subscribe("bob", "north 3 25")
       == "unsure north oxygen=4.05 age=20 trend=none crossing=none\n"
+  })
+}
+
+test "a worker's two connections can disagree, until one subscribes again and inherits the warning" {
+  with_server(() => {
+    var night = Night.followed(4.20, each_minute: none, "watched")
+    expect starts_of_lines(
+      night.send(10s, "ann 2", "worker {token_of("ann")}\nsubscribe north 3 5")
+    ) == ["ok", "ok", "unsure north oxygen=4.20"]
+    night.expect_reading(1m + 10s, "4.13", "unsure")
+    night.expect_reading(2m + 20s, "4.06", "unsure")
+    expect starts_of_lines(receive("ann 2"))
+      == ["unsure north oxygen=4.13", "unsure north oxygen=4.06"]
+
+    figures = "north oxygen=3.99 age=0 trend=-3.600 crossing=990\n"
+    expect night.report(3m + 30s, "oxygen 3.99") == "falling {figures}"
+    expect receive("ann 2") == "clear {figures}"
+    expect starts_of_lines(night.send(3m + 40s, "ann 2", "subscribe north 3 5"))
+      == ["ok", "easing north oxygen=3.99"]
   })
 }

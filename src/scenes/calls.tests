@@ -6,7 +6,7 @@ import ./farm {
   connect_probe, connect_worker, publish, receive, send, starts_of_lines, subscribe, token_of,
   with_server,
 }
-import ./night { Night }
+import ./night { Night, expect_new_reading }
 
 with scenarios
 
@@ -71,7 +71,7 @@ test "a cover line follows the notice with the same cause" {
 
 test "a call runs from opening to end as README.md shows" {
   with_server(() => {
-    var night = Night.followed("4.20", each_minute: none, "watched")
+    var night = Night.followed(4.20, each_minute: none, "watched")
     night.act(1m, "north", "oxygen 4.15", "")
     night.act(2m, "north", "oxygen 4.10", "")
     night.act(3m, "north", "oxygen 4.05", "waiting")
@@ -94,7 +94,7 @@ test "a call runs from opening to end as README.md shows" {
 
 test "a silent probe opens a call, and a call's end ends its trips" {
   with_server(() => {
-    var night = Night.followed("6", each_minute: none, "watched")
+    var night = Night.followed(6, each_minute: none, "watched")
     night.expect_cover(5m, "waiting")
     night.expect_cover(10m, "unanswered")
     night.act(11m, "bob", "going north 60", "coming eta=3600 by=bob")
@@ -105,7 +105,7 @@ test "a silent probe opens a call, and a call's end ends its trips" {
 
 test "a lost subscription keeps its call open until the all-clear, even if she lowers her level" {
   with_server(() => {
-    var night = Night.followed("2.9", each_minute: "8", "waiting")
+    var night = Night.followed(2.9, each_minute: "8", "waiting")
     night.wait_until(30s)
     close("ann")
     expect night.listen(6m + 10s, "cat") == ""
@@ -123,7 +123,7 @@ test "a lost subscription keeps its call open until the all-clear, even if she l
 
 test "a mistaken subscription stays lost until someone signs in as its worker and unsubscribes" {
   with_server(() => {
-    var night = Night.followed("6", each_minute: "6", "watched")
+    var night = Night.followed(6, each_minute: "6", "watched")
     night.act(10s, "ann", "subscribe north 30 25", "waiting")
     close("ann")
     night.expect_cover(5m + 10s, "unanswered")
@@ -135,7 +135,7 @@ test "a mistaken subscription stays lost until someone signs in as its worker an
 
 test "a typing slip that's put right doesn't end the warning, its call or a trip" {
   with_server(() => {
-    var night = Night.followed("2.9", each_minute: "3.1", "waiting")
+    var night = Night.followed(2.9, each_minute: "3.1", "waiting")
     night.act(1m + 10s, "bob", "going north 20", "coming eta=1200 by=bob")
     _ = receive("ann")
     for (elapsed, level, status) in [(1m + 20s, 30, "low"), (1m + 30s, 3, "easing")] {
@@ -151,7 +151,7 @@ test "a typing slip that's put right doesn't end the warning, its call or a trip
 
 test "a worker who reconnects doesn't start the call's five minutes over" {
   with_server(() => {
-    var night = Night.followed("2.9", each_minute: "2.9", "waiting")
+    var night = Night.followed(2.9, each_minute: "2.9", "waiting")
     close("ann")
     night.wait_until(4m + 10s)
     expect subscribe("ann", "north 3 25").starts_with("low north ")
@@ -161,7 +161,7 @@ test "a worker who reconnects doesn't start the call's five minutes over" {
 
 test "a warned worker who reconnects keeps the same call open" {
   with_server(() => {
-    var night = Night.followed("4.20", each_minute: none, "watched")
+    var night = Night.followed(4.20, each_minute: none, "watched")
     night.act(1m, "north", "oxygen 4.15", "")
     night.act(2m, "north", "oxygen 4.10", "")
     night.act(3m, "north", "oxygen 4.05", "waiting")
@@ -175,7 +175,7 @@ test "a warned worker who reconnects keeps the same call open" {
 
 test "the cover names whoever is due first, and a worker who never arrives can't hide the call" {
   with_server(() => {
-    var night = Night.followed("2.9", each_minute: "2.9", "waiting")
+    var night = Night.followed(2.9, each_minute: "2.9", "waiting")
     night.expect_cover(5m, "unanswered")
     _ = receive("ann")
     night.act(6m + 10s, "ann", "going north 20", "coming eta=1200 by=ann")
@@ -188,7 +188,7 @@ test "the cover names whoever is due first, and a worker who never arrives can't
 
 test "a trip and a call both outlast their worker's connection" {
   with_server(() => {
-    var night = Night.followed("2.9", each_minute: "2.9", "waiting")
+    var night = Night.followed(2.9, each_minute: "2.9", "waiting")
     night.act(1m + 10s, "ann", "going north 20", "coming eta=1200 by=ann")
     night.wait_until(2m + 10s)
     close("ann")
@@ -203,7 +203,7 @@ test "a trip and a call both outlast their worker's connection" {
 test "several arrivals go to the first name in byte order, which may have spaces" {
   with_server(() => {
     connect_worker("Dee Lee")
-    var night = Night.followed("2.9", each_minute: "2.9", "waiting")
+    var night = Night.followed(2.9, each_minute: "2.9", "waiting")
     night.act(1m + 10s, "bob", "arrived north", "attended by=bob")
     night.act(1m + 20s, "Dee Lee", "going north 0", "")
     night.act(1m + 30s, "Dee Lee", "arrived north", "attended by=Dee Lee")
@@ -233,5 +233,44 @@ test "a follower who keeps up gets every line, though workers act at the same ti
     expect send("cy", "leaving north\n") == "ok\n"
     expect send("bob", "leaving north\narrived north\n".repeat(100)) == "ok\n".repeat(200)
     expect receive("cat") == "cover north waiting\ncover north attended by=bob\n".repeat(100)
+  })
+}
+
+test "unsubscribing on one connection doesn't keep another's subscription from being lost" {
+  with_server(() => {
+    var night = Night.followed(2, each_minute: "2", "waiting")
+    expect night.send(30s, "ann 2", "worker {token_of("ann")}\nunsubscribe north") == "ok\nok\n"
+    expect_new_reading(night.listen(1m, "ann"), "low north oxygen=2.00")
+    night.wait_until(1m + 30s)
+    close("ann")
+    night.expect_cover(5m, "unanswered")
+    night.act(5m + 30s, "ann 2", "unsubscribe north", "unwatched")
+  })
+}
+
+test "a replaced connection's subscription is lost, and keeps its warning and its call" {
+  with_server(() => {
+    var night = Night.followed(2.9, each_minute: none, "waiting")
+    for i in 1..=8 {
+      expect night.send(10s * i, "phone-{i}", "worker {token_of("ann")}") == "ok\n"
+      expect receive("ann") == if i == 8 { "bye replaced\n" } else { "" }
+    }
+
+    night.act(2m, "north", "oxygen 8", "")
+    expect starts_of_lines(night.send(2m + 10s, "phone-8", "subscribe north 3 25"))
+      == ["ok", "easing north oxygen=8.00"]
+    expect receive("cat") == ""
+  })
+}
+
+test "a connection that ends while it isn't alarmed leaves nothing to open a call" {
+  with_server(() => {
+    var night = Night.followed(6, each_minute: none, "watched")
+    night.wait_until(10s)
+    close("ann")
+    expect receive("cat") == "cover north unwatched\n"
+    night.act(1m, "north", "oxygen 1", "")
+    expect night.send(1m + 30s, "bob", "going north 5") == "error no_call\n"
+    expect receive("cat") == ""
   })
 }

@@ -2,7 +2,8 @@
 import random
 import server/scenarios { checkpoint, close, send_sigterm, wait, write_bytes }
 import ./farm {
-  connect_probe, connect_worker, publish, receive, send, subscribe, token_of, with_server,
+  connect_probe, connect_worker, publish, receive, send, starts_of_lines, subscribe, token_of,
+  with_server,
 }
 import ./night { Night }
 
@@ -20,6 +21,19 @@ test "a client that doesn't sign in is disconnected" {
     reply = write_bytes("stranger", "{line}\noxygen 5\n", 1s)
     expect reply.bytes() == goodbye
     expect reply.is_closed()
+  })
+}
+
+test "a line may end in a carriage return, and have up to 512 bytes before its line feed" {
+  with_server(() => {
+    connect_probe("north")
+    _ = subscribe("ann", "north 3 25")
+    expect send("north", "oxygen 2\r\n") == "ok\n"
+    expect starts_of_lines(receive("ann")) == ["low north oxygen=2.00"]
+    expect send("north", "{"oxygen 1".pad_end(512)}\n") == "ok\n"
+    expect starts_of_lines(receive("ann")) == ["low north oxygen=1.00"]
+    expect send("north", "{"oxygen 1".pad_end(513)}\n") == "bye line_too_long\n"
+    expect receive("ann") == ""
   })
 }
 

@@ -6,7 +6,8 @@
 // the same time as the last comes that much later.
 import fake_net { Network }
 import server/scenarios { checkpoint, wait }
-import ./farm { connect_probe, connect_worker, publish, receive, send, subscribe }
+import /src/units { Oxygen }
+import ./farm { connect_probe, connect_worker, publish, receive, send, starts_of_lines, subscribe }
 
 with scenarios
 
@@ -31,13 +32,15 @@ pub fn Night.subscribed() -> Night {
   Night()
 }
 
-// North gives its first reading at 0:00. Ann then subscribes as above, and Cat follows north and is
-// told this cover. Bob has only signed in.
-pub fn Night.followed(oxygen: Str, each_minute: Text?, cover: Str) -> Night {
+// North gives its first reading at 0:00. Ann then subscribes as above and is told of it, and Cat
+// follows north and is told this cover. Bob has only signed in.
+pub fn Night.followed(oxygen: Oxygen, each_minute: Text?, cover: Str) -> Night {
   for name in ["ann", "bob", "cat"] { connect_worker(name) }
   night = Night { ..Night(), each_minute }
-  publish("north", oxygen)
-  expect send("ann", "subscribe north 3 25\n").starts_with("ok\n")
+  publish("north", oxygen.text())
+  status = if oxygen < 3 { "low" } else { "unsure" }
+  expect starts_of_lines(send("ann", "subscribe north 3 25\n"))
+    == ["ok", "{status} north oxygen={oxygen}"]
   expect send("cat", "follow north\n") == "ok\ncover north {cover}\n"
   night
 }

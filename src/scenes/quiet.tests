@@ -259,3 +259,20 @@ test "workers who go quiet as readings arrive lose only their own repeats, and n
     }
   })
 }
+
+test "a quiet worker who's easing goes without a second fall that has no trend, until it's low" {
+  with_server(() => {
+    var night = Night.followed(2.9, each_minute: none, "waiting")
+    expect night.send(5s, "ann", "quiet 30") == "ok\n"
+    night.switch_after(0)
+    night.expect_reading(1m, "4.00", "easing")
+    for minute in 2..=11 {
+      expect night.report(1m * minute, "oxygen {Oxygen.units(410 - 10 * minute)}") == ""
+      night.switch_after(minute)
+    }
+
+    expect night.listen(11m + 59s, "cat") == ""
+    night.expect_reading(12m, "2.90", "low")
+    expect receive("cat") == "cover north unanswered\n"
+  })
+}

@@ -59,3 +59,10 @@ test "a worker may have several tokens" {
     for device in ["phone", "tablet"] { connect_worker(device) }
   })
 }
+
+test "the silence limit is from a second to half an hour" {
+  (limit, is_allowed) = each(("0s", false), ("1s", true), ("30m", true), ("31m", false))
+  try_to_start(Farm { flags: ["--silence", limit] }, since => {
+    if is_allowed { connect_worker("ann") } else { expect since.exit_codes() == [2] }
+  })
+}

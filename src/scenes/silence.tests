@@ -103,3 +103,33 @@ test "the usual trend still warns after a silence, for as long as it's the lower
     }
   })
 }
+
+// North reads 6, which brings Ann just one notice, with this status and trend.
+fn Night.expect_six(edit self, elapsed: Duration, status: Str, trend: Str) {
+  expect @report(elapsed, "oxygen 6")
+    == "{status} north oxygen=6.00 age=0 trend={trend} crossing=none\n"
+}
+
+test "a probe whose every gap is a silence never brings clear" {
+  with_farm(Farm { flags: ["--silence", "1m"] }, () => {
+    var night = Night.followed(6, each_minute: none, "watched")
+    for i in 1..=6 {
+      night.expect_just_after(70s * i - 10s, "ann", "unknown north")
+      night.expect_six(70s * i, "unsure", trend: if i < 3 { "none" } else { "0.000" })
+    }
+  })
+}
+
+test "a switch after a silence starts both trends afresh" {
+  with_server(() => {
+    var night = Night.followed(6, each_minute: none, "watched")
+    for i in 1..=2 { night.expect_six(70s * i, "unsure", trend: "none") }
+    night.expect_six(3m + 30s, "clear", trend: "0.000")
+    night.expect_just_after(8m + 30s, "ann", "unknown north")
+
+    night.expect_six(10m, "unsure", trend: "0.000")
+    expect night.report(10m + 30s, "aerator 1 on") == ""
+    for i in 1..=3 { night.expect_six(10m + 70s * i, "unsure", trend: "none") }
+    night.expect_six(14m + 40s, "clear", trend: "0.000")
+  })
+}
