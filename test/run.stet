@@ -1,29 +1,10 @@
 // Runs the built broker on real sockets and a real clock, at the size of a very large farm.
-import exec
 import net
-import settings
 import server/listener { Connection }
+import ./harness { exchange, expect_line, next_line, token_of }
 
 const pond_count = 500
 const worker_count = 400
-
-fn token_of(name: Str) -> Text { "{name}-0123456789abcdef" }
-
-fn token_list(names: [Text]) -> Text { names.map(name => "{name}:{token_of(name)}").join(",") }
-
-fn ask(socket: net.Conn, line: Str) -> Connection {
-  var connection = listener.wrap_outgoing(socket.id(), 60s)
-  connection.send("{line}\n")
-  expect_line(edit connection, "ok")
-  connection
-}
-
-fn next_line(edit connection: Connection) -> Text { connection.read_line(512).utf8_lossy() }
-
-fn expect_line(edit connection: Connection, start: Str) {
-  line = next_line(edit connection)
-  if not line.starts_with(start) { panic("expected `{start}`, and got `{line}`") }
-}
 
 // Every worker has to get one notice with this status for each pond, in any order.
 fn expect_all(edit workers: List<Connection>, status: Str, ponds: [Text]) {
@@ -70,32 +51,20 @@ fn answer_calls(edit workers: List<Connection>, ponds: [Text]) {
 }
 
 fn main() {
-  program = Env.get("PROGRAM") else panic("PROGRAM isn't set")
-  port = settings.port("PORT") else panic("PORT isn't set")
   ponds = List.filled_by(pond_count, i => "pond-{i}")
   names = List.filled_by(worker_count, i => "worker-{i}")
-
-  command = exec.any_program("env", [
-    "PROBE_TOKENS={token_list(ponds)}",
-    "WORKER_TOKENS={token_list(names)}",
-    "{program}",
-    "--listen=127.0.0.1:{port}",
-    "--silence=10s",
-  ])
-  :started(server) = exec.start(command, exec.Start { output: :pipe, error: :pipe })
-    else panic("the server didn't start")
-  if Exec.stream(server, :output)?.next() is none { panic("the server didn't start") }
+  server = harness.start_broker(ponds, names, flags: ["--silence=10s"])
 
   var sockets = List<net.Conn>(), probes = List<Connection>(), workers = List<Connection>()
   for pond in ponds {
-    socket = net.connect("127.0.0.1", port)
-    probes.push(ask(socket, "probe {token_of(pond)}"))
+    socket = harness.connect()
+    probes.push(exchange(socket, "probe {token_of(pond)}\n", ["ok"]))
     sockets.push(socket)
   }
 
   for name in names {
-    socket = net.connect("127.0.0.1", port)
-    var worker = ask(socket, "worker {token_of(name)}")
+    socket = harness.connect()
+    var worker = exchange(socket, "worker {token_of(name)}\n", ["ok"])
     worker.send(ponds.map(pond => "subscribe {pond} 3 30\n").join(""))
     for pond in ponds {
       expect_line(edit worker, "ok")
@@ -139,7 +108,7 @@ fn main() {
   probes[0].send("oxygen 6\n")
   expect_all(edit workers, "easing", ponds[..1])
 
-  if exec.stop(server, :term, 10s) is not :exited(0) { panic("the server didn't stop cleanly") }
+  harness.stop_broker(server)
   for edit worker in workers { expect_line(edit worker, "bye shutdown") }
 
   var log = ""
