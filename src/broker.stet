@@ -83,52 +83,33 @@ pub fn Broker.publish(edit self, edit tx: Tx, pond_name: Str, oxygen: Oxygen, no
     }
   }
 
-  // However quiet a worker is, a change in their status goes straight to their outbox if it has
-  // room.
+  // However quiet a worker is, a change in their status goes straight to their outbox.
   claim every id: SessionId {
-    if @subscription(pond_name, id)?.last_told is some(status)
-        and (old self).subscription(pond_name, id)?.last_told != status
-        and (old @sessions).get(id) is some(earlier)
-        and earlier.dismissal is none
-        and earlier.waiting.size < max_outbox_size {
-      @sessions.get(id) is some(later)
-        and later.waiting.size == earlier.waiting.size + 1
-        and later.waiting.last() is some(mail)
-        and mail.pond_name == pond_name
-        and mail.notice.status == status
+    if (old self).has_room(id)
+        and @subscription(pond_name, id)?.last_told is some(status)
+        and (old self).subscription(pond_name, id)?.last_told != status {
+      @added_notice(old self, id, pond_name)?.status == status
     }
   }
 
-  // A low reading reaches the outbox of each worker who has room, however quiet they are and
-  // however far behind the others are.
+  // So does a low reading, however far behind the other workers are.
   claim every id: SessionId {
-    if (old self).subscription(pond_name, id) is some(terms)
-        and oxygen < terms.level
-        and (old @sessions).get(id) is some(earlier)
-        and earlier.dismissal is none
-        and earlier.waiting.size < max_outbox_size {
-      @sessions.get(id) is some(later)
-        and later.waiting.size == earlier.waiting.size + 1
-        and later.waiting.last() is some(mail)
-        and mail.pond_name == pond_name
-        and mail.notice.status is :low
-        and mail.notice.figures?.oxygen == oxygen
+    if (old self).has_room(id)
+        and (old self).subscription(pond_name, id) is some(terms)
+        and oxygen < terms.level {
+      @added_notice(old self, id, pond_name) is some(notice)
+        and notice.status is :low
+        and notice.figures?.oxygen == oxygen
     }
   }
 
   // A worker only ever goes without a reading if they're clear, or have a warning to act on.
   claim every id: SessionId {
-    if @subscription(pond_name, id) is some(terms)
+    if (old self).has_room(id)
+        and @subscription(pond_name, id) is some(terms)
         and terms.last_told != :clear
-        and terms.recovery is :not_needed
-        and (old @sessions).get(id) is some(earlier)
-        and earlier.dismissal is none
-        and earlier.waiting.size < max_outbox_size {
-      @sessions.get(id) is some(later)
-        and later.waiting.size == earlier.waiting.size + 1
-        and later.waiting.last() is some(mail)
-        and mail.pond_name == pond_name
-        and mail.notice.figures?.oxygen == oxygen
+        and terms.recovery is :not_needed {
+      @added_notice(old self, id, pond_name)?.figures?.oxygen == oxygen
     }
   }
 

@@ -76,6 +76,22 @@ spec fn Broker.keeps_notices(self, before: Broker) -> Bool {
     and identical(@repeat_filter, before.repeat_filter)
 }
 
+// Whether the session can be sent a notice, since it isn't being ended and its outbox isn't full.
+spec fn Broker.has_room(self, id: SessionId) -> Bool {
+  @sessions.get(id) is some(session)
+    and session.dismissal is none
+    and session.waiting.size < max_outbox_size
+}
+
+// The notice at the back of the session's outbox, if that has grown by just one, for this pond.
+spec fn Broker.added_notice(self, before: Broker, id: SessionId, pond_name: Text) -> Notice? {
+  earlier = try before.sessions.get(id)
+  later = try @sessions.get(id)
+  mail = try later.waiting.last()
+  is_added = later.waiting.size == earlier.waiting.size + 1 and mail.pond_name == pond_name
+  if is_added { mail.notice } else { none }
+}
+
 // Whether the session was sent this notice under the pond's name, and nothing else.
 spec fn Broker.has_sent(
   self,
