@@ -113,10 +113,7 @@ pub fn Broker.publish(edit self, edit tx: Tx, pond_name: Str, oxygen: Oxygen, no
     }
   }
 
-  edit pond = @ponds.get_to_edit(pond_name) else fail NoSuchPond {}
-  notices = pond.publish(oxygen, now)
-  @board.update(edit tx, pond_name, pond.alert(), now)
-  @post(edit tx, pond_name, notices, now)
+  @change_pond(edit tx, pond_name, now, pond => pond.publish(oxygen, now))
 }
 
 pub fn Broker.report_aerator(
@@ -141,10 +138,7 @@ pub fn Broker.report_aerator(
     }
   }
 
-  edit pond = @ponds.get_to_edit(pond_name) else fail NoSuchPond {}
-  notices = pond.report_aerator(report, now)
-  @board.update(edit tx, pond_name, pond.alert(), now)
-  @post(edit tx, pond_name, notices, now)
+  @change_pond(edit tx, pond_name, now, pond => pond.report_aerator(report, now))
 }
 
 pub fn Broker.subscribe(
@@ -184,10 +178,12 @@ pub fn Broker.subscribe(
   }
 
   worker = @worker_id(session)
-  edit pond = @ponds.get_to_edit(pond_name) else fail NoSuchPond {}
-  notices = pond.subscribe(session, worker, level, lead_time, now)
-  @board.update(edit tx, pond_name, pond.alert(), now)
-  @post(edit tx, pond_name, notices, now)
+  @change_pond(
+    edit tx,
+    pond_name,
+    now,
+    pond => pond.subscribe(session, worker, level, lead_time, now),
+  )
 }
 
 pub fn Broker.unsubscribe(
@@ -222,6 +218,20 @@ pub fn Broker.unsubscribe(
   pond.unsubscribe(session, worker)
   @repeat_filter.forget(session, pond_name)
   @board.update(edit tx, pond_name, pond.alert(), now)
+}
+
+// Every event that can bring notices goes through here, so that the board hears of it too.
+inline fn Broker.change_pond(
+  edit self,
+  edit tx: Tx,
+  pond_name: Str,
+  now: MonotonicTime,
+  event: fn(edit Pond) -> Notices,
+) {
+  edit pond = @ponds.get_to_edit(pond_name) else fail NoSuchPond {}
+  notices = event(edit pond)
+  @board.update(edit tx, pond_name, pond.alert(), now)
+  @post(edit tx, pond_name, notices, now)
 }
 
 fn Broker.post(edit self, edit tx: Tx, pond_name: Str, take notices: Notices, now: MonotonicTime) {

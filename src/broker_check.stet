@@ -123,8 +123,7 @@ fn Broker.check_pond(edit self, edit tx: Tx, pond_name: Str, now: MonotonicTime)
     @has_told(old self, id, pond_name, (old self).subscription(pond_name, id), false, now)
   }
 
-  edit pond = @ponds.at_to_edit(pond_name)
-  notices = pond.check(now)
-  @board.update(edit tx, pond_name, pond.alert(), now)
-  @post(edit tx, pond_name, notices, now)
+  @change_pond(edit tx, pond_name, now, pond => pond.check(now)) catch NoSuchPond(_) {
+    panic("only the broker's own ponds are checked")
+  }
 }
