@@ -151,8 +151,9 @@ fn serve(edit connection: Connection, client: Client) {
   )
 }
 
+// Reads a line, and notes that the client was heard just now, which puts off its being replaced.
 // Returns none if the session has mail first, or is dismissed, or `has_other_news` is true.
-fn read_line_or_mail(
+fn read_and_note_line(
   edit connection: Connection,
   id: SessionId,
   has_other_news: concurrent nonblocking fn() -> Bool,
@@ -182,7 +183,7 @@ fn serve_probe(edit connection: Connection, id: SessionId, pond_name: Str) {
   }
 
   connection.idle_timeout = probe_idle_timeout
-  while read_line_or_mail(edit connection, id, () => false) is some(line) {
+  while read_and_note_line(edit connection, id, () => false) is some(line) {
     if listener.is_draining() { fail listener.EndReason.draining }
     connection.send(answer_probe(pond_name, line) catch refusal { "error {refusal.name}\n" })
   }
@@ -230,7 +231,7 @@ fn serve_worker(edit connection: Connection, id: SessionId) {
   connection.idle_timeout = forever  // A worker may only listen. TCP keepalive drops a dead one.
   loop {
     request = read_line_or_news(edit connection, id) catch reason {
-      connection.send(notice_lines(take_mail(id)) + take_cover_lines(id, room_before_goodbye))
+      connection.send(last_output(id, take_mail(id)))
       connection.mark_idle()
       fail reason
     }
@@ -238,12 +239,11 @@ fn serve_worker(edit connection: Connection, id: SessionId) {
     // Nothing waits between taking the mail and running the command. So a reply comes after every
     // earlier notice, and before any that the command causes.
     pickup = take_mail(id)
-    var output = notice_lines(pickup)
     if pickup.dismissal is some(reason) {
-      output.add(take_cover_lines(id, room_before_goodbye))
-      return connection.send("{output}bye {reason.name}\n")
+      return connection.send("{last_output(id, pickup)}bye {reason.name}\n")
     }
 
+    var output = notice_lines(pickup)
     cover = take_cover_that_fits(connection.socket, id)
     output.add(cover)
     if request is some(line) {
@@ -257,16 +257,21 @@ fn serve_worker(edit connection: Connection, id: SessionId) {
   }
 }
 
+// All that's still waiting for a worker, which comes before their goodbye.
+fn last_output(id: SessionId, pickup: Pickup) -> Text {
+  notice_lines(pickup) + take_cover_lines(id, room_before_goodbye)
+}
+
 // Returns none if there's something to write first.
 fn read_line_or_news(edit connection: Connection, id: SessionId) -> List<u8>? {
   socket = connection.socket
   if not is_holding_cover(socket, id) {
-    return read_line_or_mail(edit connection, id, () => has_cover_lines(id))
+    return read_and_note_line(edit connection, id, () => has_cover_lines(id))
   }
 
   // Nothing else would wake this task when the backlog has cleared.
   tasks.cancel_when(
-    () => read_line_or_mail(edit connection, id, () => not is_holding_cover(socket, id)),
+    () => read_and_note_line(edit connection, id, () => not is_holding_cover(socket, id)),
     () => poll_backlog(id),
   )
 }
