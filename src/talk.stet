@@ -6,6 +6,7 @@ import server/auth_throttle
 import server/config
 import server/listener { Connection }
 import ./broker { Broker, Shared }
+import ./cover_pacer { CoverPacer }
 import ./pond { SessionId }
 import ./protocol { max_line_size }
 import ./session { Client, Pickup, mail_signal }
@@ -15,15 +16,6 @@ const probe_idle_timeout = 1h
 
 // A replaced connection has this long to say goodbye. One that's stuck in a write is then cut off.
 const time_to_leave = 1s
-
-// Cover lines are held back while a connection has more than this on its way to the worker. Or else
-// a flood of trips would pile up ahead of their next warning, and could get them cut off as stuck.
-const max_unacked_bytes = 16 << 10
-const min_poll_interval = 1ms
-const max_poll_interval = 100ms
-
-// No notice can follow a goodbye, so there's no need to hold anything back from one.
-const room_before_goodbye = Size.largest()
 
 pub const options: listener.Options = listener.Options {
   read_timeout: 60s,
@@ -229,9 +221,12 @@ fn serve_worker(edit connection: Connection, id: SessionId) {
   claim after Connection.read_line_or failed _ { Broker.take_mail called }
 
   connection.idle_timeout = forever  // A worker may only listen. TCP keepalive drops a dead one.
+  pacer = CoverPacer(connection.socket, id)
   loop {
-    request = read_line_or_news(edit connection, id) catch reason {
-      connection.send(last_output(id, take_mail(id)))
+    request = pacer.wait(
+      wait => read_and_note_line(edit connection, id, () => wait.is_over())
+    ) catch reason {
+      connection.send(last_output(take_mail(id), pacer))
       connection.mark_idle()
       fail reason
     }
@@ -240,11 +235,12 @@ fn serve_worker(edit connection: Connection, id: SessionId) {
     // earlier notice, and before any that the command causes.
     pickup = take_mail(id)
     if pickup.dismissal is some(reason) {
-      return connection.send("{last_output(id, pickup)}bye {reason.name}\n")
+      return connection.send("{last_output(pickup, pacer)}bye {reason.name}\n")
     }
 
+    // Cover lines come after the notices, so that each follows any notice with the same cause.
     var output = notice_lines(pickup)
-    cover = take_cover_that_fits(connection.socket, id)
+    cover = pacer.take_what_fits()
     output.add(cover)
     if request is some(line) {
       output.add(answer_worker(id, line) catch refusal { "error {refusal.name}\n" })
@@ -258,51 +254,8 @@ fn serve_worker(edit connection: Connection, id: SessionId) {
 }
 
 // All that's still waiting for a worker, which comes before their goodbye.
-fn last_output(id: SessionId, pickup: Pickup) -> Text {
-  notice_lines(pickup) + take_cover_lines(id, room_before_goodbye)
-}
-
-// Returns none if there's something to write first.
-fn read_line_or_news(edit connection: Connection, id: SessionId) -> List<u8>? {
-  socket = connection.socket
-  if not is_holding_cover(socket, id) {
-    return read_and_note_line(edit connection, id, () => has_cover_lines(id))
-  }
-
-  // Nothing else would wake this task when the backlog has cleared.
-  tasks.cancel_when(
-    () => read_and_note_line(edit connection, id, () => not is_holding_cover(socket, id)),
-    () => poll_backlog(id),
-  )
-}
-
-// A fast link clears within moments, and a long wait for each helping of lines would slow it down.
-fn poll_backlog(id: SessionId) {
-  var interval = min_poll_interval
-  while tasks.sleep(interval) is :woke {
-    mail_signal(id).wake_all()
-    interval = min(interval * 2, max_poll_interval)
-  }
-}
-
-fn has_cover_lines(id: SessionId) -> Bool {
-  shared_state.read(Shared, state => state.has_cover_lines(id))
-}
-
-fn is_holding_cover(socket: net.ConnId, id: SessionId) -> Bool {
-  has_cover_lines(id) and room_for_cover(socket) is none
-}
-
-fn room_for_cover(socket: net.ConnId) -> Size? {
-  Size.of(max_unacked_bytes - Net.unacked_bytes(socket))
-}
-
-fn take_cover_that_fits(socket: net.ConnId, id: SessionId) -> Text {
-  if has_cover_lines(id) and room_for_cover(socket) is some(room) {
-    take_cover_lines(id, room)
-  } else {
-    ""
-  }
+fn last_output(pickup: Pickup, pacer: CoverPacer) -> Text {
+  notice_lines(pickup) + pacer.take_all()
 }
 
 fn take_mail(id: SessionId) -> Pickup {
@@ -311,15 +264,6 @@ fn take_mail(id: SessionId) -> Pickup {
 
 fn notice_lines(pickup: Pickup) -> Text {
   pickup.mail.map(mail => protocol.notice_line(mail.pond_name, mail.notice)).join("")
-}
-
-// These are written after the notices, so that a line follows any notice with the same cause.
-fn take_cover_lines(id: SessionId, room: Size) -> Text {
-  lines = shared_state.change(
-    Shared,
-    (state, _) => state.take_cover_lines(id, room, line => protocol.cover_line(line).size),
-  )
-  lines.map(line => protocol.cover_line(line)).join("")
 }
 
 fn answer_worker(session: SessionId, line: [u8]) -> Text {
