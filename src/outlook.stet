@@ -1,9 +1,8 @@
 // Projects when a pond's oxygen will cross a level.
 import ./units { LeadTime, Level, Rate, Reading }
 
-// What's known of a pond: its latest reading, and its trend if it has one yet. A trend is fresh
-// once the readings since the latest silence have one too. Until then it can warn, but not
-// reassure.
+// What's known of a pond: its latest reading, the rate of the trend in use if there's one yet, and
+// whether that trend is fresh. src/trend.stet explains those terms.
 pub data Outlook { reading: Reading, rate: Rate?, has_fresh_trend: Bool }
 
 // Whether the pond is below the level, or falling along a line that's at or below it by `ahead`

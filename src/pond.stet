@@ -34,7 +34,7 @@ pub type Pond {
 
   // Nobody's last word is `clear` while the pond has no trend.
   claim every _, subscription in @subscriptions {
-    if subscription.last_told == :clear { @trend.rate is not none }
+    if subscription.last_told == :clear { @trend.usual_rate is not none }
   }
 
   // Nor is it until the readings since the latest silence span three minutes.
@@ -155,8 +155,8 @@ pub spec fn Pond.has_noted(self, before: Pond, report: AeratorReport) -> Bool {
   @latest == before.latest
     and if is_switch {
       @trend.samples.is_empty()
-        and @trend.rate is none
-        and @trend.fresh_rate is none
+        and @trend.usual_rate is none
+        and @trend.rate_since_silence is none
         and @trend.silence_ended is none
     } else {
       @trend == before.trend
@@ -396,10 +396,11 @@ pub fn Pond.outlook(self, now: MonotonicTime) -> Outlook? {
   claim (result is none) == (@latest is not some(latest) or now - latest.at > @silence_limit)
   claim if result is some(known) {
     @latest == known.reading
-      and known.has_fresh_trend == (@trend.fresh_rate is not none)
-      and match @trend.fresh_rate {
-        some(fresh) => @trend.rate is some(usual) and known.rate == min(usual, fresh)
-        none => known.rate == @trend.rate
+      and known.has_fresh_trend == (@trend.rate_since_silence is not none)
+      and match @trend.rate_since_silence {
+        some(since_silence) =>
+          @trend.usual_rate is some(usual) and known.rate == min(usual, since_silence)
+        none => known.rate == @trend.usual_rate
       }
   }
 
@@ -407,7 +408,7 @@ pub fn Pond.outlook(self, now: MonotonicTime) -> Outlook? {
   claim if result is some(known) and known.reading.at <= now {
     every level: Level {
       every lead_time: LeadTime {
-        if Outlook { ..known, rate: @trend.rate }.crosses_within(level, lead_time, now) {
+        if Outlook { ..known, rate: @trend.usual_rate }.crosses_within(level, lead_time, now) {
           known.crosses_within(level, lead_time, now)
         }
       }
@@ -422,11 +423,7 @@ pub fn Pond.outlook(self, now: MonotonicTime) -> Outlook? {
 fn outlook_of(latest: Reading?, trend: Trend, limit: SilenceLimit, now: MonotonicTime) -> Outlook? {
   reading = try latest
   if now - reading.at > limit { return none }
-  if trend.rate is some(usual) and trend.fresh_rate is some(fresh) {
-    return Outlook { reading, rate: min(usual, fresh), has_fresh_trend: true }
-  }
-
-  Outlook { reading, rate: trend.rate, has_fresh_trend: false }
+  Outlook { reading, rate: trend.rate_in_use(), has_fresh_trend: trend.is_fresh() }
 }
 
 // A lost subscription is judged like any other, but its notices go nowhere.

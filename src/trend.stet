@@ -1,6 +1,9 @@
 // Fits a trend to a pond's recent readings. It's the median of the slopes between all pairs of them
-// (the Theil-Sen estimator), so a few wild readings can't drag it far. After a silence the old
-// readings would outvote the new, so a second trend is fitted to just those that came since.
+// (the Theil-Sen estimator), so a few wild readings can't drag it far.
+//
+// The *usual* trend is fitted to all of those readings. After a silence the old ones would outvote
+// the new, so a second trend is fitted to just those that came since. Other modules go by the trend
+// *in use*, which is the lower of the two. That's *fresh* once there's a second trend.
 import ./units { Rate, Reading }
 
 // How far back the readings go. A longer window is steadier, but slower to notice a turn.
@@ -15,14 +18,14 @@ const min_span = 3m
 
 pub type Trend {
   pub readonly samples: List<Reading> = [],  // oldest first
-  pub readonly rate: Rate? = none,           // none until the samples span enough time
-  pub readonly silence_ended: MonotonicTime? = none,
-  pub readonly fresh_rate: Rate? = none,  // the same, from the samples since the latest silence
+  pub readonly usual_rate: Rate? = none,  // none until the samples span enough time
+  pub readonly silence_ended: MonotonicTime? = none,  // when the latest one did
+  pub readonly rate_since_silence: Rate? = none,  // the usual rate, if there has been no silence
 }
   // No slope is taken over an instant, or over more than the window.
   claim is_spaced(@samples)
-  claim is_trend_of(@samples, @rate)
-  claim is_trend_of(taken_since(@samples, @silence_ended), @fresh_rate)
+  claim is_trend_of(@samples, @usual_rate)
+  claim is_trend_of(taken_since(@samples, @silence_ended), @rate_since_silence)
 
 spec fn taken_since(samples: [Reading], start: MonotonicTime?) -> [Reading] {
   first = start else return samples
@@ -86,13 +89,25 @@ pub spec fn Trend.has_taken(self, before: Trend, reading: Reading, ends_silence:
   }
 
   if before.samples.last() is some(last) and reading.at - last.at < min_spacing {
-    return @samples == before.samples and @rate == before.rate and (ends_silence or self == before)
+    return @samples == before.samples
+      and @usual_rate == before.usual_rate
+      and (ends_silence or self == before)
   }
 
   @samples == before.samples.filter(sample => reading.at - sample.at <= window) + [reading]
 }
 
 pub fn Trend.new() -> Trend { Trend {} }
+
+// The lower rate is the one that warns sooner.
+pub fn Trend.rate_in_use(self) -> Rate? {
+  usual = try @usual_rate
+  if @rate_since_silence is some(since_silence) { min(usual, since_silence) } else { usual }
+}
+
+// A trend that isn't fresh rests on readings from before a silence, so it can warn but not
+// reassure.
+pub fn Trend.is_fresh(self) -> Bool { @rate_since_silence is not none }
 
 pub fn Trend.add(edit self, reading: Reading, ends_silence: Bool) {
   claim never panics
@@ -108,14 +123,14 @@ pub fn Trend.add(edit self, reading: Reading, ends_silence: Bool) {
   if is_taken {
     @samples.retain(sample => reading.at - sample.at <= window)
     @samples.push(reading)
-    @rate = fit(@samples)
+    @usual_rate = fit(@samples)
   }
 
   if ends_silence { @silence_ended = reading.at }
   if is_taken or ends_silence {
-    @fresh_rate = match @silence_ended {
+    @rate_since_silence = match @silence_ended {
       some(start) if @samples[0].at < start => fit(@samples.filter(sample => sample.at >= start))
-      else => @rate
+      else => @usual_rate
     }
   }
 }
