@@ -118,21 +118,30 @@ pub fn Trend.add(edit self, reading: Reading, ends_silence: Bool) {
   claim @samples.last() is some(newest) and reading.at - newest.at < min_spacing
   claim every sample in old @samples { reading.at - sample.at > window or @samples.has(sample) }
 
-  // A silence limit can be so short that the reading which ends a silence is left out.
-  is_taken = @samples.last() is not some(last) or reading.at - last.at >= min_spacing
-  if is_taken {
-    @samples.retain(sample => reading.at - sample.at <= window)
-    @samples.push(reading)
-    @usual_rate = fit(@samples)
+  // This comes first, since a silence limit can be so short that the reading is then left out.
+  if ends_silence {
+    @silence_ended = reading.at
+    @rate_since_silence = fit_since(@samples, reading.at)
   }
 
-  if ends_silence { @silence_ended = reading.at }
-  if is_taken or ends_silence {
-    @rate_since_silence = match @silence_ended {
-      some(start) if @samples[0].at < start => fit(@samples.filter(sample => sample.at >= start))
-      else => @usual_rate
-    }
+  if @samples.last() is some(last) and reading.at - last.at < min_spacing { return }
+
+  @samples.retain(sample => reading.at - sample.at <= window)
+  @samples.push(reading)
+  @usual_rate = fit(@samples)
+
+  // If no sample is from before a silence, a second fit would only repeat the first, at the same
+  // cost.
+  @rate_since_silence = match @silence_ended {
+    some(start) if @samples[0].at < start => fit_since(@samples, start)
+    else => @usual_rate
   }
+}
+
+fn fit_since(samples: [Reading], start: MonotonicTime) -> Rate? {
+  proved require is_spaced(samples)
+
+  fit(samples.filter(sample => sample.at >= start))
 }
 
 fn fit(samples: [Reading]) -> Rate? {
