@@ -9,7 +9,8 @@ import shared_state { SharedState, Table, Tx, Visitor }
 import tasks
 import ./board { Board }
 import ./follower { CoverLine }
-import ./pond { Notices, Pond, SessionId, SilenceLimit, is_judged }
+import ./monitor { SilenceLimit }
+import ./pond { Notices, Pond, SessionId, is_judged }
 import ./repeat_filter { RepeatFilter }
 import ./session { Client, Mail, Pickup, Session, mail_signal, max_outbox_size }
 import ./subscription { Notice, Subscription, WorkerId }
@@ -72,7 +73,7 @@ pub fn Broker.publish(edit self, edit tx: Tx, pond_name: Str, oxygen: Oxygen, no
   claim @keeps_other_ponds(old self, pond_name)
   claim if (old @ponds).get(pond_name) is some(before) {
     @ponds.get(pond_name) is some(pond)
-      and pond.has_taken(before, Reading { oxygen, at: now })
+      and pond.monitor.has_taken(before.monitor, Reading { oxygen, at: now })
       and pond.has_judged_lost(before, true, now)
   }
 
@@ -127,7 +128,7 @@ pub fn Broker.report_aerator(
   claim @keeps_other_ponds(old self, pond_name)
   claim if (old @ponds).get(pond_name) is some(before) {
     @ponds.get(pond_name) is some(pond)
-      and pond.has_noted(before, report)
+      and pond.monitor.has_noted(before.monitor, report)
       and pond.has_judged_lost(before, false, now)
   }
 
@@ -160,7 +161,7 @@ pub fn Broker.subscribe(
       is_judged(
         pond.lost.get(id),
         before.lost_unless((old self).worker_id(session), id),
-        pond.outlook(now),
+        pond.monitor.outlook(now),
         false,
         now,
       )

@@ -12,7 +12,7 @@ proof fn starts_untouched(broker: Broker, name: Text, now: MonotonicTime) {
   if not pond.is_everyone_informed(now) { return }
   prove pond.has_judged_lost(pond, false, now) by {
     prove every id: SessionId {
-      is_judged(pond.lost.get(id), pond.lost.get(id), pond.outlook(now), false, now)
+      is_judged(pond.lost.get(id), pond.lost.get(id), pond.monitor.outlook(now), false, now)
     } by {
       needs_no_judging(pond, id, now)
     }
@@ -46,7 +46,7 @@ proof fn stays_checked(
 
   earlier = before.ponds.get(name) else return
   later = after.ponds.get(name) else return
-  prove later.outlook(now) == earlier.outlook(now)
+  prove later.monitor.outlook(now) == earlier.monitor.outlook(now)
   if not earlier.is_everyone_informed(now) { return }
   prove every id: SessionId { later.lost.get(id) == earlier.lost.get(id) } by {
     needs_no_judging(earlier, id, now)
@@ -86,13 +86,13 @@ proof fn stays_caught_up(
 // Judging a lost subscription that's up to date leaves it as it is.
 proof fn needs_no_judging(pond: Pond, id: SessionId, now: MonotonicTime) {
   require pond.is_everyone_informed(now)
-  claim is_judged(pond.lost.get(id), pond.lost.get(id), pond.outlook(now), false, now)
+  claim is_judged(pond.lost.get(id), pond.lost.get(id), pond.monitor.outlook(now), false, now)
   claim every later: Subscription? {
-    if is_judged(later, pond.lost.get(id), pond.outlook(now), false, now) {
+    if is_judged(later, pond.lost.get(id), pond.monitor.outlook(now), false, now) {
       later == pond.lost.get(id)
     }
   }
 
   lost = pond.lost.get(id) else return
-  prove lost.follows(lost, none, pond.outlook(now), false, now)
+  prove lost.follows(lost, none, pond.monitor.outlook(now), false, now)
 }

@@ -16,7 +16,7 @@ spec fn Broker.keeps_other_ponds(self, before: Broker, pond_name: Str) -> Bool {
 spec fn Broker.keeps_readings(self, before: Broker) -> Bool {
   every name: Text {
     match before.ponds.get(name) {
-      some(earlier) => @ponds.get(name) is some(pond) and pond.keeps_readings(earlier)
+      some(earlier) => @ponds.get(name) is some(pond) and identical(pond.monitor, earlier.monitor)
       none => not @ponds.has(name)
     }
   }
@@ -135,8 +135,8 @@ spec fn Broker.has_told(
   was = earlier
     else return not pond.subscriptions.has(id) and @has_offered(before, id, pond_name, none, now)
   later = pond.subscriptions.get(id) else return false
-  later.is_informed(pond.outlook(now), now) and any notice: Notice? {
-    later.follows(was, notice, pond.outlook(now), is_new_reading, now)
+  later.is_informed(pond.monitor.outlook(now), now) and any notice: Notice? {
+    later.follows(was, notice, pond.monitor.outlook(now), is_new_reading, now)
       and @has_offered(before, id, pond_name, notice, now)
   }
 }
@@ -176,7 +176,7 @@ spec fn Broker.has_caught_up(
   pond = @ponds.get(pond_name) else return false
   pond.subscriptions.get(id) is some(later)
     and news.size <= 1
-    and later.follows(was, news.first()?.notice, pond.outlook(now), false, now)
+    and later.follows(was, news.first()?.notice, pond.monitor.outlook(now), false, now)
 }
 
 // Whether a check that's under way has dealt with the pond, or has yet to and has left it alone.

@@ -9,7 +9,8 @@ import tasks
 import server/config
 import server/listener
 import ./broker { Broker, Shared }
-import ./pond { Pond, SilenceLimit }
+import ./monitor { SilenceLimit }
+import ./pond { Pond }
 import ./protocol
 import ./talk
 

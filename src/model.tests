@@ -94,10 +94,10 @@ fn checked(real: Rate?, exact: F64?) -> F64? {
 }
 
 fn Model.compare(edit self, real: Pond, notices: Notices, is_reading: Bool) {
-  usual = checked(real.trend.usual_rate, @trend(from: 0))
+  usual = checked(real.monitor.trend.usual_rate, @trend(from: 0))
   since_silence = @trend(from: @silence_ended)
   lower = if usual is some(a) and since_silence is some(b) { some(min(a, b)) } else { usual }
-  trend = if real.outlook(@start + 1s * @second) is some(known) {
+  trend = if real.monitor.outlook(@start + 1s * @second) is some(known) {
     checked(known.rate, lower)
   } else {
     none

@@ -1,8 +1,8 @@
 // One pond and its subscribers. Each event returns the notices that it causes.
+import ./monitor { Monitor, SilenceLimit }
 import ./outlook { Outlook }
 import ./subscription { Notice, Status, Subscription, WorkerId }
-import ./trend { Trend }
-import ./units { AeratorNumber, AeratorReport, LeadTime, Level, Oxygen, Reading }
+import ./units { AeratorReport, LeadTime, Level, Oxygen, Reading }
 import ./watch { Alert }
 
 // Names one connection that has signed in.
@@ -11,15 +11,8 @@ pub type SessionId = distinct Int
 pub type Subscriptions = Map<SessionId, Subscription>
 pub type Notices = Map<SessionId, Notice>
 
-// How old a pond's latest reading may get before the pond is unknown. It's no longer than the
-// trend's window, or a probe could count as live while its pond never had a trend.
-pub type SilenceLimit = Duration where 1s <= it <= trend.window
-
 pub type Pond {
-  pub readonly silence_limit: SilenceLimit,
-  pub readonly latest: Reading? = none,
-  pub readonly trend: Trend = Trend(),
-  pub readonly aerators: Map<AeratorNumber, Bool> = Map(),  // whether each was last reported on
+  pub readonly monitor: Monitor,
   pub readonly subscriptions: Subscriptions = Map(),
   pub readonly lost: Subscriptions = Map(),  // those whose sessions ended while they were alarmed
 }
@@ -34,25 +27,25 @@ pub type Pond {
 
   // Nobody's last word is `clear` while the pond has no trend.
   claim every _, subscription in @subscriptions {
-    if subscription.last_told == :clear { @trend.usual_rate is not none }
+    if subscription.last_told == :clear { @monitor.trend.usual_rate is not none }
   }
 
   // Nor is it until the readings since the latest silence span three minutes.
   claim every _, subscription in @subscriptions {
-    if subscription.last_told == :clear and @trend.silence_ended is some(start) {
-      any first in @trend.samples {
-        any last in @trend.samples { first.at >= start and last.at - first.at >= 3m }
+    if subscription.last_told == :clear and @monitor.trend.silence_ended is some(start) {
+      any first in @monitor.trend.samples {
+        any last in @monitor.trend.samples { first.at >= start and last.at - first.at >= 3m }
       }
     }
   }
 
   claim every _, subscription in @lost { subscription.is_alarmed() }
-  claim every method { @silence_limit == old @silence_limit }
+  claim every method { @monitor.silence_limit == old @monitor.silence_limit }
 
 pub fn Pond.new(silence_limit: SilenceLimit) -> Pond {
   claim result.subscriptions.is_empty() and result.lost.is_empty()
 
-  Pond { silence_limit }
+  Pond { monitor: Monitor(silence_limit) }
 }
 
 spec fn is_warned(subscription: Subscription) -> Bool {
@@ -76,8 +69,8 @@ pub spec fn Pond.has_status(self, test: fn(Status) -> Bool) -> Bool {
 // Whether the last thing that each subscriber was told, or would have been if they weren't lost, is
 // true now.
 pub spec fn Pond.is_everyone_informed(self, now: MonotonicTime) -> Bool {
-  (every _, subscription in @subscriptions { subscription.is_informed(@outlook(now), now) })
-    and every _, subscription in @lost { subscription.is_informed(@outlook(now), now) }
+  (every _, subscription in @subscriptions { subscription.is_informed(@monitor.outlook(now), now) })
+    and every _, subscription in @lost { subscription.is_informed(@monitor.outlook(now), now) }
 }
 
 // Whether everyone in `before` is still subscribed, and `notices` has all that they've been told
@@ -122,7 +115,13 @@ pub spec fn Pond.has_judged_lost(
   now: MonotonicTime,
 ) -> Bool {
   every session: SessionId {
-    is_judged(@lost.get(session), before.lost.get(session), @outlook(now), is_new_reading, now)
+    is_judged(
+      @lost.get(session),
+      before.lost.get(session),
+      @monitor.outlook(now),
+      is_new_reading,
+      now,
+    )
   }
 }
 
@@ -141,44 +140,10 @@ pub spec fn Pond.has_lost(self, before: Pond, session: SessionId) -> Bool {
   }
 }
 
-// Whether this is `before` with a new latest reading, which has been given to the trend.
-pub spec fn Pond.has_taken(self, before: Pond, reading: Reading) -> Bool {
-  ends_silence = before.latest is some(last) and reading.at - last.at > before.silence_limit
-  @latest == reading
-    and @trend.has_taken(before.trend, reading, ends_silence)
-    and identical(@aerators, before.aerators)
-}
-
-// Whether this is `before` with the aerator's state noted, and an empty trend if that's a switch.
-pub spec fn Pond.has_noted(self, before: Pond, report: AeratorReport) -> Bool {
-  is_switch = before.aerators.get(report.number) != report.is_on
-  @latest == before.latest
-    and if is_switch {
-      @trend.samples.is_empty()
-        and @trend.usual_rate is none
-        and @trend.rate_since_silence is none
-        and @trend.silence_ended is none
-    } else {
-      @trend == before.trend
-    }
-    and every number: AeratorNumber {
-      @aerators.get(number)
-        == if number == report.number { some(report.is_on) } else { before.aerators.get(number) }
-    }
-}
-
-// Whether only the subscriptions may differ from `before`.
-pub spec fn Pond.keeps_readings(self, before: Pond) -> Bool {
-  @latest == before.latest
-    and @trend == before.trend
-    and @silence_limit == before.silence_limit
-    and identical(@aerators, before.aerators)
-}
-
 pub fn Pond.publish(edit self, oxygen: Oxygen, now: MonotonicTime) -> Notices {
-  claim @has_taken(old self, Reading { oxygen, at: now })
+  claim @monitor.has_taken(old @monitor, Reading { oxygen, at: now })
   claim @is_everyone_informed(now)
-  claim accounts_for(result, old @subscriptions, @subscriptions, @outlook(now), true, now)
+  claim accounts_for(result, old @subscriptions, @subscriptions, @monitor.outlook(now), true, now)
   claim @has_judged_lost(old self, true, now)
 
   // A reading below someone's level goes to them, whatever the trend and whatever came before.
@@ -192,41 +157,33 @@ pub fn Pond.publish(edit self, oxygen: Oxygen, now: MonotonicTime) -> Notices {
 
   // What the pond did before a silence never shows that it's fine now. This says nothing of a clock
   // that has gone backward.
-  claim if old @latest is some(last)
-      and now - last.at > @silence_limit
-      and (every sample in old @trend.samples { sample.at <= now }) {
+  claim if old @monitor.latest is some(last)
+      and now - last.at > @monitor.silence_limit
+      and (every sample in old @monitor.trend.samples { sample.at <= now }) {
     every _, subscription in @subscriptions { subscription.last_told != :clear }
   }
 
-  reading = Reading { oxygen, at: now }
-  @trend.add(reading, ends_silence: @latest is some(last) and now - last.at > @silence_limit)
-  @latest = reading
-  outlook = outlook_of(@latest, @trend, @silence_limit, now)
+  @monitor.add(Reading { oxygen, at: now })
+  outlook = @monitor.outlook(now)
   judge_lost(edit @lost, outlook, is_new_reading: true, now)
   notify(edit @subscriptions, outlook, is_new_reading: true, now)
 }
 
-// A switch starts the trend afresh. A report that repeats the last one isn't a switch, or a
-// controller that sent its state with every reading would keep the pond from ever having a trend.
 pub fn Pond.report_aerator(edit self, report: AeratorReport, now: MonotonicTime) -> Notices {
-  claim @has_noted(old self, report)
+  claim @monitor.has_noted(old @monitor, report)
   claim @is_everyone_informed(now)
-  claim accounts_for(result, old @subscriptions, @subscriptions, @outlook(now), false, now)
+  claim accounts_for(result, old @subscriptions, @subscriptions, @monitor.outlook(now), false, now)
   claim @has_judged_lost(old self, false, now)
 
   // A switch takes the projection away, but that never turns back a worker who's on their way.
   claim every session, subscription in old @subscriptions {
-    if is_warned(subscription) and (old @aerators).get(report.number) != report.is_on {
+    if is_warned(subscription) and (old @monitor.aerators).get(report.number) != report.is_on {
       @subscriptions[session].last_told != :clear
     }
   }
 
-  if @aerators.get(report.number) != report.is_on {
-    @aerators[report.number] = report.is_on
-    @trend = Trend()
-  }
-
-  outlook = outlook_of(@latest, @trend, @silence_limit, now)
+  @monitor.note_aerator(report)
+  outlook = @monitor.outlook(now)
   judge_lost(edit @lost, outlook, is_new_reading: false, now)
   notify(edit @subscriptions, outlook, is_new_reading: false, now)
 }
@@ -245,34 +202,40 @@ pub fn Pond.subscribe(
     and added.follows(
       Subscription(worker, level, lead_time, (old self).forerunner(worker)),
       result.get(session),
-      @outlook(now),
+      @monitor.outlook(now),
       false,
       now,
     )
   claim every other: SessionId {
     other == session or match (old @subscriptions).get(other) {
       some(earlier) => @subscriptions.get(other) is some(later)
-        and later.follows(earlier, result.get(other), @outlook(now), false, now)
+        and later.follows(earlier, result.get(other), @monitor.outlook(now), false, now)
       none => not @subscriptions.has(other) and not result.has(other)
     }
   }
 
   claim every other: SessionId {
-    is_judged(@lost.get(other), (old self).lost_unless(worker, other), @outlook(now), false, now)
+    is_judged(
+      @lost.get(other),
+      (old self).lost_unless(worker, other),
+      @monitor.outlook(now),
+      false,
+      now,
+    )
   }
 
   // A worker's earlier warnings still count toward what they may be told, however they change their
   // terms. So the all-clear comes no sooner than it would have for any earlier subscription.
   claim every earlier: Subscription {
     if (old self).holds(earlier) and earlier.worker == worker {
-      @subscriptions.get(session) is some(later) and later.waits_for(earlier, @outlook(now))
+      @subscriptions.get(session) is some(later) and later.waits_for(earlier, @monitor.outlook(now))
     }
   }
 
-  claim @keeps_readings(old self)
+  claim identical(@monitor, old @monitor)
   claim @is_everyone_informed(now)
 
-  outlook = @outlook(now)
+  outlook = @monitor.outlook(now)
   @subscriptions[session] = Subscription(worker, level, lead_time, @forerunner(worker))
   @lost.retain((_, subscription) => subscription.worker != worker)
   judge_lost(edit @lost, outlook, is_new_reading: false, now)
@@ -331,7 +294,7 @@ pub fn Pond.unsubscribe(edit self, session: SessionId, worker: WorkerId) {
   }
 
   claim every other: SessionId { @lost.get(other) == (old self).lost_unless(worker, other) }
-  claim @keeps_readings(old self)
+  claim identical(@monitor, old @monitor)
 
   @subscriptions.swap_remove(session)
   @lost.retain((_, subscription) => subscription.worker != worker)
@@ -345,7 +308,7 @@ pub fn Pond.disconnect(edit self, session: SessionId) {
   }
 
   claim @has_lost(old self, session)
-  claim @keeps_readings(old self)
+  claim identical(@monitor, old @monitor)
 
   if @subscriptions.swap_remove(session) is some(ended) and ended.is_alarmed() {
     @lost[session] = ended
@@ -355,12 +318,12 @@ pub fn Pond.disconnect(edit self, session: SessionId) {
 // This is called between readings, since time alone can bring a crossing within someone's lead
 // time, or show that the probe is silent.
 pub fn Pond.check(edit self, now: MonotonicTime) -> Notices {
-  claim @keeps_readings(old self)
+  claim identical(@monitor, old @monitor)
   claim @is_everyone_informed(now)
-  claim accounts_for(result, old @subscriptions, @subscriptions, @outlook(now), false, now)
+  claim accounts_for(result, old @subscriptions, @subscriptions, @monitor.outlook(now), false, now)
   claim @has_judged_lost(old self, false, now)
 
-  outlook = @outlook(now)
+  outlook = @monitor.outlook(now)
   judge_lost(edit @lost, outlook, is_new_reading: false, now)
   notify(edit @subscriptions, outlook, is_new_reading: false, now)
 }
@@ -369,7 +332,7 @@ pub fn Pond.check(edit self, now: MonotonicTime) -> Notices {
 pub fn Pond.has_news(self, now: MonotonicTime) -> Bool {
   claim result != @is_everyone_informed(now)
 
-  outlook = @outlook(now)
+  outlook = @monitor.outlook(now)
   @any_subscription(subscription => subscription.last_told != subscription.status(outlook, now))
 }
 
@@ -389,41 +352,6 @@ pub fn Pond.alert(self) -> Alert {
 fn Pond.any_subscription(self, test: fn(Subscription) -> Bool) -> Bool {
   @subscriptions.any((_, subscription) => test(subscription))
     or @lost.any((_, subscription) => test(subscription))
-}
-
-// It's none while the probe is silent, so nothing can be projected from a stale reading.
-pub fn Pond.outlook(self, now: MonotonicTime) -> Outlook? {
-  claim (result is none) == (@latest is not some(latest) or now - latest.at > @silence_limit)
-  claim if result is some(known) {
-    @latest == known.reading
-      and known.has_fresh_trend == (@trend.rate_since_silence is not none)
-      and match @trend.rate_since_silence {
-        some(since_silence) =>
-          @trend.usual_rate is some(usual) and known.rate == min(usual, since_silence)
-        none => known.rate == @trend.usual_rate
-      }
-  }
-
-  // A silence never makes a warning later than the usual trend alone would.
-  claim if result is some(known) and known.reading.at <= now {
-    every level: Level {
-      every lead_time: LeadTime {
-        if Outlook { ..known, rate: @trend.usual_rate }.crosses_within(level, lead_time, now) {
-          known.crosses_within(level, lead_time, now)
-        }
-      }
-    }
-  }
-
-  outlook_of(@latest, @trend, @silence_limit, now)
-}
-
-// This takes the fields and not the pond, whose claims don't hold between a change to its trend
-// and the notices that follow.
-fn outlook_of(latest: Reading?, trend: Trend, limit: SilenceLimit, now: MonotonicTime) -> Outlook? {
-  reading = try latest
-  if now - reading.at > limit { return none }
-  Outlook { reading, rate: trend.rate_in_use(), has_fresh_trend: trend.is_fresh() }
 }
 
 // A lost subscription is judged like any other, but its notices go nowhere.

@@ -1,4 +1,5 @@
 import ./subscription { Status }
+import ./units { AeratorNumber }
 
 const ann: SessionId = 1
 const bob: SessionId = 2
@@ -91,9 +92,9 @@ test "a switch discards the trend, and the crossing that was projected from it" 
   expect pond.check(at(12m)).is_empty()
 
   _ = pond.publish(4.5, at(12m))
-  expect pond.trend.usual_rate is none
+  expect pond.monitor.trend.usual_rate is none
   _ = pond.publish(4.6, at(15m))
-  expect pond.trend.usual_rate == 2
+  expect pond.monitor.trend.usual_rate == 2
 }
 
 test "repeating an aerator's state keeps the trend, and any other report restarts it" {
@@ -102,11 +103,11 @@ test "repeating an aerator's state keeps the trend, and any other report restart
   _ = pond.publish(5, at(0m))
   _ = switch(edit pond, 1, is_on: true, 1m)
   _ = pond.publish(4.9, at(3m))
-  expect pond.trend.usual_rate == -2
+  expect pond.monitor.trend.usual_rate == -2
 
   (number, is_on) = each((1, false), (2, true))
   _ = switch(edit pond, number, is_on, 4m)
-  expect pond.trend.usual_rate is none
+  expect pond.monitor.trend.usual_rate is none
 }
 
 test "a switch isn't an all-clear, which waits for a new trend however long that takes" {
