@@ -164,9 +164,7 @@ pub fn Pond.publish(edit self, oxygen: Oxygen, now: MonotonicTime) -> Notices {
   }
 
   @monitor.add(Reading { oxygen, at: now })
-  outlook = @monitor.outlook(now)
-  judge_lost(edit @lost, outlook, is_new_reading: true, now)
-  notify(edit @subscriptions, outlook, is_new_reading: true, now)
+  judge(edit @subscriptions, edit @lost, @monitor, is_new_reading: true, now)
 }
 
 pub fn Pond.report_aerator(edit self, report: AeratorReport, now: MonotonicTime) -> Notices {
@@ -183,9 +181,7 @@ pub fn Pond.report_aerator(edit self, report: AeratorReport, now: MonotonicTime)
   }
 
   @monitor.note_aerator(report)
-  outlook = @monitor.outlook(now)
-  judge_lost(edit @lost, outlook, is_new_reading: false, now)
-  notify(edit @subscriptions, outlook, is_new_reading: false, now)
+  judge(edit @subscriptions, edit @lost, @monitor, is_new_reading: false, now)
 }
 
 // This replaces any subscription that the session already has here, and the worker's lost ones.
@@ -235,11 +231,9 @@ pub fn Pond.subscribe(
   claim identical(@monitor, old @monitor)
   claim @is_everyone_informed(now)
 
-  outlook = @monitor.outlook(now)
   @subscriptions[session] = Subscription(worker, level, lead_time, @forerunner(worker))
   @lost.retain((_, subscription) => subscription.worker != worker)
-  judge_lost(edit @lost, outlook, is_new_reading: false, now)
-  notify(edit @subscriptions, outlook, is_new_reading: false, now)
+  judge(edit @subscriptions, edit @lost, @monitor, is_new_reading: false, now)
 }
 
 // A worker's warnings outlast a subscription, or a phone that repeated or corrected its terms would
@@ -323,9 +317,7 @@ pub fn Pond.check(edit self, now: MonotonicTime) -> Notices {
   claim accounts_for(result, old @subscriptions, @subscriptions, @monitor.outlook(now), false, now)
   claim @has_judged_lost(old self, false, now)
 
-  outlook = @monitor.outlook(now)
-  judge_lost(edit @lost, outlook, is_new_reading: false, now)
-  notify(edit @subscriptions, outlook, is_new_reading: false, now)
+  judge(edit @subscriptions, edit @lost, @monitor, is_new_reading: false, now)
 }
 
 // Whether `check` has anything to say.
@@ -352,6 +344,20 @@ pub fn Pond.alert(self) -> Alert {
 fn Pond.any_subscription(self, test: fn(Subscription) -> Bool) -> Bool {
   @subscriptions.any((_, subscription) => test(subscription))
     or @lost.any((_, subscription) => test(subscription))
+}
+
+// Brings every subscription up to date, and returns the notices for the connected ones. This takes
+// the fields and not the pond, whose claims don't hold between an event and its notices.
+fn judge(
+  edit subscriptions: Subscriptions,
+  edit lost: Subscriptions,
+  monitor: Monitor,
+  is_new_reading: Bool,
+  now: MonotonicTime,
+) -> Notices {
+  outlook = monitor.outlook(now)
+  judge_lost(edit lost, outlook, is_new_reading, now)
+  notify(edit subscriptions, outlook, is_new_reading, now)
 }
 
 // A lost subscription is judged like any other, but its notices go nowhere.
