@@ -87,8 +87,8 @@ pub fn Broker.publish(edit self, edit tx: Tx, pond_name: Str, oxygen: Oxygen, no
   // However quiet a worker is, a change in their status goes straight to their outbox.
   claim every id: SessionId {
     if (old self).has_room(id)
-        and @subscription(pond_name, id)?.last_told is some(status)
-        and (old self).subscription(pond_name, id)?.last_told != status {
+        and @subscription(pond_name, id)?.last_status is some(status)
+        and (old self).subscription(pond_name, id)?.last_status != status {
       @added_notice(old self, id, pond_name)?.status == status
     }
   }
@@ -108,7 +108,7 @@ pub fn Broker.publish(edit self, edit tx: Tx, pond_name: Str, oxygen: Oxygen, no
   claim every id: SessionId {
     if (old self).has_room(id)
         and @subscription(pond_name, id) is some(terms)
-        and terms.last_told != :clear
+        and terms.last_status != :clear
         and terms.recovery is :not_needed {
       @added_notice(old self, id, pond_name)?.figures?.oxygen == oxygen
     }

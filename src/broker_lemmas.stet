@@ -94,5 +94,5 @@ proof fn needs_no_judging(pond: Pond, id: SessionId, now: MonotonicTime) {
   }
 
   lost = pond.lost.get(id) else return
-  prove lost.follows(lost, none, pond.monitor.outlook(now), false, now)
+  prove lost.results_from(lost, none, pond.monitor.outlook(now), false, now)
 }

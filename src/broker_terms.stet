@@ -136,7 +136,7 @@ spec fn Broker.has_told(
     else return not pond.subscriptions.has(id) and @has_offered(before, id, pond_name, none, now)
   later = pond.subscriptions.get(id) else return false
   later.is_informed(pond.monitor.outlook(now), now) and any notice: Notice? {
-    later.follows(was, notice, pond.monitor.outlook(now), is_new_reading, now)
+    later.results_from(was, notice, pond.monitor.outlook(now), is_new_reading, now)
       and @has_offered(before, id, pond_name, notice, now)
   }
 }
@@ -176,7 +176,7 @@ spec fn Broker.has_caught_up(
   pond = @ponds.get(pond_name) else return false
   pond.subscriptions.get(id) is some(later)
     and news.size <= 1
-    and later.follows(was, news.first()?.notice, pond.monitor.outlook(now), false, now)
+    and later.results_from(was, news.first()?.notice, pond.monitor.outlook(now), false, now)
 }
 
 // Whether a check that's under way has dealt with the pond, or has yet to and has left it alone.

@@ -153,7 +153,7 @@ fn Model.compare(edit self, real: Pond, notices: Notices, is_reading: Bool) {
 
 fn Model.compare_subscriptions(self, real: Pond) {
   for i, worker in @workers {
-    expect (real.lost.get(SessionId(i))?.last_told?.name else "")
+    expect (real.lost.get(SessionId(i))?.last_status?.name else "")
       == if worker.link is :lost { worker.told } else { "" }
   }
 

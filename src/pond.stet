@@ -27,12 +27,12 @@ pub type Pond {
 
   // Nobody's last word is `clear` while the pond has no trend.
   claim every _, subscription in @subscriptions {
-    if subscription.last_told == :clear { @monitor.trend.usual_rate is not none }
+    if subscription.last_status == :clear { @monitor.trend.usual_rate is not none }
   }
 
   // Nor is it until the readings since the latest silence span three minutes.
   claim every _, subscription in @subscriptions {
-    if subscription.last_told == :clear and @monitor.trend.silence_ended is some(start) {
+    if subscription.last_status == :clear and @monitor.trend.silence_ended is some(start) {
       any first in @monitor.trend.samples {
         any last in @monitor.trend.samples { first.at >= start and last.at - first.at >= 3m }
       }
@@ -49,7 +49,7 @@ pub fn Pond.new(silence_limit: SilenceLimit) -> Pond {
 }
 
 spec fn is_warned(subscription: Subscription) -> Bool {
-  subscription.last_told is some(status) and status.is_warning
+  subscription.last_status is some(status) and status.is_warning
 }
 
 // Whether this is one of the pond's subscriptions, lost or connected.
@@ -62,19 +62,18 @@ pub spec fn Pond.holds(self, subscription: Subscription) -> Bool {
 // Whether any subscription, lost or connected, has such a status.
 pub spec fn Pond.has_status(self, test: fn(Status) -> Bool) -> Bool {
   (any _, subscription in @subscriptions {
-    subscription.last_told is some(status) and test(status)
-  }) or any _, subscription in @lost { subscription.last_told is some(status) and test(status) }
+    subscription.last_status is some(status) and test(status)
+  }) or any _, subscription in @lost { subscription.last_status is some(status) and test(status) }
 }
 
-// Whether the last thing that each subscriber was told, or would have been if they weren't lost, is
-// true now.
+// Whether the latest notice of each subscription, lost or connected, is true now.
 pub spec fn Pond.is_everyone_informed(self, now: MonotonicTime) -> Bool {
   (every _, subscription in @subscriptions { subscription.is_informed(@monitor.outlook(now), now) })
     and every _, subscription in @lost { subscription.is_informed(@monitor.outlook(now), now) }
 }
 
-// Whether everyone in `before` is still subscribed, and `notices` has all that they've been told
-// since. Nobody else gets one.
+// Whether everyone in `before` is still subscribed, and `notices` has all that was made for them
+// since. Nobody else has one.
 spec fn accounts_for(
   notices: Notices,
   before: Subscriptions,
@@ -86,7 +85,7 @@ spec fn accounts_for(
   every session: SessionId {
     match before.get(session) {
       some(earlier) => after.get(session) is some(later)
-        and later.follows(earlier, notices.get(session), outlook, is_new_reading, now)
+        and later.results_from(earlier, notices.get(session), outlook, is_new_reading, now)
       none => not after.has(session) and not notices.has(session)
     }
   }
@@ -104,8 +103,9 @@ pub spec fn is_judged(
   earlier = before else return after is none
   is_over = earlier.is_true(:clear, outlook, now) or earlier.is_true(:unsure, outlook, now)
   later = after else return is_over
-  not is_over
-    and any notice: Notice? { later.follows(earlier, notice, outlook, is_new_reading, now) }
+  not is_over and any notice: Notice? {
+    later.results_from(earlier, notice, outlook, is_new_reading, now)
+  }
 }
 
 pub spec fn Pond.has_judged_lost(
@@ -134,7 +134,7 @@ pub spec fn Pond.lost_unless(self, worker: WorkerId, session: SessionId) -> Subs
 // lost ones are as they were.
 pub spec fn Pond.has_lost(self, before: Pond, session: SessionId) -> Bool {
   ended = before.subscriptions.get(session)
-  is_alarmed = ended?.last_told is some(:low | :falling | :easing | :unknown)
+  is_alarmed = ended?.last_status is some(:low | :falling | :easing | :unknown)
   every other: SessionId {
     @lost.get(other) == if other == session and is_alarmed { ended } else { before.lost.get(other) }
   }
@@ -160,7 +160,7 @@ pub fn Pond.publish(edit self, oxygen: Oxygen, now: MonotonicTime) -> Notices {
   claim if old @monitor.latest is some(last)
       and now - last.at > @monitor.silence_limit
       and (every sample in old @monitor.trend.samples { sample.at <= now }) {
-    every _, subscription in @subscriptions { subscription.last_told != :clear }
+    every _, subscription in @subscriptions { subscription.last_status != :clear }
   }
 
   @monitor.add(Reading { oxygen, at: now })
@@ -176,7 +176,7 @@ pub fn Pond.report_aerator(edit self, report: AeratorReport, now: MonotonicTime)
   // A switch takes the projection away, but that never turns back a worker who's on their way.
   claim every session, subscription in old @subscriptions {
     if is_warned(subscription) and (old @monitor.aerators).get(report.number) != report.is_on {
-      @subscriptions[session].last_told != :clear
+      @subscriptions[session].last_status != :clear
     }
   }
 
@@ -195,7 +195,7 @@ pub fn Pond.subscribe(
 ) -> Notices {
   claim result.has(session)
   claim @subscriptions.get(session) is some(added)
-    and added.follows(
+    and added.results_from(
       Subscription(worker, level, lead_time, (old self).forerunner(worker)),
       result.get(session),
       @monitor.outlook(now),
@@ -205,7 +205,7 @@ pub fn Pond.subscribe(
   claim every other: SessionId {
     other == session or match (old @subscriptions).get(other) {
       some(earlier) => @subscriptions.get(other) is some(later)
-        and later.follows(earlier, result.get(other), @monitor.outlook(now), false, now)
+        and later.results_from(earlier, result.get(other), @monitor.outlook(now), false, now)
       none => not @subscriptions.has(other) and not result.has(other)
     }
   }
@@ -325,7 +325,7 @@ pub fn Pond.has_news(self, now: MonotonicTime) -> Bool {
   claim result != @is_everyone_informed(now)
 
   outlook = @monitor.outlook(now)
-  @any_subscription(subscription => subscription.last_told != subscription.status(outlook, now))
+  @any_subscription(subscription => subscription.last_status != subscription.status(outlook, now))
 }
 
 pub fn Pond.alert(self) -> Alert {
@@ -333,7 +333,9 @@ pub fn Pond.alert(self) -> Alert {
   claim result.needs_call == @has_status(status => status is :low | :falling | :easing | :unknown)
   claim (result is :unwatched) == (@subscriptions.is_empty() and @lost.is_empty())
 
-  if @any_subscription(subscription => subscription.last_told is some(:low | :falling | :unknown)) {
+  if @any_subscription(
+    subscription => subscription.last_status is some(:low | :falling | :unknown)
+  ) {
     return :urgent
   }
 
@@ -397,7 +399,7 @@ fn notify(
           and if _rest.has(other) {
             later == earlier and not notices.has(other)
           } else {
-            later.follows(earlier, notices.get(other), outlook, is_new_reading, now)
+            later.results_from(earlier, notices.get(other), outlook, is_new_reading, now)
           }
         none => not subscriptions.has(other) and not notices.has(other)
       }

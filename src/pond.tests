@@ -193,7 +193,7 @@ test "a silence counts though the trend leaves out the reading that ends it" {
   var pond = Pond(10s)
   _ = pond.subscribe(ann, ann_id, 3, 20m, at(0m))
   for i in 0..=18 { _ = pond.publish(6, at(10s * i)) }
-  expect pond.subscriptions[ann].last_told == :clear
+  expect pond.subscriptions[ann].last_status == :clear
 
   // The trend's first reading since is the one at 3:30.
   for i in 20..39 { expect told(pond.publish(6, at(10s * i)), ann) == :unsure }
@@ -251,11 +251,11 @@ test "a lost subscription is judged but sent nothing, until it would be clear" {
   _ = pond.publish(2.9, at(0m))
   pond.disconnect(ann)
   expect pond.has_news(at(6m)) and pond.check(at(6m)).is_empty()
-  expect pond.lost[ann].last_told == :unknown
+  expect pond.lost[ann].last_status == :unknown
 
   for minute in 7..17 {
     expect pond.publish(8, at(1m * minute)).is_empty()
-    expect pond.lost[ann].last_told == :easing
+    expect pond.lost[ann].last_status == :easing
   }
 
   expect pond.publish(8, at(17m)).is_empty() and pond.lost.is_empty()

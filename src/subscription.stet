@@ -1,4 +1,5 @@
-// One worker's interest in one pond, and the rules for what they're told.
+// One worker's interest in one pond, and the rules for its notices. A notice is made here whether
+// or not it's then sent: a lost subscription's go nowhere, and a quiet worker does without some.
 import ./outlook { Outlook }
 import ./units { LeadTime, Level, Oxygen, Rate }
 
@@ -42,22 +43,22 @@ pub fn Recovery.is_behind(self, other: Recovery) -> Bool {
   }
 }
 
-// A notice, which a quiet worker may have done without, and when the reading in it was taken.
-pub data Told { status: Status, reading_at: MonotonicTime?, is_new_reading: Bool }
+// A notice that was made, sent or not, and when the reading in it was taken.
+pub data PastNotice { status: Status, reading_at: MonotonicTime?, is_new_reading: Bool }
 
 pub type Subscription {
   pub readonly worker: WorkerId,
   pub readonly level: Level,
   pub readonly lead_time: LeadTime,
-  pub readonly last_told: Status? = none,
+  pub readonly last_status: Status? = none,  // that of its latest notice
   pub readonly recovery: Recovery = :not_needed,
-  pub readonly history: ProofOnly<List<Told>> = proof_only([]),  // every notice, for claims
+  pub readonly history: ProofOnly<List<PastNotice>> = proof_only([]),  // every notice, for claims
 }
   // Nobody is told `clear` until each of their warnings has been followed by ten good minutes.
-  claim if @last_told == :clear { has_recovered(@history) }
+  claim if @last_status == :clear { has_recovered(@history) }
 
   // A warning isn't forgotten before its all-clear.
-  claim if @last_told is some(:low | :falling | :easing) { @recovery is not :not_needed }
+  claim if @last_status is some(:low | :falling | :easing) { @recovery is not :not_needed }
   claim match @recovery {
     :not_needed => has_recovered(@history)
     :not_begun => true
@@ -68,7 +69,7 @@ pub type Subscription {
 
 // Whether the notice at `first` was for a new reading taken at `start`, and none from there to
 // `last` was a warning or `unknown`.
-spec fn is_good_run(history: [Told], first: Int, last: Int, start: MonotonicTime) -> Bool {
+spec fn is_good_run(history: [PastNotice], first: Int, last: Int, start: MonotonicTime) -> Bool {
   0 <= first <= last < history.size
     and history[first].is_new_reading
     and history[first].reading_at == start
@@ -76,7 +77,7 @@ spec fn is_good_run(history: [Told], first: Int, last: Int, start: MonotonicTime
 }
 
 // Whether every warning is followed by good readings that span ten minutes.
-spec fn has_recovered(history: [Told]) -> Bool {
+spec fn has_recovered(history: [PastNotice]) -> Bool {
   every warning in 0..history.size {
     if history[warning].status.is_warning {
       any first in warning..history.size {
@@ -99,19 +100,19 @@ pub fn Subscription.new(
   forerunner: Subscription?,
 ) -> Subscription {
   claim result.worker == worker and result.level == level and result.lead_time == lead_time
-  claim result.last_told is none
+  claim result.last_status is none
   claim match forerunner {
     some(earlier) => result.recovery == earlier.recovery and result.history == earlier.history
     none => result.recovery is :not_needed
   }
 
   match forerunner {
-    some(earlier) => Subscription { ..earlier, worker, level, lead_time, last_told: none }
+    some(earlier) => Subscription { ..earlier, worker, level, lead_time, last_status: none }
     none => Subscription { worker, level, lead_time }
   }
 }
 
-pub fn Subscription.is_alarmed(self) -> Bool { @last_told is some(status) and status.is_alarmed }
+pub fn Subscription.is_alarmed(self) -> Bool { @last_status is some(status) and status.is_alarmed }
 
 // Whether an earlier warning still stands in the way of the all-clear.
 spec fn Subscription.is_too_soon(self, known: Outlook) -> Bool {
@@ -151,7 +152,7 @@ pub spec fn Subscription.is_true(
 }
 
 pub spec fn Subscription.is_informed(self, outlook: Outlook?, now: MonotonicTime) -> Bool {
-  @last_told is some(status) and @is_true(status, outlook, now)
+  @last_status is some(status) and @is_true(status, outlook, now)
 }
 
 // Whether these are the pond's latest reading, its age, the trend, and the crossing of `level`.
@@ -172,7 +173,7 @@ pub spec fn describes(
 // Whether `notice` accounts for the step from `before` to this: a subscription changes only by a
 // notice, which is true in every part, and has a new status or a new reading. A new reading brings
 // one unless the pond was clear and still is.
-pub spec fn Subscription.follows(
+pub spec fn Subscription.results_from(
   self,
   before: Subscription,
   notice: Notice?,
@@ -180,14 +181,14 @@ pub spec fn Subscription.follows(
   is_new_reading: Bool,
   now: MonotonicTime,
 ) -> Bool {
-  sent = notice else return self == before and (@last_told == :clear or not is_new_reading)
+  made = notice else return self == before and (@last_status == :clear or not is_new_reading)
   @worker == before.worker
     and @level == before.level
     and @lead_time == before.lead_time
-    and @last_told == sent.status
-    and (before.last_told != sent.status or (is_new_reading and sent.status is not :clear))
-    and sent.is_routine == (before.last_told == sent.status and sent.status is :falling | :easing)
-    and match sent.status {
+    and @last_status == made.status
+    and (before.last_status != made.status or (is_new_reading and made.status is not :clear))
+    and made.is_routine == (before.last_status == made.status and made.status is :falling | :easing)
+    and match made.status {
       :low | :falling => @recovery is :not_begun
       :unknown => @recovery
         == if before.recovery is :not_needed { before.recovery } else { :not_begun }
@@ -198,9 +199,9 @@ pub spec fn Subscription.follows(
     }
     and @history
       == before.history
-        + [Told { status: sent.status, reading_at: outlook?.reading.at, is_new_reading }]
-    and before.is_true(sent.status, outlook, now)
-    and describes(sent.figures, outlook, @level, now)
+        + [PastNotice { status: made.status, reading_at: outlook?.reading.at, is_new_reading }]
+    and before.is_true(made.status, outlook, now)
+    and describes(made.figures, outlook, @level, now)
 }
 
 pub fn Subscription.status(self, outlook: Outlook?, now: MonotonicTime) -> Status {
@@ -218,7 +219,7 @@ pub fn Subscription.status(self, outlook: Outlook?, now: MonotonicTime) -> Statu
   }
 }
 
-// Returns what the worker has to be told now. They hear of every change of status, and get every
+// Returns the notice that's due now, if any. There's one for every change of status, and for every
 // new reading unless the pond is clear.
 pub fn Subscription.update(
   edit self,
@@ -227,17 +228,17 @@ pub fn Subscription.update(
   now: MonotonicTime,
 ) -> Notice? {
   claim @is_informed(outlook, now)
-  claim @follows(old self, result, outlook, is_new_reading, now)
+  claim @results_from(old self, result, outlook, is_new_reading, now)
 
   status = @status(outlook, now)
-  if @last_told == status and (status is :clear or not is_new_reading) { return none }
+  if @last_status == status and (status is :clear or not is_new_reading) { return none }
 
   // A reading below the level is always forwarded, so it's never routine. Nor is `unsure`, since
   // the numbers are then all that a worker has to go by.
-  is_routine = @last_told == status and status is :falling | :easing
-  @last_told = status
+  is_routine = @last_status == status and status is :falling | :easing
+  @last_status = status
   @history =
-    proof_only(@history + [Told { status, reading_at: outlook?.reading.at, is_new_reading }])
+    proof_only(@history + [PastNotice { status, reading_at: outlook?.reading.at, is_new_reading }])
   match status {
     :low | :falling => @recovery = :not_begun
     :unknown => if @recovery is :begun(_) { @recovery = :not_begun }
