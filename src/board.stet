@@ -2,8 +2,7 @@
 // sees a subscription or an outbox, so nothing here can change a notice.
 import shared_state { Table, Tx, Visitor }
 import ./follower { CoverLine, Follower }
-import ./pond { SessionId }
-import ./session { mail_signal }
+import ./session { SessionId, mail_signal }
 import ./trip { TripReport }
 import ./watch { Alert, Cover, Watch }
 

@@ -10,9 +10,9 @@ import tasks
 import ./board { Board }
 import ./follower { CoverLine }
 import ./monitor { SilenceLimit }
-import ./pond { Notices, Pond, SessionId, is_judged }
+import ./pond { Notices, Pond, is_judged }
 import ./repeat_filter { RepeatFilter }
-import ./session { Client, Mail, Pickup, Session, mail_signal, max_outbox_size }
+import ./session { Client, Mail, Pickup, Session, SessionId, mail_signal, max_outbox_size }
 import ./subscription { Notice, Subscription, WorkerId }
 import ./trip { TripReport, is_nobody_coming }
 import ./units { AeratorReport, LeadTime, Level, Oxygen, QuietTime, Reading }
@@ -146,21 +146,21 @@ pub fn Broker.subscribe(
   edit self,
   edit tx: Tx,
   pond_name: Str,
-  session: SessionId,
+  id: SessionId,
   level: Level,
   lead_time: LeadTime,
   now: MonotonicTime,
 ) {
-  require @sessions.has(session)
+  require @sessions.has(id)
   claim fails == not (old @ponds).has(pond_name)
   claim @keeps_other_ponds(old self, pond_name)
   claim @keeps_readings(old self)
   claim if succeeds { @has_updated_cover(old self, pond_name, now) }
   claim if (old @ponds).get(pond_name) is some(before) {
-    @ponds.get(pond_name) is some(pond) and every id: SessionId {
+    @ponds.get(pond_name) is some(pond) and every other: SessionId {
       is_judged(
-        pond.lost.get(id),
-        before.lost_unless((old self).worker_id(session), id),
+        pond.lost.get(other),
+        before.lost_unless((old self).worker_id(id), other),
         pond.monitor.outlook(now),
         false,
         now,
@@ -169,29 +169,31 @@ pub fn Broker.subscribe(
   }
 
   claim if succeeds {
-    worker = (old self).worker_id(session)
+    worker = (old self).worker_id(id)
     forerunner = (old @ponds).at(pond_name).forerunner(worker)
     added = Subscription(worker, level, lead_time, forerunner)
-    @has_told(old self, session, pond_name, added, false, now) and every id: SessionId {
-      id == session
-        or @has_told(old self, id, pond_name, (old self).subscription(pond_name, id), false, now)
+    @has_told(old self, id, pond_name, added, false, now) and every other: SessionId {
+      other == id
+        or @has_told(
+          old self,
+          other,
+          pond_name,
+          (old self).subscription(pond_name, other),
+          false,
+          now,
+        )
     }
   }
 
-  worker = @worker_id(session)
-  @change_pond(
-    edit tx,
-    pond_name,
-    now,
-    pond => pond.subscribe(session, worker, level, lead_time, now),
-  )
+  worker = @worker_id(id)
+  @change_pond(edit tx, pond_name, now, pond => pond.subscribe(id, worker, level, lead_time, now))
 }
 
 pub fn Broker.unsubscribe(
   edit self,
   edit tx: Tx,
   pond_name: Str,
-  session: SessionId,
+  id: SessionId,
   now: MonotonicTime,
 ) {
   claim fails == not (old @ponds).has(pond_name)
@@ -199,25 +201,25 @@ pub fn Broker.unsubscribe(
   claim @keeps_readings(old self)
   claim identical(@sessions, old @sessions)
   claim if succeeds {
-    @repeat_filter.has_forgotten(old @repeat_filter, session, pond_name)
+    @repeat_filter.has_forgotten(old @repeat_filter, id, pond_name)
   }
 
   claim if succeeds { @has_updated_cover(old self, pond_name, now) }
   claim if (old @ponds).get(pond_name) is some(before) {
-    @ponds.get(pond_name) is some(pond) and every id: SessionId {
-      pond.lost.get(id) == before.lost_unless((old self).worker_id(session), id)
+    @ponds.get(pond_name) is some(pond) and every other: SessionId {
+      pond.lost.get(other) == before.lost_unless((old self).worker_id(id), other)
     }
   }
 
-  claim every id: SessionId {
-    @subscription(pond_name, id)
-      == if id == session { none } else { (old self).subscription(pond_name, id) }
+  claim every other: SessionId {
+    @subscription(pond_name, other)
+      == if other == id { none } else { (old self).subscription(pond_name, other) }
   }
 
-  worker = @worker_id(session)
+  worker = @worker_id(id)
   edit pond = @ponds.get_to_edit(pond_name) else fail NoSuchPond {}
-  pond.unsubscribe(session, worker)
-  @repeat_filter.forget(session, pond_name)
+  pond.unsubscribe(id, worker)
+  @repeat_filter.forget(id, pond_name)
   @board.update(edit tx, pond_name, pond.alert(), now)
 }
 

@@ -6,7 +6,7 @@ pub fn Broker.report_trip(
   edit self,
   edit tx: Tx,
   pond_name: Str,
-  session: SessionId,
+  id: SessionId,
   report: TripReport,
   now: MonotonicTime,
 ) {
@@ -15,40 +15,40 @@ pub fn Broker.report_trip(
     == ((old @ponds).has(pond_name)
       and (report is :leaving or (old self).call(pond_name) is not none))
   claim if succeeds {
-    @board.has_noted(old @board, pond_name, (old self).worker_name(session), report, now)
+    @board.has_noted(old @board, pond_name, (old self).worker_name(id), report, now)
   }
 
   if not @ponds.has(pond_name) { fail NoSuchPond {} }
-  @board.report_trip(edit tx, pond_name, @worker_name(session), report, now)
+  @board.report_trip(edit tx, pond_name, @worker_name(id), report, now)
 }
 
-pub fn Broker.follow(edit self, pond_name: Text?, session: SessionId, now: MonotonicTime) {
+pub fn Broker.follow(edit self, pond_name: Text?, id: SessionId, now: MonotonicTime) {
   claim @keeps_notices(old self)
   claim fails == (pond_name is some(name) and not (old @ponds).has(name))
   claim every name: Text {
     if @ponds.has(name) and (pond_name is none or pond_name == name) {
-      @board.is_line_waiting(session, name)
+      @board.is_line_waiting(id, name)
     } else {
-      @board.last_told(session, name) == (old @board).last_told(session, name)
+      @board.last_told(id, name) == (old @board).last_told(id, name)
     }
   }
 
-  @board.follow(session, @ponds_meant(pond_name), now)
+  @board.follow(id, @ponds_meant(pond_name), now)
 }
 
-pub fn Broker.unfollow(edit self, pond_name: Text?, session: SessionId) {
+pub fn Broker.unfollow(edit self, pond_name: Text?, id: SessionId) {
   claim @keeps_notices(old self)
   claim fails == (pond_name is some(name) and not (old @ponds).has(name))
   claim every name: Text {
-    @board.last_told(session, name)
+    @board.last_told(id, name)
       == if pond_name is none or pond_name == name {
         none
       } else {
-        (old @board).last_told(session, name)
+        (old @board).last_told(id, name)
       }
   }
 
-  @board.unfollow(session, @ponds_meant(pond_name))
+  @board.unfollow(id, @ponds_meant(pond_name))
 }
 
 // A command that names no pond applies to them all.

@@ -101,16 +101,16 @@ pub fn Broker.note_line(edit self, id: SessionId, now: MonotonicTime) {
   @sessions.at_to_edit(id).note_line(now)
 }
 
-pub fn Broker.set_quiet(edit self, session: SessionId, quiet_time: QuietTime) {
-  require @sessions.has(session)
-  claim @repeat_filter.quiet_time(session) == quiet_time
-  claim @repeat_filter.keeps_others(old @repeat_filter, session)
+pub fn Broker.set_quiet(edit self, id: SessionId, quiet_time: QuietTime) {
+  require @sessions.has(id)
+  claim @repeat_filter.quiet_time(id) == quiet_time
+  claim @repeat_filter.keeps_others(old @repeat_filter, id)
   claim identical(@repeat_filter.last_notices, old @repeat_filter.last_notices)
 
   // It brings no notice, and leaves every subscription, call and follower as it was.
   claim identical(self, Broker { ..old self, repeat_filter: @repeat_filter })
 
-  @repeat_filter.set_quiet(session, quiet_time)
+  @repeat_filter.set_quiet(id, quiet_time)
 }
 
 pub fn Broker.has_mail(self, id: SessionId) -> Bool { @sessions.at(id).has_mail() }
@@ -144,7 +144,7 @@ pub fn wait_until_replaced(id: SessionId) -> Bool {
 pub fn close_session(id: SessionId) {
   claim Broker.end_session(id: id) returned _
   claim before Broker.end_session(id: ended) { ended == id }
-  claim before Pond.disconnect(session: ended) { ended == id }
+  claim before Pond.disconnect(id: ended) { ended == id }
 
   now = Clock.monotonic()
   for name in shared_state.read(Shared, broker => broker.ponds_of(id)) {

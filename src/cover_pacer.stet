@@ -15,9 +15,8 @@ import net
 import shared_state
 import tasks
 import ./broker { Shared }
-import ./pond { SessionId }
 import ./protocol
-import ./session { mail_signal }
+import ./session { SessionId, mail_signal }
 
 const max_unacked_bytes = 16 << 10
 

@@ -1,7 +1,8 @@
 // Compares a Pond with a plain model that's written from SPEC.md and NOTES.md. The model keeps the
 // whole history, works in floating point, and calls none of the real code.
 import random
-import ./pond { Notices, Pond, SessionId }
+import ./pond { Notices, Pond }
+import ./session { SessionId }
 import ./subscription { WorkerId }
 import ./units { AeratorReport, LeadTime, Level, Oxygen, Rate }
 

@@ -1,12 +1,10 @@
 // One pond and its subscribers. Each event returns the notices that it causes.
 import ./monitor { Monitor, SilenceLimit }
 import ./outlook { Outlook }
+import ./session { SessionId }
 import ./subscription { Notice, Status, Subscription, WorkerId }
 import ./units { AeratorReport, LeadTime, Level, Oxygen, Reading }
 import ./watch { Alert }
-
-// Names one connection that has signed in.
-pub type SessionId = distinct Int
 
 pub type Subscriptions = Map<SessionId, Subscription>
 pub type Notices = Map<SessionId, Notice>
@@ -54,8 +52,8 @@ spec fn is_warned(subscription: Subscription) -> Bool {
 
 // Whether this is one of the pond's subscriptions, lost or connected.
 pub spec fn Pond.holds(self, subscription: Subscription) -> Bool {
-  any session: SessionId {
-    @subscriptions.get(session) == subscription or @lost.get(session) == subscription
+  any id: SessionId {
+    @subscriptions.get(id) == subscription or @lost.get(id) == subscription
   }
 }
 
@@ -82,11 +80,11 @@ spec fn accounts_for(
   is_new_reading: Bool,
   now: MonotonicTime,
 ) -> Bool {
-  every session: SessionId {
-    match before.get(session) {
-      some(earlier) => after.get(session) is some(later)
-        and later.results_from(earlier, notices.get(session), outlook, is_new_reading, now)
-      none => not after.has(session) and not notices.has(session)
+  every id: SessionId {
+    match before.get(id) {
+      some(earlier) => after.get(id) is some(later)
+        and later.results_from(earlier, notices.get(id), outlook, is_new_reading, now)
+      none => not after.has(id) and not notices.has(id)
     }
   }
 }
@@ -114,29 +112,23 @@ pub spec fn Pond.has_judged_lost(
   is_new_reading: Bool,
   now: MonotonicTime,
 ) -> Bool {
-  every session: SessionId {
-    is_judged(
-      @lost.get(session),
-      before.lost.get(session),
-      @monitor.outlook(now),
-      is_new_reading,
-      now,
-    )
+  every id: SessionId {
+    is_judged(@lost.get(id), before.lost.get(id), @monitor.outlook(now), is_new_reading, now)
   }
 }
 
 // The session's lost subscription, unless it's this worker's.
-pub spec fn Pond.lost_unless(self, worker: WorkerId, session: SessionId) -> Subscription? {
-  if @lost.get(session)?.worker == worker { none } else { @lost.get(session) }
+pub spec fn Pond.lost_unless(self, worker: WorkerId, id: SessionId) -> Subscription? {
+  if @lost.get(id)?.worker == worker { none } else { @lost.get(id) }
 }
 
 // Whether the session's subscription is now lost if it was alarmed, just as it stood, and the other
 // lost ones are as they were.
-pub spec fn Pond.has_lost(self, before: Pond, session: SessionId) -> Bool {
-  ended = before.subscriptions.get(session)
+pub spec fn Pond.has_lost(self, before: Pond, id: SessionId) -> Bool {
+  ended = before.subscriptions.get(id)
   is_alarmed = ended?.last_status is some(:low | :falling | :easing | :unknown)
   every other: SessionId {
-    @lost.get(other) == if other == session and is_alarmed { ended } else { before.lost.get(other) }
+    @lost.get(other) == if other == id and is_alarmed { ended } else { before.lost.get(other) }
   }
 }
 
@@ -147,11 +139,9 @@ pub fn Pond.publish(edit self, oxygen: Oxygen, now: MonotonicTime) -> Notices {
   claim @has_judged_lost(old self, true, now)
 
   // A reading below someone's level goes to them, whatever the trend and whatever came before.
-  claim every session, subscription in old @subscriptions {
+  claim every id, subscription in old @subscriptions {
     if oxygen < subscription.level {
-      result.get(session) is some(notice)
-        and notice.status is :low
-        and notice.figures?.oxygen == oxygen
+      result.get(id) is some(notice) and notice.status is :low and notice.figures?.oxygen == oxygen
     }
   }
 
@@ -174,9 +164,9 @@ pub fn Pond.report_aerator(edit self, report: AeratorReport, now: MonotonicTime)
   claim @has_judged_lost(old self, false, now)
 
   // A switch takes the projection away, but that never turns back a worker who's on their way.
-  claim every session, subscription in old @subscriptions {
+  claim every id, subscription in old @subscriptions {
     if is_warned(subscription) and (old @monitor.aerators).get(report.number) != report.is_on {
-      @subscriptions[session].last_status != :clear
+      @subscriptions[id].last_status != :clear
     }
   }
 
@@ -187,23 +177,23 @@ pub fn Pond.report_aerator(edit self, report: AeratorReport, now: MonotonicTime)
 // This replaces any subscription that the session already has here, and the worker's lost ones.
 pub fn Pond.subscribe(
   edit self,
-  session: SessionId,
+  id: SessionId,
   worker: WorkerId,
   level: Level,
   lead_time: LeadTime,
   now: MonotonicTime,
 ) -> Notices {
-  claim result.has(session)
-  claim @subscriptions.get(session) is some(added)
+  claim result.has(id)
+  claim @subscriptions.get(id) is some(added)
     and added.results_from(
       Subscription(worker, level, lead_time, (old self).forerunner(worker)),
-      result.get(session),
+      result.get(id),
       @monitor.outlook(now),
       false,
       now,
     )
   claim every other: SessionId {
-    other == session or match (old @subscriptions).get(other) {
+    other == id or match (old @subscriptions).get(other) {
       some(earlier) => @subscriptions.get(other) is some(later)
         and later.results_from(earlier, result.get(other), @monitor.outlook(now), false, now)
       none => not @subscriptions.has(other) and not result.has(other)
@@ -224,14 +214,14 @@ pub fn Pond.subscribe(
   // terms. So the all-clear comes no sooner than it would have for any earlier subscription.
   claim every earlier: Subscription {
     if (old self).holds(earlier) and earlier.worker == worker {
-      @subscriptions.get(session) is some(later) and later.waits_for(earlier, @monitor.outlook(now))
+      @subscriptions.get(id) is some(later) and later.waits_for(earlier, @monitor.outlook(now))
     }
   }
 
   claim identical(@monitor, old @monitor)
   claim @is_everyone_informed(now)
 
-  @subscriptions[session] = Subscription(worker, level, lead_time, @forerunner(worker))
+  @subscriptions[id] = Subscription(worker, level, lead_time, @forerunner(worker))
   @lost.retain((_, subscription) => subscription.worker != worker)
   judge(edit @subscriptions, edit @lost, @monitor, is_new_reading: false, now)
 }
@@ -281,32 +271,30 @@ fn furthest_behind(
 }
 
 // This ends the worker's lost subscriptions too.
-pub fn Pond.unsubscribe(edit self, session: SessionId, worker: WorkerId) {
-  claim not @subscriptions.has(session)
+pub fn Pond.unsubscribe(edit self, id: SessionId, worker: WorkerId) {
+  claim not @subscriptions.has(id)
   claim every other: SessionId {
-    other == session or @subscriptions.get(other) == (old @subscriptions).get(other)
+    other == id or @subscriptions.get(other) == (old @subscriptions).get(other)
   }
 
   claim every other: SessionId { @lost.get(other) == (old self).lost_unless(worker, other) }
   claim identical(@monitor, old @monitor)
 
-  @subscriptions.swap_remove(session)
+  @subscriptions.swap_remove(id)
   @lost.retain((_, subscription) => subscription.worker != worker)
 }
 
 // The session has ended. If its subscription is alarmed, that's now lost, and otherwise forgotten.
-pub fn Pond.disconnect(edit self, session: SessionId) {
-  claim not @subscriptions.has(session)
+pub fn Pond.disconnect(edit self, id: SessionId) {
+  claim not @subscriptions.has(id)
   claim every other: SessionId {
-    other == session or @subscriptions.get(other) == (old @subscriptions).get(other)
+    other == id or @subscriptions.get(other) == (old @subscriptions).get(other)
   }
 
-  claim @has_lost(old self, session)
+  claim @has_lost(old self, id)
   claim identical(@monitor, old @monitor)
 
-  if @subscriptions.swap_remove(session) is some(ended) and ended.is_alarmed() {
-    @lost[session] = ended
-  }
+  if @subscriptions.swap_remove(id) is some(ended) and ended.is_alarmed() { @lost[id] = ended }
 }
 
 // This is called between readings, since time alone can bring a crossing within someone's lead
@@ -373,8 +361,8 @@ fn judge_lost(
     subscription.is_alarmed() and subscription.is_informed(outlook, now)
   }
 
-  claim every session: SessionId {
-    is_judged(lost.get(session), (old lost).get(session), outlook, is_new_reading, now)
+  claim every id: SessionId {
+    is_judged(lost.get(id), (old lost).get(id), outlook, is_new_reading, now)
   }
 
   _ = notify(edit lost, outlook, is_new_reading, now)
@@ -392,7 +380,7 @@ fn notify(
   claim accounts_for(result, old subscriptions, subscriptions, outlook, is_new_reading, now)
 
   var notices = Notices()
-  for session, edit subscription in subscriptions {
+  for id, edit subscription in subscriptions {
     invariant every other: SessionId {
       match (old subscriptions).get(other) {
         some(earlier) => subscriptions.get(other) is some(later)
@@ -405,9 +393,7 @@ fn notify(
       }
     }
 
-    if subscription.update(outlook, is_new_reading, now) is some(notice) {
-      notices[session] = notice
-    }
+    if subscription.update(outlook, is_new_reading, now) is some(notice) { notices[id] = notice }
   }
 
   notices

@@ -8,7 +8,7 @@ const bob_id: WorkerId = 2
 
 fn at(elapsed: Duration) -> MonotonicTime { MonotonicTime.distant_past() + elapsed }
 
-fn told(notices: Notices, session: SessionId) -> Status? { notices.get(session)?.status }
+fn told(notices: Notices, id: SessionId) -> Status? { notices.get(id)?.status }
 
 // After five minutes it's at 4.5 mg/L and losing 1.2 an hour, so it will reach 3 at minute 80.
 // Ann needs 70 minutes to get there, and Bob 68.
@@ -279,7 +279,7 @@ test "subscribing or unsubscribing ends all of a worker's lost subscriptions, an
   _ = pond.subscribe(ann, ann_id, 3, 20m, at(0m))
   _ = pond.subscribe(tablet, ann_id, 4, 20m, at(0m))
   _ = pond.subscribe(bob, bob_id, 3, 20m, at(0m))
-  for session in [ann, tablet, bob] { pond.disconnect(session) }
+  for id in [ann, tablet, bob] { pond.disconnect(id) }
   expect pond.lost.size == 3
 
   if each(true, false) {

@@ -1,7 +1,8 @@
 // Leaves out the routine repeats that quiet workers have asked to do without. It's given a pond's
 // notices once the pond has judged them, so nothing here can change a status or a call.
 import shared_state { Table, Visitor }
-import ./pond { Notices, SessionId }
+import ./pond { Notices }
+import ./session { SessionId }
 import ./subscription { Notice }
 import ./units { QuietTime }
 

@@ -1,8 +1,10 @@
 // One connection that has signed in, and the mail that waits for it. A probe never gets any.
 import shared_state { Queue, Visitor }
 import tasks
-import ./pond { SessionId }
 import ./subscription { Notice }
+
+// Names one session. A value of this type is called `id`, or `other` beside another.
+pub type SessionId = distinct Int
 
 pub const max_outbox_size = 10_000
 const mail_arrived = tasks.Notify.new()

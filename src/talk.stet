@@ -7,9 +7,8 @@ import server/config
 import server/listener { Connection }
 import ./broker { Broker, Shared }
 import ./cover_pacer { CoverPacer }
-import ./pond { SessionId }
 import ./protocol { max_line_size }
-import ./session { Client, Pickup, mail_signal }
+import ./session { Client, Pickup, SessionId, mail_signal }
 import ./watch { NoCall }
 
 const probe_idle_timeout = 1h
@@ -91,28 +90,28 @@ fn serve(edit connection: Connection, client: Client) {
     any Broker.open_session returned own { own == id }
   }
 
-  claim before Broker.subscribe(session: id) {
+  claim before Broker.subscribe(id: id) {
     any Broker.open_session returned own { own == id }
   }
 
-  claim before Broker.unsubscribe(session: id) {
+  claim before Broker.unsubscribe(id: id) {
     any Broker.open_session returned own { own == id }
   }
 
   // Nor can it speak for another worker's trip, or change what another follows or how quiet it is.
-  claim before Broker.report_trip(session: id) {
+  claim before Broker.report_trip(id: id) {
     any Broker.open_session returned own { own == id }
   }
 
-  claim before Broker.follow(session: id) {
+  claim before Broker.follow(id: id) {
     any Broker.open_session returned own { own == id }
   }
 
-  claim before Broker.unfollow(session: id) {
+  claim before Broker.unfollow(id: id) {
     any Broker.open_session returned own { own == id }
   }
 
-  claim before Broker.set_quiet(session: id) {
+  claim before Broker.set_quiet(id: id) {
     any Broker.open_session returned own { own == id }
   }
 
@@ -266,7 +265,7 @@ fn notice_lines(pickup: Pickup) -> Text {
   pickup.mail.map(mail => protocol.notice_line(mail.pond_name, mail.notice)).join("")
 }
 
-fn answer_worker(session: SessionId, line: [u8]) -> Text {
+fn answer_worker(id: SessionId, line: [u8]) -> Text {
   // A command that's answered `ok` has reached the broker as it was parsed.
   claim if succeeds and protocol.parse_worker_command(line) returns :subscribe(pond, level, lead) {
     any Broker.subscribe(pond_name: name, level: given_level, lead_time: given_lead) returned _ {
@@ -303,14 +302,14 @@ fn answer_worker(session: SessionId, line: [u8]) -> Text {
   now = Clock.monotonic()
   shared_state.change(Shared, (state, tx) => match command {
     :subscribe(pond_name, level, lead_time) => {
-      state.subscribe(edit tx, pond_name, session, level, lead_time, now)
+      state.subscribe(edit tx, pond_name, id, level, lead_time, now)
     }
-    :unsubscribe(pond_name) => state.unsubscribe(edit tx, pond_name, session, now)
+    :unsubscribe(pond_name) => state.unsubscribe(edit tx, pond_name, id, now)
     :aerator(pond_name, report) => state.report_aerator(edit tx, pond_name, report, now)
-    :trip(pond_name, report) => state.report_trip(edit tx, pond_name, session, report, now)
-    :follow(pond_name) => state.follow(pond_name, session, now)
-    :unfollow(pond_name) => state.unfollow(pond_name, session)
-    :quiet(quiet_time) => state.set_quiet(session, quiet_time)
+    :trip(pond_name, report) => state.report_trip(edit tx, pond_name, id, report, now)
+    :follow(pond_name) => state.follow(pond_name, id, now)
+    :unfollow(pond_name) => state.unfollow(pond_name, id)
+    :quiet(quiet_time) => state.set_quiet(id, quiet_time)
     :ping => {}
   }) catch failure {
     fail match failure {
