@@ -49,7 +49,8 @@ test "of the sessions that have been silent equally long, the oldest is replaced
   expect ids.filter(id => broker.take_mail(id).dismissal == :replaced) == [ids[1]]
 }
 
-// What the plain model below knows of a connection. It's written from the ticket's words.
+// What the plain model below knows of a connection. It's written from README.md's rules for
+// `quiet`.
 data Phone {
   id: SessionId,
   quiet_minutes: Int = 0,

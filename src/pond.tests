@@ -56,7 +56,7 @@ test "a low reading is forwarded while the trend is rising" {
   expect notices[ann].figures?.rate == 6
 }
 
-test "a repeat is routine, unless it's a low reading or comes from subscribing" {
+test "a repeat is routine, unless it's low or unsure, or comes from subscribing" {
   var pond = falling_pond()
   expect not pond.publish(4.4, at(10m))[ann].is_routine
   expect pond.publish(4.38, at(11m))[ann].is_routine
@@ -64,6 +64,13 @@ test "a repeat is routine, unless it's a low reading or comes from subscribing" 
   expect pond.publish(3, at(12m))[ann].is_routine
   for minute in 13..=14 {
     expect not pond.publish(2.99, at(1m * minute))[ann].is_routine
+  }
+
+  var new_pond = Pond(5m)
+  _ = new_pond.subscribe(ann, ann_id, 3, 70m, at(0m))
+  for minute in 0..=1 {
+    notice = new_pond.publish(6, at(1m * minute))[ann]
+    expect notice.status is :unsure and not notice.is_routine
   }
 }
 
