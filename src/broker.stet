@@ -16,7 +16,7 @@ import ./session { Client, Mail, Pickup, Session, SessionId, mail_signal, max_ou
 import ./subscription { Notice, Subscription, WorkerId }
 import ./trip { TripReport, is_nobody_coming }
 import ./units { AeratorReport, LeadTime, Level, Oxygen, QuietTime, Reading }
-import ./watch { Call }
+import ./watch { Alert, Call }
 
 pub shared port Shared = SharedState<Broker>
 
@@ -61,7 +61,16 @@ pub fn new(
   silence_limit: SilenceLimit,
 ) -> SharedState<Broker> {
   var ponds = Table<Text, Pond>()
-  for name in pond_names { ponds.put(name, Pond(silence_limit)) }
+  for i, name in pond_names {
+    // Without this, the proof that the board starts with every pond's alert takes a minute.
+    invariant every other: Text {
+      ponds.get(other)?.alert()
+        == if pond_names[..i].has(other) { some(Alert.unwatched) } else { none }
+    }
+
+    ponds.put(name, Pond(silence_limit))
+  }
+
   var broker = Broker { ponds, board: Board(pond_names) }
   for i, name in worker_names { broker.worker_ids.put(name, WorkerId(i)) }
   shared_state.new(broker, Broker.visit_tables)
