@@ -15,9 +15,8 @@
 12. Only a pond's own probe can publish its readings.
 
 ## Other rules that a user would notice
-- A reading is timed when it arrives. A probe that has been offline, or was sent away by a shutdown, should send its current reading, and not a backlog.
 - A reading that comes within 30 seconds of the last one that the trend took is left out of the trend. It's still forwarded, and the crossing is still projected from it.
-- The crossing is projected from the latest reading, at the trend's rate. So one low reading in a falling pond can bring a warning early, and one high one can hold it back until the next.
+- One low reading in a falling pond can bring a warning early, since the crossing is projected from it at the trend's rate.
 - A reading that equals the level isn't below it. If the trend is falling, its crossing is now.
 - The trend is rounded down to 0.001 mg/L an hour, which errs toward an early warning.
 - The first report of an aerator counts as a switch. One that repeats the aerator's last reported state doesn't, so report "off" as well as "on".
@@ -26,9 +25,9 @@
 - A gap that's over the silence limit is a silence even if it ends before the next check, so that nobody was told `unknown`. A probe whose every gap is that long never brings `clear`.
 - Nothing is projected for an unknown pond.
 - A worker's reply comes after the notices that were already waiting, and before any that the command causes.
-- Once a shutdown has begun, a reading is answered `bye shutdown` and not `ok`, and isn't forwarded.
+- Once a shutdown has begun, a reading is answered `bye shutdown` and not `ok`, and isn't forwarded. The probe should send its current reading when the broker is back.
 - Whether a subscription is alarmed goes by its latest notice. Trips, following, unsubscribing and hanging up don't judge the pond afresh, so what time alone brings waits for the next check.
-- Unsubscribing doesn't end the worker's subscription on another connection that's still open. If that connection then ends, for whatever reason, its subscription may be lost in turn.
+- Unsubscribing doesn't end the worker's subscription on another connection that's still open. If that connection then ends, its subscription may be lost in turn.
 - In choosing which connection to replace, a line counts from when the broker reads it. It reads none from a connection whose output is stuck.
 - A cover line's `eta` is the time that was left when the line was caused, however long it then waits for a slow follower.
 - A repeat that `quiet` leaves out doesn't count toward `too_slow`.
