@@ -37,7 +37,8 @@ pub fn Wait.is_over(self) -> Bool {
 }
 
 // Runs `read`, which has to ask whether its wait is over each time that the mail signal wakes it.
-pub fn CoverPacer.wait<E>(self, read: fn(Wait) -> List<u8>? fails E) -> List<u8>? {
+// It's inline because it runs for every line that a worker sends.
+pub inline fn CoverPacer.wait<E>(self, read: fn(Wait) -> List<u8>? fails E) -> List<u8>? {
   wait = Wait { pacer: self, is_for_room: @is_holding_back() }
   if wait.is_for_room {
     tasks.cancel_when(() => read(wait), () => @keep_waking())
