@@ -159,7 +159,7 @@ A probe's or a worker's ninth connection replaces whichever of the other eight h
 
 **This is proved:**
 - **Warnings.** Every reading below a subscriber's level makes a `low` notice. After each reading, aerator report, new subscription and check, their latest notice is `unknown` exactly when the probe is silent, and otherwise a warning exactly when the pond is below their level or due there within their lead time. At the same level, a longer lead time never brings a later first warning.
-- **The all-clear.** No subscription is `clear` without a fresh trend, or until each of its warnings has been followed by ten good minutes, and then it is as soon as no warning is due. A new one starts no nearer its all-clear than that worker's others for the pond.
+- **The all-clear.** No subscription is `clear` without a fresh trend, or until each of its warnings has been followed by ten good minutes. The all-clear comes just when the protocol says, and a new subscription starts no nearer to it than that worker's others for the pond.
 - **The trend.** The usual trend and the second are each the median of the slopes between pairs of their readings, rounded down, and none of those is from before a switch. The lower is used, so a silence never brings a later warning than the usual trend alone would.
 - **Delivery.** Each notice for a connected subscription goes once to the back of its outbox, and to no other. It's left out only if it's a routine repeat within that connection's own quiet time, or the connection is being ended as `replaced` or `too_slow`. Trips, following and `quiet` change no subscription or outbox.
 - **Calls.** A pond has a call open exactly while a subscription to it is alarmed, and a connection's end leaves its alarmed subscriptions, and every call and trip, as they were. After every check, the newest line queued for a pond's followers is the first in the table that applies.
